@@ -1,0 +1,109 @@
+// These tests run the real main on a simulated network, disk and clock, so a wait takes no time and
+// a race can be repeated. Each begins on 2027-03-01, just after 09:00 UTC.
+import server/scenarios { checkpoint, power_loss, send_sigterm, set_disk_fault, start, write_bytes }
+
+with scenarios
+
+fn token_of(name: Str) -> Text { "token-0123456789-{name}" }
+
+fn tokens(names: [Str]) -> Text { names.map(name => "{name}:{token_of(name)}").join(",") }
+
+fn with_server(scene: fn()) {
+  scenarios.run(
+    main,
+    settings: ["--listen", "127.0.0.1:8090", "OFFICE_TOKENS={tokens(["office", "head"])}"],
+    scene,
+  )
+}
+
+// Sends a line on the named connection, which stays open, and returns the lines that arrive.
+fn send(connection: Str, line: Str) -> List<Text> {
+  write_bytes(connection, "{line}\n", 1s).bytes().utf8_lossy().lines().map(it => copy it)
+}
+
+// Signs in on a connection that's named after the person.
+fn log_in(name: Str) -> List<Text> { send(name, "LOGIN {token_of(name)}") }
+
+// Sends a request that should be refused, and returns the word that says why.
+fn refusal(connection: Str, line: Str) -> Text {
+  [reply] = send(connection, line)[..] else panic("expected one line")
+  ["ERR", reason, _, ..] = reply.words().list()[..] else panic("expected a refusal")
+  reason
+}
+
+// ## Connections
+
+test "a connection that doesn't begin with a valid token is closed, and nothing it sent is run" {
+  with_server(() => {
+    (line, expected) = each(
+      ("ROSTER", "ERR sign_in sign in first, with LOGIN and your token\n"),
+      ("LOGIN guess", "ERR bad_token that token isn't valid\n"),
+    )
+    reply = write_bytes("stranger", "{line}\nENROLL ann 1 math\n", 1s)
+    expect reply.bytes() == expected
+    expect reply.is_closed()
+
+    expect log_in("office") == ["OK office office"]
+    expect send("office", "ROSTER") == ["OK 0"]
+  })
+}
+
+test "a line that's too long closes the connection" {
+  with_server(() => {
+    _ = log_in("office")
+    expect send("office", "x".repeat(2_000)) == ["BYE too_long a line is at most 1024 bytes"]
+  })
+}
+
+test "a shutdown doesn't wait for an idle client" {
+  with_server(() => {
+    _ = log_in("office")
+    since = checkpoint()
+    send_sigterm()
+    expect since.exit_codes() == [0]
+    expect checkpoint().at - since.at < 1000
+  })
+}
+
+// ## The roster
+
+test "the roster is in order of rank and then name, and survives a power failure" {
+  with_server(() => {
+    _ = log_in("office")
+    for entry in ["cy 9 art", "bo 2 math art", "ann 2 math", "cy 1"] {
+      expect send("office", "ENROLL {entry}") == ["OK"]
+    }
+
+    power_loss()
+    start([])
+    _ = log_in("head")
+    expect send("head", "ROSTER") == ["OK 3", "cy 1", "ann 2 math", "bo 2 math art"]
+  })
+}
+
+test "a malformed request is told why, and the connection stays open" {
+  with_server(() => {
+    _ = log_in("office")
+    for (line, reason) in [
+      ("", "unknown"),
+      ("HELLO", "unknown"),
+      ("ENROLL ann", "usage"),
+      ("ENROLL Ann 1 math", "bad_name"),
+      ("ENROLL ann 1 math,art", "bad_name"),
+      ("ENROLL ann 0 math", "bad_rank"),
+      ("ENROLL ann 99999999999999999999 math", "bad_rank"),
+    ] {
+      expect refusal("office", line) == reason
+    }
+  })
+}
+
+test "a change that can't be saved isn't confirmed" {
+  with_server(() => {
+    _ = log_in("office")
+    set_disk_fault(:full)
+    expect refusal("office", "ENROLL ann 1 math") == "try_later"
+    set_disk_fault(:ok)
+    expect send("office", "ROSTER") == ["OK 0"]
+  })
+}

@@ -1,0 +1,12 @@
+// Why a request was refused. The client gets "ERR", the case's name and its explanation.
+pub table Refusal | explanation: Str {
+  unknown         | "that isn't a command"
+  sign_in         | "sign in first, with LOGIN and your token"
+  bad_token       | "that token isn't valid"
+  try_later       | "nothing was changed, so try again later"
+  unconfirmed     | "that may or may not have been saved, so sign in again to see"
+  usage           | "that command takes other arguments"
+  bad_name        | "a name or a subject is 1 to 32 of a-z, 0-9, dot, dash and underscore"
+  bad_rank        | "a rank is a number from 1 to 9999"
+  roster_full     | "the roster has no room for another substitute"
+}

@@ -1,0 +1,21 @@
+// The substitutes: what each can teach, and the order in which they're asked.
+import ./names { Name }
+import ./refusal { Refusal }
+import ./state { State, Substitute }
+
+const max_substitutes = 1_000
+
+// Adds a substitute, or replaces their rank and subjects.
+pub fn enroll(edit state: State, name: Name, substitute: Substitute) {
+  if state.roster.size() >= max_substitutes and not state.roster.has(name) {
+    fail Refusal.roster_full
+  }
+
+  state.roster.put(name, substitute)
+}
+
+// Returns everyone, in the order in which they're asked: by rank, and then by name.
+pub fn ranked(state: State) -> List<(Name, Substitute)> {
+  // The table is in order of name, and the sort is stable.
+  state.roster.all().to_list().sorted_by(((_, substitute)) => substitute.rank)
+}

@@ -1,0 +1,57 @@
+// Handles one connection: it signs the client in, and then replies to each line.
+import net
+import tasks
+import server/listener
+import ./commands
+import ./refusal { Refusal }
+import ./requests
+import ./sign_in { Accounts }
+
+const max_line_size = 1_024
+
+pub const options: listener.Options = listener.Options {
+  request_read_timeout: 60s,
+  shutdown_timeout: 4s,
+  files_per_connection: 0,
+  limits: tasks.Limits { cpu: :per_slice(10s), memory: 32 << 20 },
+}
+
+pub fn handle_connection(edit connection: listener.Connection, accounts: Accounts) {
+  connection.mark_idle()  // A shutdown doesn't wait for a connection that is between requests.
+  line = connection.read_line(max_line_size)
+  name = accounts.identify(connection.socket, requests.parse_login(line)) catch refusal {
+    return connection.send(error_line(refusal))
+  }
+
+  connection.send("OK office {name}\n")
+  connection.idle_timeout = forever  // A client may only listen. TCP keepalive drops a dead one.
+  serve(edit connection)
+}
+
+fn serve(edit connection: listener.Connection) {
+  loop {
+    connection.mark_idle()
+    line = connection.read_line(max_line_size)
+    reply = commands.run_for_office(line) catch refusal {
+      connection.send(error_line(refusal))
+
+      // The client has to sign in again to learn what happened.
+      if refusal is :unconfirmed { return }
+      continue
+    }
+
+    connection.send("{reply}\n")
+  }
+}
+
+fn error_line(refusal: Refusal) -> Text { "ERR {refusal.name} {refusal.explanation}\n" }
+
+// The listener calls this when a connection ends, unless handle_connection returned normally.
+pub fn send_goodbye(socket: net.Conn, reason: listener.EndReason) {
+  match reason {
+    :full => _ = Net.write(socket, "BYE full the server has no room for another connection\n")
+    :draining => _ = Net.write(socket, "BYE stopping the server is shutting down\n")
+    :too_long => _ = Net.write(socket, "BYE too_long a line is at most {max_line_size} bytes\n")
+    :idle | :stopped(_) | :closed | :aborted => {}
+  }
+}
