@@ -1,25 +1,36 @@
 // Carries out a client's request, and returns the reply. A change is on disk before it's confirmed.
 import error
 import server/rules
+import ./names { Name }
+import ./presence { Presence }
 import ./refusal { Refusal }
-import ./requests
+import ./requests { OfficeRequest }
 import ./roster
+import ./sign_in { Client }
 import ./state { database, State }
 
-pub fn run_for_office(line: [u8]) -> Text {
-  match requests.parse_for_office(line) {
+pub fn run(client: Client, line: [u8]) -> Text {
+  match (client, requests.parse(line)) {
+    (:office, request) => run_for_office(request)
+    (:substitute(_), _) => fail Refusal.office_only
+  }
+}
+
+fn run_for_office(request: OfficeRequest) -> Text {
+  match request {
     :enroll(name, substitute) => save((state, _) => roster.enroll(edit state, name, substitute))
-    :list_roster => return list_roster(database.state())
+    :list_roster => return list_roster(database.state(), Presence.online())
   }
 
   "OK"
 }
 
-fn list_roster(state: State) -> Text {
+fn list_roster(state: State, online: Set<Name>) -> Text {
   substitutes = roster.ranked(state)
   var reply = "OK {substitutes.size}"
   for (name, substitute) in substitutes {
-    reply.add("\n{name} {substitute.rank}")
+    status = if online.has(name) { "online" } else { "offline" }
+    reply.add("\n{name} {substitute.rank} {status}")
     for subject in substitute.subjects { reply.add(" {subject}") }
   }
 

@@ -7,6 +7,7 @@ import system
 import tasks
 import server/listener
 import server/saved_state
+import ./presence { Presence }
 import ./sign_in { Accounts }
 import ./state { database }
 import ./talk
@@ -34,7 +35,7 @@ fn main() {
   options = cli.read<Options>("cascade")
   accounts = sign_in.read_accounts()
   data: Path = options.data?.path() else "data"
-  with saved_state.Store = database.open_in(data) {
+  with saved_state.Store = database.open_in(data), Presence = presence.new() {
     database.upkeep().run(() => serve(options, accounts))
   }
 }

@@ -1,6 +1,8 @@
 // These tests run the real main on a simulated network, disk and clock, so a wait takes no time and
 // a race can be repeated. Each begins on 2027-03-01, just after 09:00 UTC.
-import server/scenarios { checkpoint, power_loss, send_sigterm, set_disk_fault, start, write_bytes }
+import server/scenarios {
+  checkpoint, close, power_loss, send_sigterm, set_disk_fault, start, wait, write_bytes,
+}
 
 with scenarios
 
@@ -11,7 +13,12 @@ fn tokens(names: [Str]) -> Text { names.map(name => "{name}:{token_of(name)}").j
 fn with_server(scene: fn()) {
   scenarios.run(
     main,
-    settings: ["--listen", "127.0.0.1:8090", "OFFICE_TOKENS={tokens(["office", "head"])}"],
+    settings: [
+      "--listen",
+      "127.0.0.1:8090",
+      "OFFICE_TOKENS={tokens(["office", "head"])}",
+      "SUB_TOKENS={tokens(["ann", "bo", "cy", "di"])}",
+    ],
     scene,
   )
 }
@@ -43,7 +50,7 @@ test "a connection that doesn't begin with a valid token is closed, and nothing 
     expect reply.bytes() == expected
     expect reply.is_closed()
 
-    expect log_in("office") == ["OK office office"]
+    expect log_in("office") == ["OK office"]
     expect send("office", "ROSTER") == ["OK 0"]
   })
 }
@@ -65,6 +72,40 @@ test "a shutdown doesn't wait for an idle client" {
   })
 }
 
+test "the server doesn't start with a token that has two roles, or a name it couldn't send" {
+  with_server(() => {
+    send_sigterm()
+    since = checkpoint()
+    start([each("SUB_TOKENS=ann:{token_of("office")}", "SUB_TOKENS={tokens(["Ann"])}")])
+    expect since.exit_codes() == [2]
+  })
+}
+
+test "a substitute is online until their last connection ends, and may have 16" {
+  with_server(() => {
+    _ = log_in("office")
+    _ = send("office", "ENROLL ann 1 math")
+    login = "LOGIN {token_of("ann")}"
+    for i in 0..16 { expect send("device-{i}", login) == ["OK substitute ann"] }
+    expect refusal("one more", login) == "too_many"
+
+    for i in 0..16 {
+      expect send("office", "ROSTER") == ["OK 1", "ann 1 online math"]
+      close("device-{i}")
+      wait(1s)
+    }
+
+    expect send("office", "ROSTER") == ["OK 1", "ann 1 offline math"]
+  })
+}
+
+test "a substitute can't act for the office" {
+  with_server(() => {
+    _ = log_in("ann")
+    for line in ["ENROLL ann 1 math", "ROSTER"] { expect refusal("ann", line) == "office_only" }
+  })
+}
+
 // ## The roster
 
 test "the roster is in order of rank and then name, and survives a power failure" {
@@ -77,7 +118,8 @@ test "the roster is in order of rank and then name, and survives a power failure
     power_loss()
     start([])
     _ = log_in("head")
-    expect send("head", "ROSTER") == ["OK 3", "cy 1", "ann 2 math", "bo 2 math art"]
+    expect send("head", "ROSTER")
+      == ["OK 3", "cy 1 offline", "ann 2 offline math", "bo 2 offline math art"]
   })
 }
 

@@ -3,6 +3,8 @@ pub table Refusal | explanation: Str {
   unknown         | "that isn't a command"
   sign_in         | "sign in first, with LOGIN and your token"
   bad_token       | "that token isn't valid"
+  too_many        | "you have too many connections open"
+  office_only     | "only the office can do that"
   try_later       | "nothing was changed, so try again later"
   unconfirmed     | "that may or may not have been saved, so sign in again to see"
   usage           | "that command takes other arguments"

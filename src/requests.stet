@@ -11,7 +11,7 @@ pub fn parse_login(line: [u8]) -> Text {
   token
 }
 
-pub fn parse_for_office(line: [u8]) -> OfficeRequest {
+pub fn parse(line: [u8]) -> OfficeRequest {
   words = words_of(line)
   match words[..] {
     ["ENROLL", name, rank, ..] => {

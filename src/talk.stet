@@ -3,9 +3,10 @@ import net
 import tasks
 import server/listener
 import ./commands
+import ./presence { Presence }
 import ./refusal { Refusal }
 import ./requests
-import ./sign_in { Accounts }
+import ./sign_in { Accounts, Client }
 
 const max_line_size = 1_024
 
@@ -19,20 +20,29 @@ pub const options: listener.Options = listener.Options {
 pub fn handle_connection(edit connection: listener.Connection, accounts: Accounts) {
   connection.mark_idle()  // A shutdown doesn't wait for a connection that is between requests.
   line = connection.read_line(max_line_size)
-  name = accounts.identify(connection.socket, requests.parse_login(line)) catch refusal {
+  client = accounts.identify(connection.socket, requests.parse_login(line)) catch refusal {
     return connection.send(error_line(refusal))
   }
 
-  connection.send("OK office {name}\n")
   connection.idle_timeout = forever  // A client may only listen. TCP keepalive drops a dead one.
-  serve(edit connection)
+  match client {
+    :office => {
+      connection.send("OK office\n")
+      serve(edit connection, client)
+    }
+    :substitute(name) => {
+      _visit = Presence.join(name) else return connection.send(error_line(:too_many))
+      connection.send("OK substitute {name}\n")
+      serve(edit connection, client)
+    }
+  }
 }
 
-fn serve(edit connection: listener.Connection) {
+fn serve(edit connection: listener.Connection, client: Client) {
   loop {
     connection.mark_idle()
     line = connection.read_line(max_line_size)
-    reply = commands.run_for_office(line) catch refusal {
+    reply = commands.run(client, line) catch refusal {
       connection.send(error_line(refusal))
 
       // The client has to sign in again to learn what happened.
