@@ -1,6 +1,7 @@
 // Carries out a client's request, and returns the reply. A change is on disk before it's confirmed.
 import error
 import server/rules
+import ./cascade
 import ./names { Name }
 import ./presence { Presence }
 import ./refusal { Refusal }
@@ -20,6 +21,7 @@ fn run_for_office(request: OfficeRequest) -> Text {
   match request {
     :enroll(name, substitute) => save((state, _) => roster.enroll(edit state, name, substitute))
     :list_roster => return list_roster(database.state(), Presence.online())
+    :post(job) => return "OK {save((state, now) => cascade.post(edit state, job, now))}"
   }
 
   "OK"

@@ -1,10 +1,13 @@
 // These tests run the real main on a simulated network, disk and clock, so a wait takes no time and
 // a race can be repeated. Each begins on 2027-03-01, just after 09:00 UTC.
+import tasks
 import server/scenarios {
-  checkpoint, close, power_loss, send_sigterm, set_disk_fault, start, wait, write_bytes,
+  Reply, checkpoint, close, power_loss, send_sigterm, set_disk_fault, start, wait, write_bytes,
 }
 
 with scenarios
+
+const smith = "smith math 2027-03-01 10:00 15:00"
 
 fn token_of(name: Str) -> Text { "token-0123456789-{name}" }
 
@@ -25,7 +28,14 @@ fn with_server(scene: fn()) {
 
 // Sends a line on the named connection, which stays open, and returns the lines that arrive.
 fn send(connection: Str, line: Str) -> List<Text> {
-  write_bytes(connection, "{line}\n", 1s).bytes().utf8_lossy().lines().map(it => copy it)
+  lines_of(write_bytes(connection, "{line}\n", 1s))
+}
+
+// Returns the lines that have arrived on a connection, or that do within 200 ms.
+fn receive(connection: Str) -> List<Text> { lines_of(write_bytes(connection, "", 200ms)) }
+
+fn lines_of(reply: Reply) -> List<Text> {
+  reply.bytes().utf8_lossy().lines().map(line => copy line)
 }
 
 // Signs in on a connection that's named after the person.
@@ -102,7 +112,9 @@ test "a substitute is online until their last connection ends, and may have 16" 
 test "a substitute can't act for the office" {
   with_server(() => {
     _ = log_in("ann")
-    for line in ["ENROLL ann 1 math", "ROSTER"] { expect refusal("ann", line) == "office_only" }
+    for line in ["ENROLL ann 1 math", "ROSTER", "POST {smith}"] {
+      expect refusal("ann", line) == "office_only"
+    }
   })
 }
 
@@ -134,6 +146,16 @@ test "a malformed request is told why, and the connection stays open" {
       ("ENROLL ann 1 math,art", "bad_name"),
       ("ENROLL ann 0 math", "bad_rank"),
       ("ENROLL ann 99999999999999999999 math", "bad_rank"),
+      ("POST smith math 2027-03-01", "usage"),
+      ("POST smith math 2027-02-29 08:00 15:00", "bad_date"),
+      ("POST smith math 2027-03-01 8:00 15:00", "bad_hours"),
+      ("POST smith math 2027-03-01 08:00:30 15:00", "bad_hours"),
+      ("POST smith math 2027-03-01 08:00 24:00", "bad_hours"),
+      ("POST smith math 2027-03-01 08:00 08:00", "bad_hours"),
+      ("POST smith math 2027-03-01 15:00 08:00", "bad_hours"),
+      ("POST smith math 2027-02-27 08:00 15:00", "past"),
+      ("POST smith math 2028-03-02 08:00 15:00", "too_far"),
+      ("POST smith math 9999-12-31 08:00 15:00", "too_far"),
     ] {
       expect refusal("office", line) == reason
     }
@@ -147,5 +169,26 @@ test "a change that can't be saved isn't confirmed" {
     expect refusal("office", "ENROLL ann 1 math") == "try_later"
     set_disk_fault(:ok)
     expect send("office", "ROSTER") == ["OK 0"]
+  })
+}
+
+// ## Posting
+
+test "everyone in the office hears of an absence" {
+  with_server(() => {
+    for name in ["office", "head"] { _ = log_in(name) }
+    expect send("office", "POST {smith}") == ["OK 1", "POSTED 1 {smith}"]
+    expect receive("head") == ["POSTED 1 {smith}"]
+  })
+}
+
+test "when two people in the office post the same absence at once, one is refused" {
+  with_server(() => {
+    for name in ["office", "head"] { _ = log_in(name) }
+    heard =
+      simulate(only: [], () => tasks.map(["office", "head"], name => send(name, "POST {smith}")))
+    lines = heard.flat_map(it => copy it)
+    expect lines.count(line => line.starts_with("OK")) == 1
+    expect lines.count(line => line.starts_with("ERR duplicate")) == 1
   })
 }

@@ -1,9 +1,12 @@
 // Parses the lines that clients send. README.md lists the commands.
+import time
+import ./absences { Job }
 import ./names { Name, Subject }
 import ./refusal { Refusal }
+import ./shifts { Minute, Shift }
 import ./state { Rank, Substitute }
 
-pub type OfficeRequest = enroll(name: Name, substitute: Substitute) | list_roster
+pub type OfficeRequest = enroll(name: Name, substitute: Substitute) | list_roster | post(Job)
 
 // Returns the token from a connection's first line.
 pub fn parse_login(line: [u8]) -> Text {
@@ -19,7 +22,12 @@ pub fn parse(line: [u8]) -> OfficeRequest {
       :enroll(parse_name(name), Substitute { rank: parse_rank(rank), subjects })
     }
     ["ROSTER"] => :list_roster
-    ["ENROLL" | "ROSTER", ..] => fail Refusal.usage
+    ["POST", teacher, subject, date, start, end] => :post(Job {
+      teacher: parse_name(teacher),
+      subject: parse_subject(subject),
+      shift: parse_shift(date, start, end),
+    })
+    ["ENROLL" | "ROSTER" | "POST", ..] => fail Refusal.usage
     else => fail Refusal.unknown
   }
 }
@@ -33,4 +41,18 @@ fn parse_subject(word: Str) -> Subject { Subject.of(word) else fail Refusal.bad_
 fn parse_rank(word: Str) -> Rank {
   number = word.parse_digits(10) else fail Refusal.bad_rank
   Rank.of(number) else fail Refusal.bad_rank
+}
+
+fn parse_date(word: Str) -> time.Date { time.Date.parse(word) else fail Refusal.bad_date }
+
+fn parse_shift(date: Str, from: Str, until: Str) -> Shift {
+  (start, end) = (parse_minute(from), parse_minute(until))
+  if start >= end { fail Refusal.bad_hours }
+  Shift { date: parse_date(date), start, end }
+}
+
+fn parse_minute(word: Str) -> Minute {
+  if word.size != "HH:MM".size { fail Refusal.bad_hours }
+  clock = time.TimeOfDay.parse(word) else fail Refusal.bad_hours
+  Int(clock.hour) * 60 + clock.minute
 }

@@ -1,12 +1,14 @@
-// Handles one connection: it signs the client in, and then replies to each line.
+// Handles one connection: it signs the client in, and then replies to each line and sends notices.
 import net
 import tasks
 import server/listener
 import ./commands
+import ./notices { Feed }
 import ./presence { Presence }
 import ./refusal { Refusal }
 import ./requests
 import ./sign_in { Accounts, Client }
+import ./state { database }
 
 const max_line_size = 1_024
 
@@ -39,9 +41,16 @@ pub fn handle_connection(edit connection: listener.Connection, accounts: Account
 }
 
 fn serve(edit connection: listener.Connection, client: Client) {
+  var feed = Feed(database.state(), client)
   loop {
+    connection.send(feed.take_news(database.state()))
+    news = database.watch(state => feed.has_news(state)) catch e {
+      Log.line("can't watch for notices: {e}")
+      fail listener.EndReason.aborted
+    }
+
     connection.mark_idle()
-    line = connection.read_line(max_line_size)
+    line = connection.read_line_or(max_line_size, news.key, () => news.is_due()) else continue
     reply = commands.run(client, line) catch refusal {
       connection.send(error_line(refusal))
 

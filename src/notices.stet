@@ -1,0 +1,40 @@
+// The lines that a client is sent without asking. They're read from the saved history, so everyone
+// hears of events in the same order, and only once they're on disk. A slow client delays nobody.
+import ./absences { AbsenceId, Event, Job }
+import ./sign_in { Client }
+import ./state { Entry, EntryId, State }
+
+const max_batch_size = 500
+
+// One connection's place in the history.
+pub type Feed { client: Client, last_sent: EntryId }
+
+pub fn Feed.new(state: State, client: Client) -> Feed {
+  Feed { client, last_sent: state.history.size() }
+}
+
+fn Feed.unsent(self, state: State, limit: Int) -> List<(EntryId, Entry)> {
+  match @client {
+    :office => state.history.all().after(@last_sent).limit(limit).to_list()
+    :substitute(_) => []
+  }
+}
+
+pub fn Feed.has_news(self, state: State) -> Bool { not @unsent(state, 1).is_empty() }
+
+// Returns the next batch of lines, and moves past them.
+pub fn Feed.take_news(edit self, state: State) -> Text {
+  var lines = ""
+  for (entry_id, entry) in @unsent(state, max_batch_size) {
+    lines.add(office_line(entry.absence, state.absence(entry.absence).job, entry.event))
+    @last_sent = entry_id
+  }
+
+  lines
+}
+
+fn office_line(id: AbsenceId, job: Job, event: Event) -> Text {
+  match event {
+    :posted => "POSTED {id} {job.text()}\n"
+  }
+}
