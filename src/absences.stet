@@ -8,9 +8,48 @@ pub data Job { teacher: Name, subject: Subject, shift: Shift }
 
 pub fn Job.text(self) -> Text { "{@teacher} {@subject} {@shift.text()}" }
 
+pub data Offer { holder: Name, made: Moment, expires: Moment }
+
+// An offer also ends if the clock is set back to before it was made, so that it can't hold up the
+// list for hours.
+pub fn Offer.is_in_time(self, now: Moment) -> Bool { @made <= now < @expires }
+
+// There's room for one offer, so two people can't hold an absence at once.
 pub type Status =
-  | waiting  // It's about to be offered to someone.
+  | waiting  // It needs an offer, and may have to wait for someone to answer another one.
+  | offered(Offer)
+  | unfilled  // Nobody was left to ask.
 
 pub data Absence { job: Job, status: Status }
 
-pub type Event = | posted
+pub fn Absence.is_open(self) -> Bool { @status is :waiting | :offered(_) }
+
+// Returns who has this job's hours set aside for it.
+pub fn Absence.taker(self) -> Name? {
+  match @status {
+    :offered(offer) => offer.holder
+    :waiting | :unfilled => none
+  }
+}
+
+// Why an offer passed on from its holder.
+pub type PassReason = expired | disconnected | unqualified
+
+pub type Event = posted | offered(Offer) | passed(Name, PassReason) | unfilled
+
+pub fn Event.status_after(self) -> Status {
+  match self {
+    :posted | :passed(_, _) => :waiting
+    :offered(offer) => :offered(offer)
+    :unfilled => :unfilled
+  }
+}
+
+// Returns the substitute that this event is about.
+pub fn Event.substitute(self) -> Name? {
+  match self {
+    :offered(offer) => offer.holder
+    :passed(name, _) => name
+    :posted | :unfilled => none
+  }
+}

@@ -1,17 +1,19 @@
 // Takes each absence from its posting to its end. Nothing here waits or reads the clock.
-import ./absences { AbsenceId, Job }
+import ./absences { AbsenceId, Job, Offer, PassReason }
 import ./calendar
+import ./names { Name }
 import ./refusal { Refusal }
+import ./roster
 import ./state { State }
 
 const max_open_absences = 1_000
 
+// ## The office
+
 pub fn post(edit state: State, job: Job, now: Moment) -> AbsenceId {
   calendar.check_is_upcoming(job.shift.date, now)
   if is_posted(state, job) { fail Refusal.duplicate }
-  if state.absences.all_by(it => it.open).count() >= max_open_absences {
-    fail Refusal.too_many_open
-  }
+  if state.open_count() >= max_open_absences { fail Refusal.too_many_open }
 
   state.add_absence(job)
 }
@@ -20,5 +22,87 @@ pub fn post(edit state: State, job: Job, now: Moment) -> AbsenceId {
 // the office, or one who retries, from calling in two substitutes for one class.
 fn is_posted(state: State, job: Job) -> Bool {
   same_day = state.absences.all_with_key(it => it.teacher, (job.shift.date, job.teacher)).values()
-  same_day.any(other => other.job.shift.overlaps(job.shift))
+  same_day.any(other => other.status is not :unfilled and other.job.shift.overlaps(job.shift))
+}
+
+// ## Moving down the list
+
+// Ends each offer that can no longer be accepted, and then finds the next holder for each absence
+// that has none, oldest first.
+pub fn advance(edit state: State, online: Set<Name>, now: Moment, offer_time: Duration) {
+  open_ids = state.open_ids()
+  for id in open_ids { end_lapsed_offer(edit state, id, online, now) }
+
+  ranked = roster.ranked(state).map(((name, _)) => name).filter(name => online.has(name))
+  for id in open_ids { offer_to_next(edit state, id, ranked, now, offer_time) }
+}
+
+pub fn next_expiry(state: State) -> Moment? {
+  state.open_ids()
+    .filter_map(id => {
+      :offered(offer) = state.absence(id).status else return none
+      offer.expires
+    })
+    .min()
+}
+
+fn end_lapsed_offer(edit state: State, id: AbsenceId, online: Set<Name>, now: Moment) {
+  absence = state.absence(id)
+  :offered(offer) = absence.status else return
+  if lapse(state, absence.job, offer, now) is some(reason) {
+    state.record(id, :passed(offer.holder, reason))
+  } else if not online.has(offer.holder) {
+    state.record(id, :passed(offer.holder, :disconnected))
+  }
+}
+
+// Returns why an offer can no longer be accepted, or none if it can.
+fn lapse(state: State, job: Job, offer: Offer, now: Moment) -> PassReason? {
+  if not offer.is_in_time(now) { return :expired }
+  if not roster.is_qualified(state, offer.holder, job.subject) { return :unqualified }
+  none
+}
+
+fn offer_to_next(
+  edit state: State,
+  id: AbsenceId,
+  ranked: [Name],
+  now: Moment,
+  offer_time: Duration,
+) {
+  absence = state.absence(id)
+  if absence.status is not :waiting { return }
+
+  match choose(state, id, absence.job, ranked) {
+    :ask(holder) =>
+      state.record(id, :offered(Offer { holder, made: now, expires: now + offer_time }))
+    :wait => {}
+    :give_up => state.record(id, :unfilled)
+  }
+}
+
+type Choice = ask(Name) | wait | give_up
+
+fn choose(state: State, id: AbsenceId, job: Job, ranked: [Name]) -> Choice {
+  var is_anyone_left = false
+  for name in ranked {
+    match standing(state, id, job, name) {
+      :free => return :ask(name)
+      :deciding => is_anyone_left = true
+      :out => {}
+    }
+  }
+
+  if is_anyone_left { :wait } else { :give_up }
+}
+
+// Someone who is `deciding` holds an offer for the same hours, and may be free again after it.
+type Standing = free | deciding | out
+
+fn standing(state: State, id: AbsenceId, job: Job, name: Name) -> Standing {
+  if not roster.is_qualified(state, name, job.subject) { return :out }
+  if state.pass_reason(id, name) is not none { return :out }
+
+  same_day = state.absences.all_with_key(it => it.taker, (name, job.shift.date)).values()
+  if same_day.any(other => other.job.shift.overlaps(job.shift)) { :deciding } else { :free }
 }

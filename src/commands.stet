@@ -2,6 +2,7 @@
 import error
 import server/rules
 import ./cascade
+import ./dispatcher
 import ./names { Name }
 import ./presence { Presence }
 import ./refusal { Refusal }
@@ -43,11 +44,14 @@ fn list_roster(state: State, online: Set<Name>) -> Text {
 // on disk. If it fails, they're discarded.
 fn save<T: Copy + Owned>(apply: pure fn(edit State, Moment) -> T fails Refusal uses nothing) -> T
     fails Refusal {
-  database.change(
+  value = database.change(
     rules.no_caller(),
     (state, tx) => apply(edit state, tx.now),
   ) catch error.Error(e) {
     Log.line("can't save a change: {e}")
     fail if e.had_no_effect() { Refusal.try_later } else { Refusal.unconfirmed }
   }
+
+  dispatcher.wake()
+  value
 }

@@ -1,4 +1,4 @@
-// cascade --listen HOST:PORT [--data DIR]
+// cascade --listen HOST:PORT [--data DIR] [--offer-time DURATION]
 //
 // Offers each teacher's absence to one substitute at a time. README.md describes the protocol.
 import cli
@@ -7,14 +7,16 @@ import system
 import tasks
 import server/listener
 import server/saved_state
+import ./dispatcher
 import ./presence { Presence }
 import ./sign_in { Accounts }
 import ./state { database }
 import ./talk
 
 data Options is cli.Cli {
-  listen: net.Address,  // where clients connect
-  data: cli.File?,      // the folder for the saved data (data by default)
+  listen: net.Address,        // where clients connect
+  data: cli.File?,            // the folder for the saved data (data by default)
+  offer_time: Duration = 2m,  // how long each substitute has to answer
 }
 
 fn serve(options: Options, accounts: Accounts) {
@@ -26,6 +28,7 @@ fn serve(options: Options, accounts: Accounts) {
     port => Console.line("listening on {address.line_with_port(port)}"),
     connection => talk.handle_connection(edit connection, accounts),
     talk.send_goodbye,
+    background: () => dispatcher.run(options.offer_time),
   )
   if not has_listened { tasks.quit(1) }
 }
@@ -33,6 +36,10 @@ fn serve(options: Options, accounts: Accounts) {
 fn main() {
   system.private_file_modes()  // so that this machine's other users can't read what it saves
   options = cli.read<Options>("cascade")
+  if not (1s <= options.offer_time <= 24h) {
+    fail cli.invalid("cascade", "--offer-time has to be from 1s to 24h")
+  }
+
   accounts = sign_in.read_accounts()
   data: Path = options.data?.path() else "data"
   with saved_state.Store = database.open_in(data), Presence = presence.new() {

@@ -1,13 +1,16 @@
 // These tests run the real main on a simulated network, disk and clock, so a wait takes no time and
 // a race can be repeated. Each begins on 2027-03-01, just after 09:00 UTC.
 import tasks
+import time
 import server/scenarios {
-  Reply, checkpoint, close, power_loss, send_sigterm, set_disk_fault, start, wait, write_bytes,
+  Reply, checkpoint, close, move_clock, power_loss, send_sigterm, set_disk_fault, start, wait,
+  write_bytes, write_bytes_until,
 }
 
 with scenarios
 
 const smith = "smith math 2027-03-01 10:00 15:00"
+const jones = "jones math 2027-03-01 11:00 16:00"  // This overlaps smith's.
 
 fn token_of(name: Str) -> Text { "token-0123456789-{name}" }
 
@@ -35,11 +38,25 @@ fn send(connection: Str, line: Str) -> List<Text> {
 fn receive(connection: Str) -> List<Text> { lines_of(write_bytes(connection, "", 200ms)) }
 
 fn lines_of(reply: Reply) -> List<Text> {
-  reply.bytes().utf8_lossy().lines().map(line => copy line)
+  reply.bytes().utf8_lossy().lines().map(line => without_deadline(line))
+}
+
+// An offer's deadline depends on just when it was made, so it has tests of its own.
+fn without_deadline(line: Str) -> Text {
+  if line.starts_with("OFFER ") { line.cut_last(' ').0 } else { line }
 }
 
 // Signs in on a connection that's named after the person.
 fn log_in(name: Str) -> List<Text> { send(name, "LOGIN {token_of(name)}") }
+
+// Signs in the office and these substitutes, who teach math and are ranked in this order.
+fn gather(substitutes: [Str]) {
+  _ = log_in("office")
+  for index, name in substitutes {
+    expect send("office", "ENROLL {name} {index + 1} math") == ["OK"]
+    expect log_in(name) == ["OK substitute {name}"]
+  }
+}
 
 // Sends a request that should be refused, and returns the word that says why.
 fn refusal(connection: Str, line: Str) -> Text {
@@ -177,18 +194,100 @@ test "a change that can't be saved isn't confirmed" {
 test "everyone in the office hears of an absence" {
   with_server(() => {
     for name in ["office", "head"] { _ = log_in(name) }
-    expect send("office", "POST {smith}") == ["OK 1", "POSTED 1 {smith}"]
-    expect receive("head") == ["POSTED 1 {smith}"]
+    expect send("office", "POST {smith}")
+      == ["OK 1", "POSTED 1 {smith}", "UNFILLED 1 nobody is left"]
+    expect receive("head") == ["POSTED 1 {smith}", "UNFILLED 1 nobody is left"]
   })
 }
 
 test "when two people in the office post the same absence at once, one is refused" {
   with_server(() => {
-    for name in ["office", "head"] { _ = log_in(name) }
+    gather(["ann"])
+    _ = log_in("head")
     heard =
       simulate(only: [], () => tasks.map(["office", "head"], name => send(name, "POST {smith}")))
     lines = heard.flat_map(it => copy it)
     expect lines.count(line => line.starts_with("OK")) == 1
     expect lines.count(line => line.starts_with("ERR duplicate")) == 1
+  })
+}
+
+// ## Moving down the list
+
+test "an offer passes on when its time runs out or its holder disconnects, until nobody is left" {
+  with_server(() => {
+    gather(["cy", "ann", "bo"])
+    expect send("office", "POST {smith}") == ["OK 1", "POSTED 1 {smith}", "OFFERED 1 cy"]
+    expect receive("cy") == ["OFFER 1 {smith}"]
+    wait(118s)
+    for name in ["office", "cy", "ann", "bo"] { expect receive(name) == [] }
+
+    wait(1s)
+    expect receive("cy") == ["ENDED 1 expired"]
+    expect receive("ann") == ["OFFER 1 {smith}"]
+    expect receive("bo") == []
+
+    close("ann")
+    expect receive("bo") == ["OFFER 1 {smith}"]
+    wait(2m)
+    expect receive("office") == [
+      "PASSED 1 cy expired",
+      "OFFERED 1 ann",
+      "PASSED 1 ann disconnected",
+      "OFFERED 1 bo",
+      "PASSED 1 bo expired",
+      "UNFILLED 1 nobody is left",
+    ]
+  })
+}
+
+test "an offer ends at the time that it gives" {
+  with_server(() => {
+    gather(["ann"])
+    posted_at = Clock.now()
+    _ = send("office", "POST {smith}")
+    offer = write_bytes("ann", "", 1s).bytes().trim_end()
+    expires = time.parse(offer.cut_last(' ').1 else "") else panic("no deadline")
+    expect 2m - 1ms <= expires - posted_at <= 2m + 100ms
+
+    _ = write_bytes_until("ann", "", 3m, reply => reply.contains("ENDED"))
+    expect 0s <= Clock.now() - expires <= 200ms
+  })
+}
+
+test "someone who isn't qualified, enrolled or connected is skipped" {
+  with_server(() => {
+    gather([])
+    for entry in ["ann 1 art", "bo 2 math", "cy 3 art math"] {
+      _ = send("office", "ENROLL {entry}")
+    }
+
+    for name in ["ann", "cy", "di"] { _ = log_in(name) }
+    expect send("office", "POST {smith}").last() == "OFFERED 1 cy"
+
+    // The list is ranked again at each step, so it has whoever has connected by then.
+    _ = log_in("bo")
+    expect send("office", "ENROLL cy 3 art") == ["OK", "PASSED 1 cy unqualified", "OFFERED 1 bo"]
+    for name in ["ann", "di"] { expect receive(name) == [] }
+  })
+}
+
+test "an absence waits for someone who holds another offer for the same hours" {
+  with_server(() => {
+    gather(["ann"])
+    _ = send("office", "POST {smith}")
+    expect send("office", "POST {jones}") == ["OK 2", "POSTED 2 {jones}"]
+    wait(2m)
+    expect receive("ann") == ["OFFER 1 {smith}", "ENDED 1 expired", "OFFER 2 {jones}"]
+  })
+}
+
+test "an offer ends if the clock jumps either way" {
+  with_server(() => {
+    gather(["ann"])
+    _ = send("office", "POST {smith}")
+    move_clock(each(-1h, 1h))
+    wait(2s)
+    expect receive("ann") == ["OFFER 1 {smith}", "ENDED 1 expired"]
   })
 }

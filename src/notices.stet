@@ -1,5 +1,6 @@
 // The lines that a client is sent without asking. They're read from the saved history, so everyone
 // hears of events in the same order, and only once they're on disk. A slow client delays nobody.
+import time
 import ./absences { AbsenceId, Event, Job }
 import ./sign_in { Client }
 import ./state { Entry, EntryId, State }
@@ -16,7 +17,8 @@ pub fn Feed.new(state: State, client: Client) -> Feed {
 fn Feed.unsent(self, state: State, limit: Int) -> List<(EntryId, Entry)> {
   match @client {
     :office => state.history.all().after(@last_sent).limit(limit).to_list()
-    :substitute(_) => []
+    :substitute(name) =>
+      state.history.all_with_key(it => it.substitute, name).after(@last_sent).limit(limit).to_list()
   }
 }
 
@@ -26,15 +28,33 @@ pub fn Feed.has_news(self, state: State) -> Bool { not @unsent(state, 1).is_empt
 pub fn Feed.take_news(edit self, state: State) -> Text {
   var lines = ""
   for (entry_id, entry) in @unsent(state, max_batch_size) {
-    lines.add(office_line(entry.absence, state.absence(entry.absence).job, entry.event))
+    lines.add(line_for(@client, entry.absence, state.absence(entry.absence).job, entry.event))
     @last_sent = entry_id
   }
 
   lines
 }
 
+fn line_for(client: Client, id: AbsenceId, job: Job, event: Event) -> Text {
+  match client {
+    :office => office_line(id, job, event)
+    :substitute(_) => substitute_line(id, job, event)
+  }
+}
+
 fn office_line(id: AbsenceId, job: Job, event: Event) -> Text {
   match event {
     :posted => "POSTED {id} {job.text()}\n"
+    :offered(offer) => "OFFERED {id} {offer.holder}\n"
+    :passed(name, reason) => "PASSED {id} {name} {reason.name}\n"
+    :unfilled => "UNFILLED {id} nobody is left\n"
+  }
+}
+
+fn substitute_line(id: AbsenceId, job: Job, event: Event) -> Text {
+  match event {
+    :offered(offer) => "OFFER {id} {job.text()} {time.format_ms(offer.expires)}\n"
+    :passed(_, reason) => "ENDED {id} {reason.name}\n"
+    :posted | :unfilled => panic("a substitute is only sent the events that are about them")
   }
 }

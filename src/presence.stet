@@ -2,6 +2,7 @@
 // end, even when nothing can be saved.
 must only panic explicitly
 
+import ./dispatcher
 import ./names { Name }
 
 // A person may be connected from several devices, and is online until the last one goes.
@@ -22,9 +23,13 @@ pub fn Connections.join(edit self, name: Name) -> Visit? {
   if @names.count((_, other) => other == name) >= max_connections_each { return none }
   @last_id = @last_id.checked_add(1) else panic("there can't be that many connections")
   @names[@last_id] = name
+  dispatcher.wake()
   Visit { id: @last_id }
 }
 
-pub fn Connections.leave(edit self, id: u64) { @names.swap_remove(id) }
+pub fn Connections.leave(edit self, id: u64) {
+  @names.swap_remove(id)
+  dispatcher.wake()
+}
 
 pub fn Connections.online(self) -> Set<Name> { Set.of(@names.values()) }

@@ -18,7 +18,7 @@ pub fn parse(line: [u8]) -> OfficeRequest {
   words = words_of(line)
   match words[..] {
     ["ENROLL", name, rank, ..] => {
-      subjects = words[3..].map(word => parse_subject(word))
+      subjects = Set.of(words[3..].map(word => parse_subject(word)))
       :enroll(parse_name(name), Substitute { rank: parse_rank(rank), subjects })
     }
     ["ROSTER"] => :list_roster

@@ -1,5 +1,5 @@
 // The substitutes: what each can teach, and the order in which they're asked.
-import ./names { Name }
+import ./names { Name, Subject }
 import ./refusal { Refusal }
 import ./state { State, Substitute }
 
@@ -18,4 +18,8 @@ pub fn enroll(edit state: State, name: Name, substitute: Substitute) {
 pub fn ranked(state: State) -> List<(Name, Substitute)> {
   // The table is in order of name, and the sort is stable.
   state.roster.all().to_list().sorted_by(((_, substitute)) => substitute.rank)
+}
+
+pub fn is_qualified(state: State, name: Name, subject: Subject) -> Bool {
+  state.roster.read(name, substitute => substitute.subjects.has(subject)) == true
 }

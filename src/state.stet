@@ -2,22 +2,25 @@
 import time
 import server/saved_state
 import server/store
-import ./absences { Absence, AbsenceId, Event, Job }
+import ./absences { Absence, AbsenceId, Event, Job, PassReason }
 import ./names { Name, Subject }
 
 // The lowest rank is asked first.
 pub type Rank = Int where 1 <= it <= 9999
-pub data Substitute { rank: Rank, subjects: List<Subject> }
+pub data Substitute { rank: Rank, subjects: Set<Subject> }
 
 pub data AbsenceIndexes {
   open: store.Index<AbsenceId>,  // those that still need a substitute, oldest first
   teacher: store.Index<(time.Date, Name)>,
+  taker: store.Index<(Name, time.Date)>,
 }
 
 pub AbsenceIndexes is store.Indexes<AbsenceId, Absence> {
   fn add_keys(edit self, id: AbsenceId, absence: Absence) {
-    @open.add(id)
-    @teacher.add((absence.job.shift.date, absence.job.teacher))
+    date = absence.job.shift.date
+    if absence.is_open() { @open.add(id) }
+    @teacher.add((date, absence.job.teacher))
+    if absence.taker() is some(name) { @taker.add((name, date)) }
   }
 }
 
@@ -25,13 +28,22 @@ pub AbsenceIndexes is store.Indexes<AbsenceId, Absence> {
 pub type EntryId = Int
 pub data Entry { absence: AbsenceId, event: Event }
 
+pub data EntryIndexes { substitute: store.Index<Name>, pass: store.Index<(AbsenceId, Name)> }
+
+pub EntryIndexes is store.Indexes<EntryId, Entry> {
+  fn add_keys(edit self, _id: EntryId, entry: Entry) {
+    if entry.event.substitute() is some(name) { @substitute.add(name) }
+    if entry.event is :passed(name, _) { @pass.add_unique((entry.absence, name)) }
+  }
+}
+
 pub type State {
   pub roster: store.Table<Name, Substitute> = store.Table(),
 
   // Only this module edits these two, so an absence can't change without an entry that tells of it.
   pub readonly absences: store.Table<AbsenceId, Absence, store.InMemory, AbsenceIndexes> =
     store.Table(),
-  pub readonly history: store.Table<EntryId, Entry> = store.Table(),
+  pub readonly history: store.Table<EntryId, Entry, store.InMemory, EntryIndexes> = store.Table(),
 }
 
 pub State is store.Tables
@@ -47,9 +59,25 @@ pub fn State.absence(self, id: AbsenceId) -> Absence {
   @absences.get(id) else panic("an absence is never removed")
 }
 
+pub fn State.open_ids(self) -> List<AbsenceId> { @absences.all_by(it => it.open).keys() }
+
+pub fn State.open_count(self) -> Size { @absences.all_by(it => it.open).count() }
+
+// Returns why this absence's offer passed on from someone, if it did.
+pub fn State.pass_reason(self, id: AbsenceId, name: Name) -> PassReason? {
+  (_, entry) = try @history.find(it => it.pass, (id, name))
+  :passed(_, reason) = entry.event else panic("only passes are in this index")
+  reason
+}
+
 pub fn State.add_absence(edit self, job: Job) -> AbsenceId {
   id = AbsenceId(@absences.size() + 1)
   @absences.insert(id, Absence { job, status: :waiting })
   @history.insert(@history.size() + 1, Entry { absence: id, event: :posted })
   id
+}
+
+pub fn State.record(edit self, id: AbsenceId, event: Event) {
+  @absences.put(id, Absence { job: @absence(id).job, status: event.status_after() })
+  @history.insert(@history.size() + 1, Entry { absence: id, event })
 }

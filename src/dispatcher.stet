@@ -1,0 +1,36 @@
+// The background task that moves the absences along. It's the only place where an offer is made,
+// and it works from the saved state and who is connected, so it can't miss an event.
+import tasks
+import server/rules
+import ./cascade
+import ./presence { Presence }
+import ./state { database }
+
+// It looks this often even if nothing wakes it, to retry a failed save or notice a clock change.
+const max_pause = 1s
+
+const something_changed = tasks.Notify.new()
+
+pub fn wake() { something_changed.wake_all() }
+
+pub fn run(offer_time: Duration) {
+  while not tasks.is_canceled() {
+    // The watch also notes a wake that comes during the step.
+    _ = something_changed.watch(changes => changes.wait(step(offer_time)))
+  }
+}
+
+// Returns how long to pause.
+fn step(offer_time: Duration) -> Duration {
+  if database.state().open_count() == 0 { return max_pause }
+
+  online = Presence.online()
+  database.change(rules.no_caller(), (state, tx) => {
+    cascade.advance(edit state, online, tx.now, offer_time)
+    expiry = cascade.next_expiry(state) else return max_pause
+    min(expiry - tx.now, max_pause)
+  }) catch e {
+    Log.line("can't move the offers along: {e}")
+    max_pause
+  }
+}
