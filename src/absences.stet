@@ -18,6 +18,7 @@ pub fn Offer.is_in_time(self, now: Moment) -> Bool { @made <= now < @expires }
 pub type Status =
   | waiting  // It needs an offer, and may have to wait for someone to answer another one.
   | offered(Offer)
+  | filled(Name)
   | unfilled  // Nobody was left to ask.
 
 pub data Absence { job: Job, status: Status }
@@ -28,19 +29,21 @@ pub fn Absence.is_open(self) -> Bool { @status is :waiting | :offered(_) }
 pub fn Absence.taker(self) -> Name? {
   match @status {
     :offered(offer) => offer.holder
+    :filled(name) => name
     :waiting | :unfilled => none
   }
 }
 
 // Why an offer passed on from its holder.
-pub type PassReason = expired | disconnected | unqualified
+pub type PassReason = declined | expired | disconnected | unqualified
 
-pub type Event = posted | offered(Offer) | passed(Name, PassReason) | unfilled
+pub type Event = posted | offered(Offer) | passed(Name, PassReason) | filled(Name) | unfilled
 
 pub fn Event.status_after(self) -> Status {
   match self {
     :posted | :passed(_, _) => :waiting
     :offered(offer) => :offered(offer)
+    :filled(name) => :filled(name)
     :unfilled => :unfilled
   }
 }
@@ -49,7 +52,7 @@ pub fn Event.status_after(self) -> Status {
 pub fn Event.substitute(self) -> Name? {
   match self {
     :offered(offer) => offer.holder
-    :passed(name, _) => name
+    :passed(name, _) | :filled(name) => name
     :posted | :unfilled => none
   }
 }

@@ -25,6 +25,40 @@ fn is_posted(state: State, job: Job) -> Bool {
   same_day.any(other => other.status is not :unfilled and other.job.shift.overlaps(job.shift))
 }
 
+// ## Answers
+
+pub fn accept(edit state: State, id: AbsenceId, name: Name, now: Moment) {
+  // Someone who missed the confirmation can ask again.
+  if state.absences.get(id)?.status == :filled(name) { return }
+
+  check_holds_offer(state, id, name, now)
+  state.record(id, :filled(name))
+}
+
+pub fn decline(edit state: State, id: AbsenceId, name: Name, now: Moment) {
+  check_holds_offer(state, id, name, now)
+  state.record(id, :passed(name, :declined))
+}
+
+// This checks the time itself, since the offer may have expired without yet having been passed on.
+fn check_holds_offer(state: State, id: AbsenceId, name: Name, now: Moment) {
+  absence = state.absences.get(id) else fail Refusal.not_offered
+  match absence.status {
+    :offered(offer) if offer.holder == name => {
+      if lapse(state, absence.job, offer, now) is some(reason) { fail refusal_for(reason) }
+    }
+    :filled(booked) if booked == name => fail Refusal.booked
+    else => fail refusal_for(state.pass_reason(id, name) else fail Refusal.not_offered)
+  }
+}
+
+table refusal_for(reason: PassReason) -> Refusal {
+  :declined     => :declined
+  :expired      => :expired
+  :disconnected => :disconnected
+  :unqualified  => :unqualified
+}
+
 // ## Moving down the list
 
 // Ends each offer that can no longer be accepted, and then finds the next holder for each absence
@@ -104,5 +138,7 @@ fn standing(state: State, id: AbsenceId, job: Job, name: Name) -> Standing {
   if state.pass_reason(id, name) is not none { return :out }
 
   same_day = state.absences.all_with_key(it => it.taker, (name, job.shift.date)).values()
-  if same_day.any(other => other.job.shift.overlaps(job.shift)) { :deciding } else { :free }
+  clashes = same_day.filter(other => other.job.shift.overlaps(job.shift))
+  if clashes.is_empty() { return :free }
+  if clashes.any(other => other.status is :filled(_)) { :out } else { :deciding }
 }

@@ -6,15 +6,17 @@ import ./dispatcher
 import ./names { Name }
 import ./presence { Presence }
 import ./refusal { Refusal }
-import ./requests { OfficeRequest }
+import ./requests { OfficeRequest, SubstituteRequest }
 import ./roster
 import ./sign_in { Client }
 import ./state { database, State }
 
 pub fn run(client: Client, line: [u8]) -> Text {
   match (client, requests.parse(line)) {
-    (:office, request) => run_for_office(request)
-    (:substitute(_), _) => fail Refusal.office_only
+    (:office, :office(request)) => run_for_office(request)
+    (:substitute(name), :substitute(request)) => run_for_substitute(name, request)
+    (:office, :substitute(_)) => fail Refusal.subs_only
+    (:substitute(_), :office(_)) => fail Refusal.office_only
   }
 }
 
@@ -24,6 +26,15 @@ fn run_for_office(request: OfficeRequest) -> Text {
     :list_roster => return list_roster(database.state(), Presence.online())
     :post(job) => return "OK {save((state, now) => cascade.post(edit state, job, now))}"
   }
+
+  "OK"
+}
+
+fn run_for_substitute(name: Name, request: SubstituteRequest) -> Text {
+  save((state, now) => match request {
+    :accept(id) => cascade.accept(edit state, id, name, now)
+    :decline(id) => cascade.decline(edit state, id, name, now)
+  })
 
   "OK"
 }

@@ -46,6 +46,11 @@ fn without_deadline(line: Str) -> Text {
   if line.starts_with("OFFER ") { line.cut_last(' ').0 } else { line }
 }
 
+fn receive_deadline(connection: Str) -> Moment {
+  offer = write_bytes(connection, "", 1s).bytes().trim_end()
+  time.parse(offer.cut_last(' ').1 else "") else panic("expected an offer")
+}
+
 // Signs in on a connection that's named after the person.
 fn log_in(name: Str) -> List<Text> { send(name, "LOGIN {token_of(name)}") }
 
@@ -159,6 +164,9 @@ test "a malformed request is told why, and the connection stays open" {
       ("", "unknown"),
       ("HELLO", "unknown"),
       ("ENROLL ann", "usage"),
+      ("ACCEPT", "usage"),
+      ("ACCEPT -1", "bad_id"),
+      ("ACCEPT 1", "subs_only"),
       ("ENROLL Ann 1 math", "bad_name"),
       ("ENROLL ann 1 math,art", "bad_name"),
       ("ENROLL ann 0 math", "bad_rank"),
@@ -246,8 +254,7 @@ test "an offer ends at the time that it gives" {
     gather(["ann"])
     posted_at = Clock.now()
     _ = send("office", "POST {smith}")
-    offer = write_bytes("ann", "", 1s).bytes().trim_end()
-    expires = time.parse(offer.cut_last(' ').1 else "") else panic("no deadline")
+    expires = receive_deadline("ann")
     expect 2m - 1ms <= expires - posted_at <= 2m + 100ms
 
     _ = write_bytes_until("ann", "", 3m, reply => reply.contains("ENDED"))
@@ -289,5 +296,97 @@ test "an offer ends if the clock jumps either way" {
     move_clock(each(-1h, 1h))
     wait(2s)
     expect receive("ann") == ["OFFER 1 {smith}", "ENDED 1 expired"]
+  })
+}
+
+// ## Answers
+
+test "a decline passes the offer on, and an acceptance books the job" {
+  with_server(() => {
+    gather(["ann", "bo", "cy"])
+    _ = send("office", "POST {smith}")
+    expect receive("ann") == ["OFFER 1 {smith}"]
+    for line in ["ACCEPT 1", "DECLINE 1", "ACCEPT 2"] {
+      expect refusal("bo", line) == "not_offered"
+    }
+
+    expect send("ann", "DECLINE 1") == ["OK", "ENDED 1 declined"]
+    expect refusal("ann", "ACCEPT 1") == "declined"
+    expect receive("bo") == ["OFFER 1 {smith}"]
+    expect send("bo", "ACCEPT 1") == ["OK", "BOOKED 1 {smith}"]
+    expect send("bo", "ACCEPT 1") == ["OK"]
+    expect refusal("bo", "DECLINE 1") == "booked"
+
+    // Neither the deadline nor a disconnection undoes a booking.
+    close("bo")
+    wait(5m)
+    expect receive("office") == ["PASSED 1 ann declined", "OFFERED 1 bo", "FILLED 1 bo"]
+    expect receive("cy") == []
+  })
+}
+
+test "a late answer is told why it's refused, and takes nothing from the next holder" {
+  with_server(() => {
+    gather(["ann", "bo"])
+    _ = send("office", "POST {smith}")
+    wait(2m)
+    for name in ["ann", "bo"] { _ = receive(name) }
+    expect send("ann", "ACCEPT 1") == ["ERR expired your time to answer ran out"]
+    expect refusal("ann", "DECLINE 1") == "expired"
+    expect send("bo", "ACCEPT 1") == ["OK", "BOOKED 1 {smith}"]
+    expect refusal("ann", "ACCEPT 1") == "expired"
+  })
+}
+
+test "reconnecting doesn't bring back an offer that has passed on" {
+  with_server(() => {
+    gather(["ann", "bo"])
+    _ = send("office", "POST {smith}")
+    close("ann")
+    expect receive("bo") == ["OFFER 1 {smith}"]
+    _ = log_in("ann")
+    expect refusal("ann", "ACCEPT 1") == "disconnected"
+  })
+}
+
+test "a booking rules out the jobs that overlap it, but not one that starts as it ends" {
+  with_server(() => {
+    gather(["ann"])
+    for job in [smith, jones, "lee math 2027-03-01 15:00 16:00"] {
+      _ = send("office", "POST {job}")
+    }
+
+    for id in [3, 1] { expect send("ann", "ACCEPT {id}").has("OK") }
+    expect receive("office") == ["FILLED 3 ann", "UNFILLED 2 nobody is left", "FILLED 1 ann"]
+  })
+}
+
+test "an acceptance that races its deadline either books the job or leaves it to the next" {
+  with_server(() => {
+    gather(["ann", "bo"])
+    _ = send("office", "POST {smith}")
+    wait(receive_deadline("ann") - Clock.now() + each(-2ms, -1ms, 0ms, 1ms))
+    is_accepted = simulate(only: [], () => send("ann", "ACCEPT 1")).has("OK")
+    if is_accepted {
+      expect receive("office") == ["FILLED 1 ann"]
+    } else {
+      expect receive("office") == ["PASSED 1 ann expired", "OFFERED 1 bo"]
+    }
+
+    expect send("bo", "ACCEPT 1").has("OK") != is_accepted
+  })
+}
+
+test "when overlapping absences are posted and grabbed at once, each person gets one" {
+  with_server(() => {
+    gather(["ann", "bo"])
+    _ = log_in("head")
+    simulate(only: [], () => {
+      _ = tasks.all(() => send("office", "POST {smith}"), () => send("head", "POST {jones}"))
+      heard = tasks.map(["ann", "bo"], name => send(name, "ACCEPT 1\nACCEPT 2"))
+      booked = heard.map(lines => lines.filter(line => line.starts_with("BOOKED")))
+      expect booked.map(lines => lines.map(line => line.first_bytes(8)))
+        == [["BOOKED 1"], ["BOOKED 2"]]
+    })
   })
 }

@@ -47,6 +47,7 @@ fn office_line(id: AbsenceId, job: Job, event: Event) -> Text {
     :posted => "POSTED {id} {job.text()}\n"
     :offered(offer) => "OFFERED {id} {offer.holder}\n"
     :passed(name, reason) => "PASSED {id} {name} {reason.name}\n"
+    :filled(name) => "FILLED {id} {name}\n"
     :unfilled => "UNFILLED {id} nobody is left\n"
   }
 }
@@ -55,6 +56,7 @@ fn substitute_line(id: AbsenceId, job: Job, event: Event) -> Text {
   match event {
     :offered(offer) => "OFFER {id} {job.text()} {time.format_ms(offer.expires)}\n"
     :passed(_, reason) => "ENDED {id} {reason.name}\n"
+    :filled(_) => "BOOKED {id} {job.text()}\n"
     :posted | :unfilled => panic("a substitute is only sent the events that are about them")
   }
 }

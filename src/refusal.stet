@@ -5,6 +5,7 @@ pub table Refusal | explanation: Str {
   bad_token       | "that token isn't valid"
   too_many        | "you have too many connections open"
   office_only     | "only the office can do that"
+  subs_only       | "only a substitute can do that"
   try_later       | "nothing was changed, so try again later"
   unconfirmed     | "that may or may not have been saved, so sign in again to see"
   usage           | "that command takes other arguments"
@@ -17,4 +18,11 @@ pub table Refusal | explanation: Str {
   too_far         | "that date is more than a year away"
   duplicate       | "that teacher already has an absence in those hours"
   too_many_open   | "too many absences are being filled, so try again when some have ended"
+  bad_id          | "an absence's id is a number"
+  not_offered     | "that job hasn't been offered to you"
+  expired         | "your time to answer ran out"
+  declined        | "you declined that offer"
+  disconnected    | "the offer passed on when you disconnected"
+  unqualified     | "you're no longer listed as qualified for that subject"
+  booked          | "you're booked for that, and only the office can cancel it"
 }

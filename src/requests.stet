@@ -1,11 +1,13 @@
 // Parses the lines that clients send. README.md lists the commands.
 import time
-import ./absences { Job }
+import ./absences { AbsenceId, Job }
 import ./names { Name, Subject }
 import ./refusal { Refusal }
 import ./shifts { Minute, Shift }
 import ./state { Rank, Substitute }
 
+pub type Request = office(OfficeRequest) | substitute(SubstituteRequest)
+pub type SubstituteRequest = accept(AbsenceId) | decline(AbsenceId)
 pub type OfficeRequest = enroll(name: Name, substitute: Substitute) | list_roster | post(Job)
 
 // Returns the token from a connection's first line.
@@ -14,20 +16,21 @@ pub fn parse_login(line: [u8]) -> Text {
   token
 }
 
-pub fn parse(line: [u8]) -> OfficeRequest {
+pub fn parse(line: [u8]) -> Request {
   words = words_of(line)
   match words[..] {
     ["ENROLL", name, rank, ..] => {
       subjects = Set.of(words[3..].map(word => parse_subject(word)))
-      :enroll(parse_name(name), Substitute { rank: parse_rank(rank), subjects })
+      :office(:enroll(parse_name(name), Substitute { rank: parse_rank(rank), subjects }))
     }
-    ["ROSTER"] => :list_roster
-    ["POST", teacher, subject, date, start, end] => :post(Job {
-      teacher: parse_name(teacher),
-      subject: parse_subject(subject),
-      shift: parse_shift(date, start, end),
-    })
-    ["ENROLL" | "ROSTER" | "POST", ..] => fail Refusal.usage
+    ["ROSTER"] => :office(:list_roster)
+    ["POST", teacher, subject, date, start, end] => {
+      shift = parse_shift(date, start, end)
+      :office(:post(Job { teacher: parse_name(teacher), subject: parse_subject(subject), shift }))
+    }
+    ["ACCEPT", id] => :substitute(:accept(parse_id(id)))
+    ["DECLINE", id] => :substitute(:decline(parse_id(id)))
+    ["ENROLL" | "ROSTER" | "POST" | "ACCEPT" | "DECLINE", ..] => fail Refusal.usage
     else => fail Refusal.unknown
   }
 }
@@ -42,6 +45,8 @@ fn parse_rank(word: Str) -> Rank {
   number = word.parse_digits(10) else fail Refusal.bad_rank
   Rank.of(number) else fail Refusal.bad_rank
 }
+
+fn parse_id(word: Str) -> AbsenceId { AbsenceId(word.parse_digits(10) else fail Refusal.bad_id) }
 
 fn parse_date(word: Str) -> time.Date { time.Date.parse(word) else fail Refusal.bad_date }
 
