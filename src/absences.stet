@@ -48,6 +48,16 @@ pub fn Event.status_after(self) -> Status {
   }
 }
 
+// Returns the event that brought an absence to this status, unless it's only waiting.
+pub fn Status.cause(self) -> Event? {
+  match self {
+    :waiting => none
+    :offered(offer) => :offered(offer)
+    :filled(name) => :filled(name)
+    :unfilled => :unfilled
+  }
+}
+
 // Returns the substitute that this event is about.
 pub fn Event.substitute(self) -> Name? {
   match self {

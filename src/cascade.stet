@@ -106,6 +106,7 @@ fn offer_to_next(
 ) {
   absence = state.absence(id)
   if absence.status is not :waiting { return }
+  if calendar.has_passed(absence.job.shift.date, now) { return state.record(id, :unfilled) }
 
   match choose(state, id, absence.job, ranked) {
     :ask(holder) =>

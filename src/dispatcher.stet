@@ -1,6 +1,7 @@
 // The background task that moves the absences along. It's the only place where an offer is made,
 // and it works from the saved state and who is connected, so it can't miss an event.
 import tasks
+import server/listener
 import server/rules
 import ./cascade
 import ./presence { Presence }
@@ -9,12 +10,18 @@ import ./state { database }
 // It looks this often even if nothing wakes it, to retry a failed save or notice a clock change.
 const max_pause = 1s
 
+const time_to_reconnect = 30s
+
 const something_changed = tasks.Notify.new()
 
 pub fn wake() { something_changed.wake_all() }
 
 pub fn run(offer_time: Duration) {
-  while not tasks.is_canceled() {
+  // Nobody is connected just after a restart, so every open absence would be given up on.
+  if database.state().open_count() > 0 { _ = tasks.sleep(time_to_reconnect) }
+
+  // A shutdown ends every connection, and that mustn't count against their offers.
+  while not tasks.is_canceled() and not listener.is_stopping() {
     // The watch also notes a wake that comes during the step.
     _ = something_changed.watch(changes => changes.wait(step(offer_time)))
   }

@@ -390,3 +390,108 @@ test "when overlapping absences are posted and grabbed at once, each person gets
     })
   })
 }
+
+// ## Reconnecting and restarting
+
+test "someone who signs in is told how the upcoming absences stand" {
+  with_server(() => {
+    gather(["ann"])
+    lee = "lee math 2027-03-09 08:00 15:00"
+    for job in [smith, jones, lee] { _ = send("office", "POST {job}") }
+    _ = send("ann", "ACCEPT 1")
+    expect send("phone", "LOGIN {token_of("ann")}")
+      == ["OK substitute ann", "BOOKED 1 {smith}", "OFFER 3 {lee}"]
+    expect log_in("bo") == ["OK substitute bo"]
+    expect log_in("head") == [
+      "OK office",
+      "POSTED 2 {jones}",
+      "UNFILLED 2 nobody is left",
+      "POSTED 1 {smith}",
+      "FILLED 1 ann",
+      "POSTED 3 {lee}",
+      "OFFERED 3 ann",
+    ]
+
+    // The offer is the person's, so it outlasts one of their connections.
+    close("ann")
+    expect send("phone", "ACCEPT 3") == ["OK", "BOOKED 3 {lee}"]
+    move_clock(48h)
+    expect log_in("ann") == ["OK substitute ann", "BOOKED 3 {lee}"]
+  })
+}
+
+test "after a restart, an offer's holder has time to reconnect, and then the list carries on" {
+  with_server(() => {
+    gather(["ann", "bo", "cy"])
+    for job in [smith, jones] { _ = send("office", "POST {job}") }
+    if each(true, false) { send_sigterm() } else { power_loss() }
+    for name in ["office", "ann", "bo", "cy"] { close(name) }
+
+    start([])
+    wait(20s)
+    expect log_in("ann") == ["OK substitute ann", "OFFER 1 {smith}"]
+    expect send("ann", "ACCEPT 1") == ["OK", "BOOKED 1 {smith}"]
+    expect log_in("cy") == ["OK substitute cy"]
+    wait(10s)
+    expect receive("cy") == ["OFFER 2 {jones}"]
+  })
+}
+
+test "an absence isn't offered again once its date has passed" {
+  with_server(() => {
+    gather(["ann", "bo"])
+    _ = send("office", "POST {smith}")
+    move_clock(48h)
+    wait(2s)
+    expect receive("office") == ["PASSED 1 ann expired", "UNFILLED 1 nobody is left"]
+  })
+}
+
+test "an offer passes on once a full disk has room again" {
+  with_server(() => {
+    gather(["ann", "bo"])
+    _ = send("office", "POST {smith}")
+    _ = receive("ann")
+    set_disk_fault(:full)
+    wait(2m)
+
+    // The offer is still saved as ann's, but its time has run out.
+    expect refusal("ann", "ACCEPT 1") == "expired"
+    expect receive("bo") == []
+    set_disk_fault(:ok)
+    wait(10s)
+    expect receive("bo") == ["OFFER 1 {smith}"]
+  })
+}
+
+// This runs many times, each with a different crash, power loss or disk fault inside `simulate`.
+test "whatever fails, a confirmed booking is kept, and the job goes to nobody else" {
+  with_server(() => {
+    gather(["ann", "bo"])
+    _ = send("office", "POST {smith}")
+    _ = receive("ann")
+    heard = simulate(() => send("ann", "ACCEPT 1"))
+    was_confirmed = heard.has("OK") or heard.has("BOOKED 1 {smith}")
+
+    for name in ["ann", "bo"] { close(name) }
+    is_booked = log_in("ann").has("BOOKED 1 {smith}")
+    expect is_booked or not was_confirmed
+    if is_booked {
+      _ = log_in("bo")
+      wait(3m)
+      expect refusal("bo", "ACCEPT 1") == "not_offered"
+    }
+  })
+}
+
+test "whatever fails, an absence that was confirmed reaches an end" {
+  with_server(() => {
+    gather(["ann"])
+    was_confirmed = simulate(() => send("office", "POST {smith}")).has("OK 1")
+    close("ann")
+    wait(40s)
+    standing = log_in("head")
+    has_ended = standing == ["OK office", "POSTED 1 {smith}", "UNFILLED 1 nobody is left"]
+    expect has_ended or (standing == ["OK office"] and not was_confirmed)
+  })
+}

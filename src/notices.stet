@@ -35,6 +35,26 @@ pub fn Feed.take_news(edit self, state: State) -> Text {
   lines
 }
 
+// Tells a client who has just signed in how things stand, for the absences from `first_date` on.
+pub fn catch_up<E>(state: State, client: Client, first_date: time.Date, send: fn(Str) fails E)
+    fails E {
+  match client {
+    :office => for row in state.absences.all_by(it => it.teacher).from(first_date) {
+      absence = row.value()
+      send(office_line(row.key(), absence.job, :posted))
+      if absence.status.cause() is some(event) { send(office_line(row.key(), absence.job, event)) }
+    }
+    :substitute(name) => for row in state.absences
+        .all_by(it => it.taker)
+        .under(name)
+        .from((name, first_date)) {
+      absence = row.value()
+      event = absence.status.cause() else panic("an absence that's waiting has no substitute")
+      send(substitute_line(row.key(), absence.job, event))
+    }
+  }
+}
+
 fn line_for(client: Client, id: AbsenceId, job: Job, event: Event) -> Text {
   match client {
     :office => office_line(id, job, event)

@@ -2,6 +2,7 @@
 import net
 import tasks
 import server/listener
+import ./calendar
 import ./commands
 import ./notices { Feed }
 import ./presence { Presence }
@@ -41,7 +42,7 @@ pub fn handle_connection(edit connection: listener.Connection, accounts: Account
 }
 
 fn serve(edit connection: listener.Connection, client: Client) {
-  var feed = Feed(database.state(), client)
+  var feed = catch_up(edit connection, client)
   loop {
     connection.send(feed.take_news(database.state()))
     news = database.watch(state => feed.has_news(state)) catch e {
@@ -61,6 +62,14 @@ fn serve(edit connection: listener.Connection, client: Client) {
 
     connection.send("{reply}\n")
   }
+}
+
+// The feed starts from the same State that the client is shown, so no event is missed or repeated.
+fn catch_up(edit connection: listener.Connection, client: Client) -> Feed {
+  state = database.state()
+  first_date = calendar.earliest_date(Clock.now())
+  notices.catch_up(state, client, first_date, line => connection.send(line))
+  Feed(state, client)
 }
 
 fn error_line(refusal: Refusal) -> Text { "ERR {refusal.name} {refusal.explanation}\n" }
