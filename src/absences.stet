@@ -35,7 +35,7 @@ pub fn Absence.taker(self) -> Name? {
 }
 
 // Why an offer passed on from its holder.
-pub type PassReason = declined | expired | disconnected | unqualified
+pub type PassReason = declined | expired | disconnected | unqualified | away
 
 pub type Event = posted | offered(Offer) | passed(Name, PassReason) | filled(Name) | unfilled
 

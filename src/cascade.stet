@@ -57,6 +57,7 @@ table refusal_for(reason: PassReason) -> Refusal {
   :expired      => :expired
   :disconnected => :disconnected
   :unqualified  => :unqualified
+  :away         => :away
 }
 
 // ## Moving down the list
@@ -94,6 +95,7 @@ fn end_lapsed_offer(edit state: State, id: AbsenceId, online: Set<Name>, now: Mo
 fn lapse(state: State, job: Job, offer: Offer, now: Moment) -> PassReason? {
   if not offer.is_in_time(now) { return :expired }
   if not roster.is_qualified(state, offer.holder, job.subject) { return :unqualified }
+  if roster.is_away(state, offer.holder, job.shift.date) { return :away }
   none
 }
 
@@ -136,10 +138,11 @@ type Standing = free | deciding | out
 
 fn standing(state: State, id: AbsenceId, job: Job, name: Name) -> Standing {
   if not roster.is_qualified(state, name, job.subject) { return :out }
+  if roster.is_away(state, name, job.shift.date) { return :out }
   if state.pass_reason(id, name) is not none { return :out }
 
-  same_day = state.absences.all_with_key(it => it.taker, (name, job.shift.date)).values()
-  clashes = same_day.filter(other => other.job.shift.overlaps(job.shift))
+  clashes =
+    state.taken_by(name, job.shift.date).filter(other => other.job.shift.overlaps(job.shift))
   if clashes.is_empty() { return :free }
   if clashes.any(other => other.status is :filled(_)) { :out } else { :deciding }
 }

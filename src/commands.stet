@@ -34,6 +34,8 @@ fn run_for_substitute(name: Name, request: SubstituteRequest) -> Text {
   save((state, now) => match request {
     :accept(id) => cascade.accept(edit state, id, name, now)
     :decline(id) => cascade.decline(edit state, id, name, now)
+    :away(date) => roster.mark_away(edit state, name, date, now)
+    :free(date) => roster.mark_free(edit state, name, date)
   })
 
   "OK"

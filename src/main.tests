@@ -391,6 +391,23 @@ test "when overlapping absences are posted and grabbed at once, each person gets
   })
 }
 
+// ## Days away
+
+test "someone who's away on a day is skipped, and gives up an offer for it" {
+  with_server(() => {
+    gather(["ann", "bo", "cy"])
+    for line in ["AWAY 2027-03-02", "AWAY 2027-03-01"] { expect send("ann", line) == ["OK"] }
+    expect send("office", "POST {smith}").last() == "OFFERED 1 bo"
+
+    expect send("ann", "FREE 2027-03-01") == ["OK"]
+    expect send("bo", "AWAY 2027-03-01") == ["OFFER 1 {smith}", "OK", "ENDED 1 away"]
+    expect refusal("bo", "ACCEPT 1") == "away"
+    expect send("ann", "ACCEPT 1") == ["OFFER 1 {smith}", "OK", "BOOKED 1 {smith}"]
+    expect refusal("ann", "AWAY 2027-03-01") == "booked"
+    expect refusal("ann", "AWAY 2030-03-01") == "too_far"
+  })
+}
+
 // ## Reconnecting and restarting
 
 test "someone who signs in is told how the upcoming absences stand" {

@@ -25,4 +25,5 @@ pub table Refusal | explanation: Str {
   disconnected    | "the offer passed on when you disconnected"
   unqualified     | "you're no longer listed as qualified for that subject"
   booked          | "you're booked for that, and only the office can cancel it"
+  away            | "you said that you're away that day"
 }

@@ -7,7 +7,13 @@ import ./shifts { Minute, Shift }
 import ./state { Rank, Substitute }
 
 pub type Request = office(OfficeRequest) | substitute(SubstituteRequest)
-pub type SubstituteRequest = accept(AbsenceId) | decline(AbsenceId)
+
+pub type SubstituteRequest =
+  | accept(AbsenceId)
+  | decline(AbsenceId)
+  | away(time.Date)
+  | free(time.Date)
+
 pub type OfficeRequest = enroll(name: Name, substitute: Substitute) | list_roster | post(Job)
 
 // Returns the token from a connection's first line.
@@ -30,7 +36,10 @@ pub fn parse(line: [u8]) -> Request {
     }
     ["ACCEPT", id] => :substitute(:accept(parse_id(id)))
     ["DECLINE", id] => :substitute(:decline(parse_id(id)))
-    ["ENROLL" | "ROSTER" | "POST" | "ACCEPT" | "DECLINE", ..] => fail Refusal.usage
+    ["AWAY", date] => :substitute(:away(parse_date(date)))
+    ["FREE", date] => :substitute(:free(parse_date(date)))
+    ["ENROLL" | "ROSTER" | "POST" | "ACCEPT" | "DECLINE" | "AWAY" | "FREE", ..] =>
+      fail Refusal.usage
     else => fail Refusal.unknown
   }
 }

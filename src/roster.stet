@@ -1,7 +1,9 @@
-// The substitutes: what each can teach, and the order in which they're asked.
+// The substitutes: what each can teach, when they're away, and the order in which they're asked.
+import time
+import ./calendar
 import ./names { Name, Subject }
 import ./refusal { Refusal }
-import ./state { State, Substitute }
+import ./state { DayAway, State, Substitute }
 
 const max_substitutes = 1_000
 
@@ -22,4 +24,18 @@ pub fn ranked(state: State) -> List<(Name, Substitute)> {
 
 pub fn is_qualified(state: State, name: Name, subject: Subject) -> Bool {
   state.roster.read(name, substitute => substitute.subjects.has(subject)) == true
+}
+
+pub fn mark_away(edit state: State, name: Name, date: time.Date, now: Moment) {
+  calendar.check_is_upcoming(date, now)
+  if state.taken_by(name, date).any(absence => absence.status is :filled(_)) { fail Refusal.booked }
+  state.days_away.put((name, date), DayAway {})
+}
+
+pub fn mark_free(edit state: State, name: Name, date: time.Date) {
+  state.days_away.remove((name, date))
+}
+
+pub fn is_away(state: State, name: Name, date: time.Date) -> Bool {
+  state.days_away.has((name, date))
 }

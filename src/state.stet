@@ -9,6 +9,8 @@ import ./names { Name, Subject }
 pub type Rank = Int where 1 <= it <= 9999
 pub data Substitute { rank: Rank, subjects: Set<Subject> }
 
+pub data DayAway {}
+
 pub data AbsenceIndexes {
   open: store.Index<AbsenceId>,  // those that still need a substitute, oldest first
   teacher: store.Index<(time.Date, Name)>,
@@ -39,6 +41,7 @@ pub EntryIndexes is store.Indexes<EntryId, Entry> {
 
 pub type State {
   pub roster: store.Table<Name, Substitute> = store.Table(),
+  pub days_away: store.Table<(Name, time.Date), DayAway> = store.Table(),
 
   // Only this module edits these two, so an absence can't change without an entry that tells of it.
   pub readonly absences: store.Table<AbsenceId, Absence, store.InMemory, AbsenceIndexes> =
@@ -62,6 +65,11 @@ pub fn State.absence(self, id: AbsenceId) -> Absence {
 pub fn State.open_ids(self) -> List<AbsenceId> { @absences.all_by(it => it.open).keys() }
 
 pub fn State.open_count(self) -> Size { @absences.all_by(it => it.open).count() }
+
+// Returns the jobs on a date that someone is booked for, or holds the offer for.
+pub fn State.taken_by(self, name: Name, date: time.Date) -> List<Absence> {
+  @absences.all_with_key(it => it.taker, (name, date)).values()
+}
 
 // Returns why this absence's offer passed on from someone, if it did.
 pub fn State.pass_reason(self, id: AbsenceId, name: Name) -> PassReason? {
