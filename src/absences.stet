@@ -20,24 +20,34 @@ pub type Status =
   | offered(Offer)
   | filled(Name)
   | unfilled  // Nobody was left to ask.
+  | canceled(taker: Name?)
 
 pub data Absence { job: Job, status: Status }
 
 pub fn Absence.is_open(self) -> Bool { @status is :waiting | :offered(_) }
+
+// Whether it's being filled, or has been.
+pub fn Absence.is_active(self) -> Bool { @is_open() or @status is :filled(_) }
 
 // Returns who has this job's hours set aside for it.
 pub fn Absence.taker(self) -> Name? {
   match @status {
     :offered(offer) => offer.holder
     :filled(name) => name
-    :waiting | :unfilled => none
+    :waiting | :unfilled | :canceled(_) => none
   }
 }
 
 // Why an offer passed on from its holder.
 pub type PassReason = declined | expired | disconnected | unqualified | away
 
-pub type Event = posted | offered(Offer) | passed(Name, PassReason) | filled(Name) | unfilled
+pub type Event =
+  | posted
+  | offered(Offer)
+  | passed(Name, PassReason)
+  | filled(Name)
+  | unfilled
+  | canceled(taker: Name?)
 
 pub fn Event.status_after(self) -> Status {
   match self {
@@ -45,6 +55,7 @@ pub fn Event.status_after(self) -> Status {
     :offered(offer) => :offered(offer)
     :filled(name) => :filled(name)
     :unfilled => :unfilled
+    :canceled(taker) => :canceled(taker)
   }
 }
 
@@ -55,6 +66,7 @@ pub fn Status.cause(self) -> Event? {
     :offered(offer) => :offered(offer)
     :filled(name) => :filled(name)
     :unfilled => :unfilled
+    :canceled(taker) => :canceled(taker)
   }
 }
 
@@ -63,6 +75,7 @@ pub fn Event.substitute(self) -> Name? {
   match self {
     :offered(offer) => offer.holder
     :passed(name, _) | :filled(name) => name
+    :canceled(taker) => taker
     :posted | :unfilled => none
   }
 }

@@ -22,7 +22,12 @@ pub fn post(edit state: State, job: Job, now: Moment) -> AbsenceId {
 // the office, or one who retries, from calling in two substitutes for one class.
 fn is_posted(state: State, job: Job) -> Bool {
   same_day = state.absences.all_with_key(it => it.teacher, (job.shift.date, job.teacher)).values()
-  same_day.any(other => other.status is not :unfilled and other.job.shift.overlaps(job.shift))
+  same_day.any(other => other.is_active() and other.job.shift.overlaps(job.shift))
+}
+
+pub fn cancel(edit state: State, id: AbsenceId) {
+  absence = state.absences.get(id) else fail Refusal.missing
+  if absence.status is not :canceled(_) { state.record(id, :canceled(absence.taker())) }
 }
 
 // ## Answers
@@ -48,6 +53,7 @@ fn check_holds_offer(state: State, id: AbsenceId, name: Name, now: Moment) {
       if lapse(state, absence.job, offer, now) is some(reason) { fail refusal_for(reason) }
     }
     :filled(booked) if booked == name => fail Refusal.booked
+    :canceled(taker) if taker == name => fail Refusal.canceled
     else => fail refusal_for(state.pass_reason(id, name) else fail Refusal.not_offered)
   }
 }

@@ -134,7 +134,7 @@ test "a substitute is online until their last connection ends, and may have 16" 
 test "a substitute can't act for the office" {
   with_server(() => {
     _ = log_in("ann")
-    for line in ["ENROLL ann 1 math", "ROSTER", "POST {smith}"] {
+    for line in ["ENROLL ann 1 math", "ROSTER", "POST {smith}", "CANCEL 1"] {
       expect refusal("ann", line) == "office_only"
     }
   })
@@ -405,6 +405,45 @@ test "someone who's away on a day is skipped, and gives up an offer for it" {
     expect send("ann", "ACCEPT 1") == ["OFFER 1 {smith}", "OK", "BOOKED 1 {smith}"]
     expect refusal("ann", "AWAY 2027-03-01") == "booked"
     expect refusal("ann", "AWAY 2030-03-01") == "too_far"
+  })
+}
+
+// ## Canceling
+
+test "canceling an absence withdraws its offer, and frees its holder for another" {
+  with_server(() => {
+    gather(["ann"])
+    for job in [smith, jones] { _ = send("office", "POST {job}") }
+    expect send("office", "CANCEL 1") == ["OK", "CANCELED 1", "OFFERED 2 ann"]
+    expect receive("ann") == ["OFFER 1 {smith}", "CANCELED 1 {smith}", "OFFER 2 {jones}"]
+    expect refusal("ann", "ACCEPT 1") == "canceled"
+    expect send("office", "CANCEL 1") == ["OK"]
+    expect refusal("office", "CANCEL 3") == "missing"
+    expect send("office", "POST {smith}").first() == "OK 3"
+  })
+}
+
+test "someone whose booking is canceled while they're offline is told when they sign in" {
+  with_server(() => {
+    gather(["ann"])
+    _ = send("office", "POST {smith}")
+    expect send("ann", "ACCEPT 1").has("OK")
+    close("ann")
+    _ = send("office", "CANCEL 1")
+    expect log_in("ann") == ["OK substitute ann", "CANCELED 1 {smith}"]
+  })
+}
+
+test "when an acceptance races a cancellation, the last word to its sender is that it's canceled" {
+  with_server(() => {
+    gather(["ann"])
+    _ = send("office", "POST {smith}")
+    (heard, _) = simulate(
+      only: [],
+      () => tasks.all(() => send("ann", "ACCEPT 1"), () => send("office", "CANCEL 1")),
+    )
+    notices = (heard + receive("ann")).filter(line => line != "OK" and not line.starts_with("ERR"))
+    expect notices.last() == "CANCELED 1 {smith}"
   })
 }
 

@@ -45,7 +45,7 @@ pub fn catch_up<E>(state: State, client: Client, first_date: time.Date, send: fn
       if absence.status.cause() is some(event) { send(office_line(row.key(), absence.job, event)) }
     }
     :substitute(name) => for row in state.absences
-        .all_by(it => it.taker)
+        .all_by(it => it.substitute)
         .under(name)
         .from((name, first_date)) {
       absence = row.value()
@@ -69,6 +69,7 @@ fn office_line(id: AbsenceId, job: Job, event: Event) -> Text {
     :passed(name, reason) => "PASSED {id} {name} {reason.name}\n"
     :filled(name) => "FILLED {id} {name}\n"
     :unfilled => "UNFILLED {id} nobody is left\n"
+    :canceled(_) => "CANCELED {id}\n"
   }
 }
 
@@ -77,6 +78,7 @@ fn substitute_line(id: AbsenceId, job: Job, event: Event) -> Text {
     :offered(offer) => "OFFER {id} {job.text()} {time.format_ms(offer.expires)}\n"
     :passed(_, reason) => "ENDED {id} {reason.name}\n"
     :filled(_) => "BOOKED {id} {job.text()}\n"
+    :canceled(_) => "CANCELED {id} {job.text()}\n"
     :posted | :unfilled => panic("a substitute is only sent the events that are about them")
   }
 }

@@ -26,4 +26,6 @@ pub table Refusal | explanation: Str {
   unqualified     | "you're no longer listed as qualified for that subject"
   booked          | "you're booked for that, and only the office can cancel it"
   away            | "you said that you're away that day"
+  missing         | "there's no such absence"
+  canceled        | "the office canceled that job"
 }

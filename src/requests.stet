@@ -14,7 +14,11 @@ pub type SubstituteRequest =
   | away(time.Date)
   | free(time.Date)
 
-pub type OfficeRequest = enroll(name: Name, substitute: Substitute) | list_roster | post(Job)
+pub type OfficeRequest =
+  | enroll(name: Name, substitute: Substitute)
+  | list_roster
+  | post(Job)
+  | cancel(AbsenceId)
 
 // Returns the token from a connection's first line.
 pub fn parse_login(line: [u8]) -> Text {
@@ -34,11 +38,12 @@ pub fn parse(line: [u8]) -> Request {
       shift = parse_shift(date, start, end)
       :office(:post(Job { teacher: parse_name(teacher), subject: parse_subject(subject), shift }))
     }
+    ["CANCEL", id] => :office(:cancel(parse_id(id)))
     ["ACCEPT", id] => :substitute(:accept(parse_id(id)))
     ["DECLINE", id] => :substitute(:decline(parse_id(id)))
     ["AWAY", date] => :substitute(:away(parse_date(date)))
     ["FREE", date] => :substitute(:free(parse_date(date)))
-    ["ENROLL" | "ROSTER" | "POST" | "ACCEPT" | "DECLINE" | "AWAY" | "FREE", ..] =>
+    ["ENROLL" | "ROSTER" | "POST" | "CANCEL" | "ACCEPT" | "DECLINE" | "AWAY" | "FREE", ..] =>
       fail Refusal.usage
     else => fail Refusal.unknown
   }

@@ -15,6 +15,7 @@ pub data AbsenceIndexes {
   open: store.Index<AbsenceId>,  // those that still need a substitute, oldest first
   teacher: store.Index<(time.Date, Name)>,
   taker: store.Index<(Name, time.Date)>,
+  substitute: store.Index<(Name, time.Date)>,  // the taker, even if the job was then canceled
 }
 
 pub AbsenceIndexes is store.Indexes<AbsenceId, Absence> {
@@ -23,6 +24,7 @@ pub AbsenceIndexes is store.Indexes<AbsenceId, Absence> {
     if absence.is_open() { @open.add(id) }
     @teacher.add((date, absence.job.teacher))
     if absence.taker() is some(name) { @taker.add((name, date)) }
+    if absence.status.cause()?.substitute() is some(name) { @substitute.add((name, date)) }
   }
 }
 
