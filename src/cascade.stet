@@ -71,6 +71,8 @@ table refusal_for(reason: PassReason) -> Refusal {
 // Ends each offer that can no longer be accepted, and then finds the next holder for each absence
 // that has none, oldest first.
 pub fn advance(edit state: State, online: Set<Name>, now: Moment, offer_time: Duration) {
+  claim if (old state).has_no_clash() { state.has_no_clash() }
+
   open_ids = state.open_ids()
   for id in open_ids { end_lapsed_offer(edit state, id, online, now) }
 
@@ -88,6 +90,8 @@ pub fn next_expiry(state: State) -> Moment? {
 }
 
 fn end_lapsed_offer(edit state: State, id: AbsenceId, online: Set<Name>, now: Moment) {
+  claim if (old state).has_no_clash() { state.has_no_clash() }
+
   absence = state.absence(id)
   :offered(offer) = absence.status else return
   if lapse(state, absence.job, offer, now) is some(reason) {
@@ -112,6 +116,8 @@ fn offer_to_next(
   now: Moment,
   offer_time: Duration,
 ) {
+  claim if (old state).has_no_clash() { state.has_no_clash() }
+
   absence = state.absence(id)
   if absence.status is not :waiting { return }
   if calendar.has_passed(absence.job.shift.date, now) { return state.record(id, :unfilled) }
@@ -127,6 +133,8 @@ fn offer_to_next(
 type Choice = ask(Name) | wait | give_up
 
 fn choose(state: State, id: AbsenceId, job: Job, ranked: [Name]) -> Choice {
+  claim if result is :ask(name) { state.is_free(name, job.shift) }
+
   var is_anyone_left = false
   for name in ranked {
     match standing(state, id, job, name) {
@@ -143,6 +151,8 @@ fn choose(state: State, id: AbsenceId, job: Job, ranked: [Name]) -> Choice {
 type Standing = free | deciding | out
 
 fn standing(state: State, id: AbsenceId, job: Job, name: Name) -> Standing {
+  claim if result is :free { state.is_free(name, job.shift) }
+
   if not roster.is_qualified(state, name, job.subject) { return :out }
   if roster.is_away(state, name, job.shift.date) { return :out }
   if state.pass_reason(id, name) is not none { return :out }

@@ -4,6 +4,7 @@ import server/saved_state
 import server/store
 import ./absences { Absence, AbsenceId, Event, Job, PassReason }
 import ./names { Name, Subject }
+import ./shifts { Shift }
 
 // The lowest rank is asked first.
 pub type Rank = Int where 1 <= it <= 9999
@@ -56,8 +57,99 @@ pub State is store.Tables
 pub const database = saved_state.Database<State>.new()
 
 pub State is saved_state.Stored {
-  fn rules(_before: State, _after: State, edit _tx: saved_state.Tx) {}
+  // These are proved of every change, including any that's added later. They're also checked as the
+  // server runs, and a change that broke one wouldn't be saved.
+  fn rules(before: State, after: State, edit tx: saved_state.Tx) {
+    in_turn = after.absences.all_changes(
+      before.absences,
+      (_, was, absence) => is_booked_in_turn(was, absence, tx.now),
+    )
+    kept_in_turn = tx.keeps_rule("only an offer's holder is booked, and only in time", in_turn)
+    proved require kept_in_turn
+
+    stands = after.absences.all_changes(
+      before.absences,
+      (_, was, absence) => does_booking_stand(was, absence),
+    )
+    kept_stands = tx.keeps_rule("a booking stands unless it's canceled", stands)
+    proved require kept_stands
+
+    suitable = after.absences.all_changes(
+      before.absences,
+      (_, _, absence) => after.is_taker_suitable(absence),
+    )
+    kept_suitable =
+      tx.keeps_rule("a job goes only to someone who's qualified and isn't away", suitable)
+    proved require kept_suitable
+
+    no_clash = after.absences.all_changes(
+      before.absences,
+      (id, was, absence) => after.adds_no_clash(id, was, absence),
+    )
+    tx.guard_rule("nobody is given jobs that overlap", no_clash)
+    if not tx.skips_proof {
+      proved require if before.has_no_clash() { after.has_no_clash() }
+    }
+  }
 }
+
+// Nobody has two jobs that overlap, counting both their bookings and the offers that they hold.
+pub spec fn State.has_no_clash(self) -> Bool {
+  every first: AbsenceId, second: AbsenceId {
+    if first != second and @absences.row(first) is some(a) and @absences.row(second) is some(b) {
+      a.taker() is none or a.taker() != b.taker() or not a.job.shift.overlaps(b.job.shift)
+    }
+  }
+}
+
+pub proof fn new_state_has_no_clash() { claim State {}.has_no_clash() }
+
+// Whether someone has neither a booking nor an offer in these hours.
+pub spec fn State.is_free(self, name: Name, shift: Shift) -> Bool {
+  every id: AbsenceId {
+    if @absences.row(id) is some(absence) and absence.taker() == name {
+      not absence.job.shift.overlaps(shift)
+    }
+  }
+}
+
+// ## The rules. Each is about one absence that a change has added, edited or removed.
+
+fn is_booked_in_turn(before: Absence?, after: Absence?, now: Moment) -> Bool {
+  some(:filled(name)) = after?.status else return true
+  before is some(was)
+    and was.job == after?.job
+    and was.status is :offered(offer)
+    and offer.holder == name
+    and now < offer.expires
+}
+
+fn does_booking_stand(before: Absence?, after: Absence?) -> Bool {
+  some(:filled(name)) = before?.status else return true
+  after?.status == :canceled(name)
+}
+
+fn State.is_taker_suitable(self, changed: Absence?) -> Bool {
+  absence = changed else return true
+  name = absence.taker() else return true
+  @roster.get(name) is some(substitute)
+    and substitute.subjects.has(absence.job.subject)
+    and not @days_away.has((name, absence.job.shift.date))
+}
+
+fn State.adds_no_clash(self, id: AbsenceId, before: Absence?, after: Absence?) -> Bool {
+  absence = after else return true
+  name = absence.taker() else return true
+  if before is some(was) and was.taker() == name and was.job == absence.job { return true }
+
+  shift = absence.job.shift
+  @absences
+    .all_with_key(it => it.taker, (name, shift.date))
+    .to_list()
+    .all(((other_id, other)) => other_id == id or not other.job.shift.overlaps(shift))
+}
+
+// ## Reading and recording
 
 // Looks up an id that came from the State, and not from a client.
 pub fn State.absence(self, id: AbsenceId) -> Absence {
@@ -70,6 +162,14 @@ pub fn State.open_count(self) -> Size { @absences.all_by(it => it.open).count() 
 
 // Returns the jobs on a date that someone is booked for, or holds the offer for.
 pub fn State.taken_by(self, name: Name, date: time.Date) -> List<Absence> {
+  claim every id: AbsenceId {
+    if @absences.row(id) is some(absence)
+        and absence.taker() == name
+        and absence.job.shift.date == date {
+      result.has(absence)
+    }
+  }
+
   @absences.all_with_key(it => it.taker, (name, date)).values()
 }
 
