@@ -8,6 +8,12 @@ import ./state { State }
 
 const max_open_absences = 1_000
 
+spec fn is_suitable(state: State, name: Name, job: Job) -> Bool {
+  state.roster.row(name) is some(substitute)
+    and substitute.subjects.has(job.subject)
+    and state.days_away.row((name, job.shift.date)) is none
+}
+
 // ## The office
 
 pub fn post(edit state: State, job: Job, now: Moment) -> AbsenceId {
@@ -33,6 +39,26 @@ pub fn cancel(edit state: State, id: AbsenceId) {
 // ## Answers
 
 pub fn accept(edit state: State, id: AbsenceId, name: Name, now: Moment) {
+  // It succeeds exactly for the holder who's in time and can still do the job, or for a repeat.
+  spec before = old state.absences.row(id)
+  claim succeeds
+    == (before is some(absence)
+      and (absence.status == :filled(name)
+        or (absence.status is :offered(offer)
+          and offer.holder == name
+          and offer.made <= now < offer.expires
+          and is_suitable(old state, name, absence.job))))
+  claim if succeeds { state.absences.row(id)?.status == :filled(name) }
+
+  // An answer that's late is told so, and one that's refused changes nothing.
+  claim if before?.status is some(:offered(offer))
+      and offer.holder == name
+      and now >= offer.expires {
+    fails Refusal.expired
+  }
+
+  claim if fails { identical(state, old state) }
+
   // Someone who missed the confirmation can ask again.
   if state.absences.get(id)?.status == :filled(name) { return }
 
@@ -134,6 +160,14 @@ type Choice = ask(Name) | wait | give_up
 
 fn choose(state: State, id: AbsenceId, job: Job, ranked: [Name]) -> Choice {
   claim if result is :ask(name) { state.is_free(name, job.shift) }
+
+  // It asks the first who's free, and gives up only if everyone is out.
+  claim match result {
+    :ask(name) => ranked.first_where(other => standing(state, id, job, other) is :free) == name
+    :wait => ranked.all(other => standing(state, id, job, other) is not :free)
+      and ranked.any(other => standing(state, id, job, other) is :deciding)
+    :give_up => ranked.all(other => standing(state, id, job, other) is :out)
+  }
 
   var is_anyone_left = false
   for name in ranked {
