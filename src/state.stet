@@ -56,6 +56,8 @@ pub State is store.Tables
 
 pub const database = saved_state.Database<State>.new()
 
+pub fn State.new() -> State { State {} }
+
 pub State is saved_state.Stored {
   // These are proved of every change, including any that's added later. They're also checked as the
   // server runs, and a change that broke one wouldn't be saved.

@@ -1,0 +1,230 @@
+// Compares the cascade with a plain model of README.md's rules, which uses none of its code.
+import sim
+import time
+import ./names { Subject }
+import ./shifts { Shift }
+import ./state { Substitute }
+
+// There are few of each, so that the steps often meet.
+const people: [Str] = ["ann", "bo", "cy"]
+const teachers: [Str] = ["smith", "jones", "lee", "wu"]
+const subjects: [Str] = ["math", "art"]
+const offer_seconds = 3
+
+// ## The model
+
+data ModelPerson {
+  rank: Int = 1,
+  subjects: List<Int> = [],
+  days_away: List<Int> = [],
+  is_online: Bool = true,
+}
+
+type Stage = waiting | offered | filled | unfilled | canceled
+
+data ModelJob {
+  teacher: Int,
+  subject: Int,
+  day: Int,
+  hours: List<Int>,  // each hour that it takes up
+  stage: Stage = :waiting,
+  person: Int? = none,
+  deadline: Int = 0,
+  passes: Map<Int, Text> = Map(),  // why it passed on from each person
+}
+
+type Model { people: List<ModelPerson>, jobs: List<ModelJob> = [], seconds: Int = 0 }
+
+fn clash(a: ModelJob, b: ModelJob) -> Bool {
+  a.day == b.day and a.hours.any(hour => b.hours.has(hour))
+}
+
+fn Model.post(edit self, job: ModelJob) -> Text {
+  is_repeat = @jobs.any(
+    other => other.teacher == job.teacher
+      and clash(other, job)
+      and other.stage is :waiting | :offered | :filled
+  )
+  if is_repeat { return "duplicate" }
+  @jobs.push(job)
+  "ok"
+}
+
+fn Model.why_offer_is_over(self, job: ModelJob, person: Int) -> Text? {
+  if @seconds >= job.deadline { return "expired" }
+  if not @people[person].subjects.has(job.subject) { return "unqualified" }
+  if @people[person].days_away.has(job.day) { "away" } else { none }
+}
+
+fn Model.pass_on(edit self, index: Int, person: Int, reason: Str) {
+  edit job = @jobs[index]
+  job.passes[person] = reason
+  job.stage = :waiting
+  job.person = none
+}
+
+fn Model.answer(edit self, index: Int, person: Int, is_yes: Bool) -> Text {
+  job = @jobs.get(index) else return "not_offered"
+  if job.person != person { return job.passes.get(person) else "not_offered" }
+  if job.stage is :canceled { return "canceled" }
+  if job.stage is :filled {
+    return if is_yes { "ok" } else { "booked" }
+  }
+
+  if @why_offer_is_over(job, person) is some(reason) { return reason }
+  if is_yes { @jobs[index].stage = :filled } else { @pass_on(index, person, "declined") }
+  "ok"
+}
+
+fn Model.cancel(edit self, index: Int) -> Text {
+  if index >= @jobs.size { return "missing" }
+  @jobs[index].stage = :canceled
+  "ok"
+}
+
+fn Model.mark_away(edit self, person: Int, day: Int) -> Text {
+  if @jobs.any(job => job.stage is :filled and job.person == person and job.day == day) {
+    return "booked"
+  }
+
+  @people[person].days_away.push(day)
+  "ok"
+}
+
+fn Model.has_clash(self, person: Int, job: ModelJob, stage: Stage) -> Bool {
+  @jobs.any(other => other.stage == stage and other.person == person and clash(other, job))
+}
+
+fn Model.could_take(self, person: Int, job: ModelJob) -> Bool {
+  @people[person].is_online
+    and @people[person].subjects.has(job.subject)
+    and not @people[person].days_away.has(job.day)
+    and not job.passes.has(person)
+    and not @has_clash(person, job, :filled)
+}
+
+fn Model.advance(edit self) {
+  for index, job in copy @jobs {
+    if job.stage is not :offered { continue }
+    person = job.person else panic("an offer has a holder")
+    if @why_offer_is_over(job, person) is some(reason) {
+      @pass_on(index, person, reason)
+    } else if not @people[person].is_online {
+      @pass_on(index, person, "disconnected")
+    }
+  }
+
+  for index, job in copy @jobs {
+    if job.stage is not :waiting { continue }
+    left = [0, 1, 2].filter(person => @could_take(person, job))
+    free = left.filter(person => not @has_clash(person, job, :offered))
+    if left.is_empty() { @jobs[index].stage = :unfilled }
+    if free.min_by(person => (@people[person].rank, person)) is some(person) {
+      @jobs[index] = ModelJob { ..job, stage: :offered, person, deadline: @seconds + offer_seconds }
+    }
+  }
+}
+
+// ## The comparison
+
+const monday = time.Date { year: 2027, month: 3, day: 1 }
+
+fn date_of(day: Int) -> time.Date { monday.with_day(1 + day) }
+
+fn Model.now(self) -> Moment { monday.start_of_day() + 1s * @seconds }
+
+fn outcome(command: fn() fails Refusal) -> Text {
+  command() catch refusal { return refusal.name }
+  "ok"
+}
+
+fn enroll_in_both(edit state: State, edit model: Model, person: Int, rank: Int, taught: [Int]) {
+  model.people[person].rank = rank
+  model.people[person].subjects = copy taught
+  substitute = Substitute { rank, subjects: Set.of(taught.map(index => Subject(subjects[index]))) }
+  roster.enroll(edit state, people[person], substitute)
+}
+
+fn post_in_both(edit state: State, edit model: Model) {
+  (teacher, subject, day) = (Sim.below(teachers.size), Sim.below(2), Sim.below(2))
+  (start, length) = (8 + Sim.below(5), 1 + Sim.below(3))
+  shift = Shift { date: date_of(day), start: start * 60, end: (start + length) * 60 }
+  job = Job { teacher: teachers[teacher], subject: subjects[subject], shift }
+  hours = List.filled_by(length, hour => start + hour)
+  expect outcome(() => { _ = post(edit state, job, model.now()) })
+    == model.post(ModelJob { teacher, subject, day, hours })
+}
+
+fn advance_both(edit state: State, edit model: Model) {
+  online =
+    [0, 1, 2].filter(person => model.people[person].is_online).map(person => Name(people[person]))
+  advance(edit state, Set.of(online), model.now(), 1s * offer_seconds)
+  model.advance()
+}
+
+fn take_random_step(edit state: State, edit model: Model) {
+  // This favors the latest absences, and is sometimes one that doesn't exist.
+  index = max(model.jobs.size - Sim.below(4), 0)
+  holder = model.jobs.get(index)?.person
+  person = if holder is some(found) and Sim.below(3) > 0 { found } else { Sim.below(3) }
+  (id, name, day, now) = (AbsenceId(index + 1), Name(people[person]), Sim.below(2), model.now())
+  match Sim.below(20) {
+    0..=3 => post_in_both(edit state, edit model)
+    4..=5 =>
+      expect outcome(() => accept(edit state, id, name, now)) == model.answer(index, person, true)
+    6 => expect outcome(() => decline(edit state, id, name, now))
+      == model.answer(index, person, false)
+    7 => expect outcome(() => cancel(edit state, id)) == model.cancel(index)
+    8 => expect outcome(() => roster.mark_away(edit state, name, date_of(day), now))
+      == model.mark_away(person, day)
+    9 => {
+      roster.mark_free(edit state, name, date_of(day))
+      model.people[person].days_away.retain(other => other != day)
+    }
+    10 => enroll_in_both(edit state, edit model, person, 1 + Sim.below(2), [
+      Sim.below(2),
+      Sim.below(2),
+    ])
+    11..=12 => model.people[person].is_online = Sim.below(3) > 0
+    13..=14 => model.seconds += 1 + Sim.below(2)
+    else => advance_both(edit state, edit model)
+  }
+}
+
+fn expect_agreement(state: State, model: Model) {
+  expect state.absences.size() == model.jobs.size
+  for index, job in model.jobs {
+    found: (Stage, Name?) = match state.absence(AbsenceId(index + 1)).status {
+      :waiting => (:waiting, none)
+      :offered(offer) => (:offered, offer.holder)
+      :filled(name) => (:filled, name)
+      :unfilled => (:unfilled, none)
+      :canceled(taker) => (:canceled, taker)
+    }
+
+    expect found == (job.stage, job.person.map(person => Name(people[person])))
+  }
+}
+
+test "the cascade agrees with a plain model, and every absence reaches an end" {
+  simulate(() => {
+    var state = State.new(), model = Model { people: List.filled(3, ModelPerson {}) }
+    for person in 0..3 {
+      enroll_in_both(edit state, edit model, person, 1 + Sim.below(2), [0, 1])
+    }
+
+    for _ in 0..80 {
+      take_random_step(edit state, edit model)
+      expect_agreement(state, model)
+    }
+
+    // If nobody answers, each round uses up at least one of the offers that are left.
+    for _ in 0..=people.size * state.open_count() {
+      model.seconds += offer_seconds
+      advance_both(edit state, edit model)
+    }
+
+    expect_agreement(state, model)
+    expect state.open_count() == 0
+  })
+}
