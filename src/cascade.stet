@@ -6,7 +6,9 @@ import ./refusal { Refusal }
 import ./roster
 import ./state { State }
 
-const max_open_absences = 1_000
+// Each waiting absence goes through the whole roster in `advance`, while other changes wait. With
+// this many and a full roster, that takes about a tenth of a second.
+const max_open_absences = 250
 
 spec fn is_suitable(state: State, name: Name, job: Job) -> Bool {
   state.roster.row(name) is some(substitute)
@@ -102,7 +104,7 @@ pub fn advance(edit state: State, online: Set<Name>, now: Moment, offer_time: Du
   open_ids = state.open_ids()
   for id in open_ids { end_lapsed_offer(edit state, id, online, now) }
 
-  ranked = roster.ranked(state).map(((name, _)) => name).filter(name => online.has(name))
+  ranked = roster.ranked(state).filter(name => online.has(name))
   for id in open_ids { offer_to_next(edit state, id, ranked, now, offer_time) }
 }
 

@@ -43,9 +43,9 @@ fn run_for_substitute(name: Name, request: SubstituteRequest) -> Text {
 }
 
 fn list_roster(state: State, online: Set<Name>) -> Text {
-  substitutes = roster.ranked(state)
-  var reply = "OK {substitutes.size}"
-  for (name, substitute) in substitutes {
+  var reply = "OK {state.roster.size()}"
+  for name in roster.ranked(state) {
+    substitute = state.roster.get(name) else panic("only those on the roster are ranked")
     status = if online.has(name) { "online" } else { "offline" }
     reply.add("\n{name} {substitute.rank} {status}")
     for subject in substitute.subjects { reply.add(" {subject}") }

@@ -5,7 +5,7 @@ import ./names { Name, Subject }
 import ./refusal { Refusal }
 import ./state { DayAway, State, Substitute }
 
-const max_substitutes = 1_000
+const max_substitutes = 500
 
 // Adds a substitute, or replaces their rank and subjects.
 pub fn enroll(edit state: State, name: Name, substitute: Substitute) {
@@ -17,10 +17,7 @@ pub fn enroll(edit state: State, name: Name, substitute: Substitute) {
 }
 
 // Returns everyone, in the order in which they're asked: by rank, and then by name.
-pub fn ranked(state: State) -> List<(Name, Substitute)> {
-  // The table is in order of name, and the sort is stable.
-  state.roster.all().to_list().sorted_by(((_, substitute)) => substitute.rank)
-}
+pub fn ranked(state: State) -> List<Name> { state.roster.all_by(it => it.rank).keys() }
 
 pub fn is_qualified(state: State, name: Name, subject: Subject) -> Bool {
   state.roster.read(name, substitute => substitute.subjects.has(subject)) == true

@@ -10,6 +10,12 @@ import ./shifts { Shift }
 pub type Rank = Int where 1 <= it <= 9999
 pub data Substitute { rank: Rank, subjects: Set<Subject> }
 
+pub data RosterIndexes { rank: store.Index<(Rank, Name)> }
+
+pub RosterIndexes is store.Indexes<Name, Substitute> {
+  fn add_keys(edit self, name: Name, substitute: Substitute) { @rank.add((substitute.rank, name)) }
+}
+
 pub data DayAway {}
 
 pub data AbsenceIndexes {
@@ -43,7 +49,7 @@ pub EntryIndexes is store.Indexes<EntryId, Entry> {
 }
 
 pub type State {
-  pub roster: store.Table<Name, Substitute> = store.Table(),
+  pub roster: store.Table<Name, Substitute, store.InMemory, RosterIndexes> = store.Table(),
   pub days_away: store.Table<(Name, time.Date), DayAway> = store.Table(),
 
   // Only this module edits these two, so an absence can't change without an entry that tells of it.
