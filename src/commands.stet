@@ -23,6 +23,7 @@ pub fn run(client: Client, line: [u8]) -> Text {
 fn run_for_office(request: OfficeRequest) -> Text {
   match request {
     :enroll(name, substitute) => save((state, _) => roster.enroll(edit state, name, substitute))
+    :remove(name) => save((state, _) => roster.remove(edit state, name))
     :list_roster => return list_roster(database.state(), Presence.online())
     :cancel(id) => save((state, _) => cascade.cancel(edit state, id))
     :post(job) => return "OK {save((state, now) => cascade.post(edit state, job, now))}"

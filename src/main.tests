@@ -134,7 +134,7 @@ test "a substitute is online until their last connection ends, and may have 16" 
 test "a substitute can't act for the office" {
   with_server(() => {
     _ = log_in("ann")
-    for line in ["ENROLL ann 1 math", "ROSTER", "POST {smith}", "CANCEL 1"] {
+    for line in ["ENROLL ann 1 math", "REMOVE bo", "ROSTER", "POST {smith}", "CANCEL 1"] {
       expect refusal("ann", line) == "office_only"
     }
   })
@@ -388,6 +388,18 @@ test "when overlapping absences are posted and grabbed at once, each person gets
       expect booked.map(lines => lines.map(line => line.first_bytes(8)))
         == [["BOOKED 1"], ["BOOKED 2"]]
     })
+  })
+}
+
+test "someone who's removed from the roster loses their offers, and keeps their bookings" {
+  with_server(() => {
+    gather(["ann", "bo"])
+    for job in [smith, "lee math 2027-03-02 08:00 15:00"] { _ = send("office", "POST {job}") }
+    _ = send("ann", "ACCEPT 1")
+    expect send("office", "REMOVE ann")
+      == ["FILLED 1 ann", "OK", "PASSED 2 ann unqualified", "OFFERED 2 bo"]
+    expect refusal("office", "REMOVE ann") == "not_enrolled"
+    expect send("phone", "LOGIN {token_of("ann")}") == ["OK substitute ann", "BOOKED 1 {smith}"]
   })
 }
 

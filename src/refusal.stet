@@ -12,6 +12,7 @@ pub table Refusal | explanation: Str {
   bad_name        | "a name or a subject is 1 to 32 of a-z, 0-9, dot, dash and underscore"
   bad_rank        | "a rank is a number from 1 to 9999"
   roster_full     | "the roster has no room for another substitute"
+  not_enrolled    | "that name isn't on the roster"
   bad_date        | "a date is written as 2027-03-01"
   bad_hours       | "hours are written as 08:00 15:30, and the end comes after the start"
   past            | "that date has passed"

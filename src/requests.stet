@@ -16,6 +16,7 @@ pub type SubstituteRequest =
 
 pub type OfficeRequest =
   | enroll(name: Name, substitute: Substitute)
+  | remove(Name)
   | list_roster
   | post(Job)
   | cancel(AbsenceId)
@@ -33,6 +34,7 @@ pub fn parse(line: [u8]) -> Request {
       subjects = Set.of(words[3..].map(word => parse_subject(word)))
       :office(:enroll(parse_name(name), Substitute { rank: parse_rank(rank), subjects }))
     }
+    ["REMOVE", name] => :office(:remove(parse_name(name)))
     ["ROSTER"] => :office(:list_roster)
     ["POST", teacher, subject, date, start, end] => {
       shift = parse_shift(date, start, end)
@@ -43,8 +45,10 @@ pub fn parse(line: [u8]) -> Request {
     ["DECLINE", id] => :substitute(:decline(parse_id(id)))
     ["AWAY", date] => :substitute(:away(parse_date(date)))
     ["FREE", date] => :substitute(:free(parse_date(date)))
-    ["ENROLL" | "ROSTER" | "POST" | "CANCEL" | "ACCEPT" | "DECLINE" | "AWAY" | "FREE", ..] =>
-      fail Refusal.usage
+    [
+      "ENROLL" | "REMOVE" | "ROSTER" | "POST" | "CANCEL" | "ACCEPT" | "DECLINE" | "AWAY" | "FREE",
+      ..,
+    ] => fail Refusal.usage
     else => fail Refusal.unknown
   }
 }

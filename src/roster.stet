@@ -16,6 +16,12 @@ pub fn enroll(edit state: State, name: Name, substitute: Substitute) {
   state.roster.put(name, substitute)
 }
 
+// Their bookings stand until the office cancels them.
+pub fn remove(edit state: State, name: Name) {
+  if not state.roster.has(name) { fail Refusal.not_enrolled }
+  state.roster.remove(name)
+}
+
 // Returns everyone, in the order in which they're asked: by rank, and then by name.
 pub fn ranked(state: State) -> List<Name> { state.roster.all_by(it => it.rank).keys() }
 
