@@ -187,6 +187,14 @@ test "a malformed request is told why, and the connection stays open" {
   })
 }
 
+test "a reply isn't held back by the requests that were sent after it" {
+  with_server(() => {
+    _ = log_in("office")
+    set_disk_fault(:slow(800ms))
+    expect send("office", "ENROLL ann 1 math\nENROLL bo 2 math") == ["OK"]
+  })
+}
+
 test "a change that can't be saved isn't confirmed" {
   with_server(() => {
     _ = log_in("office")

@@ -52,6 +52,7 @@ fn serve(edit connection: listener.Connection, client: Client) {
 
     connection.mark_idle()
     line = connection.read_line_or(max_line_size, news.key, () => news.is_due()) else continue
+    connection.flush()  // An offer mustn't be held back while this request waits for the disk.
     reply = commands.run(client, line) catch refusal {
       connection.send(error_line(refusal))
 

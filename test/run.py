@@ -3,6 +3,7 @@
 
 The test runner sets PROGRAM and PORT, and starts this in an empty folder.
 """
+import itertools
 import os
 import socket
 import subprocess
@@ -117,11 +118,13 @@ def the_largest_roster_fills_the_most_absences():
         # This is the slowest case, since each absence goes through the whole roster and then waits
         # for the one person who's left.
         ids = range(MAX_SUBSTITUTES, MAX_SUBSTITUTES + MAX_OPEN_ABSENCES)
-        for id in ids:
-            office.send(f"POST teacher-{id} math {HOURS}")
-        for id in ids:
-            assert office.reply() == f"OK {id}"
+        clerks = [Client("office") for _ in range(25)]
+        posts = list(zip(ids, itertools.cycle(clerks)))
+        for id, clerk in posts:
+            clerk.send(f"POST teacher-{id} math {HOURS}")
+        assert {clerk.reply() for _, clerk in posts} == {f"OK {id}" for id in ids}
         assert office.ask(f"POST one-more math {HOURS}").startswith("ERR too_many_open")
+        assert last.notice().startswith(f"OFFER {ids[0]} ")
         assert last.ask(f"ACCEPT {ids[0]}") == "OK"
 
         expected = {f"FILLED {i + 1} {name}" for i, name in enumerate(NAMES)}
