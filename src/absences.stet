@@ -31,6 +31,10 @@ pub fn Absence.is_active(self) -> Bool { @is_open() or @status is :filled(_) }
 
 // Returns who has this job's hours set aside for it.
 pub fn Absence.taker(self) -> Name? {
+  // The rules and the code both call this, so a mistake here would get past the rules' proofs.
+  claim if @status is :offered(offer) { result == offer.holder }
+  claim if @status is :filled(name) { result == name }
+
   match @status {
     :offered(offer) => offer.holder
     :filled(name) => name

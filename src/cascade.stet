@@ -16,6 +16,15 @@ spec fn is_suitable(state: State, name: Name, job: Job) -> Bool {
     and state.days_away.row((name, job.shift.date)) is none
 }
 
+// Whether an absence is on offer to someone who's connected, and could still accept it.
+spec fn has_good_offer(state: State, id: AbsenceId, online: Set<Name>, now: Moment) -> Bool {
+  state.absences.row(id) is some(absence)
+    and absence.status is :offered(offer)
+    and offer.made <= now < offer.expires
+    and online.has(offer.holder)
+    and is_suitable(state, offer.holder, absence.job)
+}
+
 // ## The office
 
 pub fn post(edit state: State, job: Job, now: Moment) -> AbsenceId {
@@ -100,6 +109,13 @@ table refusal_for(reason: PassReason) -> Refusal {
 // that has none, oldest first.
 pub fn advance(edit state: State, online: Set<Name>, now: Moment, offer_time: Duration) {
   claim if (old state).has_no_clash() { state.has_no_clash() }
+
+  // Nobody loses an offer that they could still accept.
+  claim every id: AbsenceId {
+    if has_good_offer(old state, id, online, now) {
+      state.absences.row(id) == (old state).absences.row(id)
+    }
+  }
 
   open_ids = state.open_ids()
   for id in open_ids { end_lapsed_offer(edit state, id, online, now) }
