@@ -16,17 +16,16 @@ fn token_of(name: Str) -> Text { "token-0123456789-{name}" }
 
 fn tokens(names: [Str]) -> Text { names.map(name => "{name}:{token_of(name)}").join(",") }
 
+fn settings_with(flags: [Str]) -> List<Text> {
+  var settings: List<Text> = ["--listen", "127.0.0.1:8090"]
+  for flag in flags { settings.push(flag) }
+  settings.push("OFFICE_TOKENS={tokens(["office", "head"])}")
+  settings.push("SUB_TOKENS={tokens(["ann", "bo", "cy", "di"])}")
+  settings
+}
+
 fn with_server(scene: fn()) {
-  scenarios.run(
-    main,
-    settings: [
-      "--listen",
-      "127.0.0.1:8090",
-      "OFFICE_TOKENS={tokens(["office", "head"])}",
-      "SUB_TOKENS={tokens(["ann", "bo", "cy", "di"])}",
-    ],
-    scene,
-  )
+  scenarios.run(main, settings: settings_with([]).map(it => it[..]), scene)
 }
 
 // Sends a line on the named connection, which stays open, and returns the lines that arrive.
@@ -109,6 +108,15 @@ test "the server doesn't start with a token that has two roles, or a name it cou
     send_sigterm()
     since = checkpoint()
     start([each("SUB_TOKENS=ann:{token_of("office")}", "SUB_TOKENS={tokens(["Ann"])}")])
+    expect since.exit_codes() == [2]
+  })
+}
+
+test "the server doesn't start with an offer time that's out of range" {
+  settings = settings_with(["--offer-time", each("0s", "25h")])
+  scenarios.run(main, autostart: false, settings: settings.map(it => it[..]), () => {
+    since = checkpoint()
+    start([])
     expect since.exit_codes() == [2]
   })
 }
@@ -294,6 +302,18 @@ test "an absence waits for someone who holds another offer for the same hours" {
     expect send("office", "POST {jones}") == ["OK 2", "POSTED 2 {jones}"]
     wait(2m)
     expect receive("ann") == ["OFFER 1 {smith}", "ENDED 1 expired", "OFFER 2 {jones}"]
+  })
+}
+
+test "a holder who has stopped reading doesn't hold up the list" {
+  with_server(() => {
+    gather(["ann", "bo"])
+
+    // The replies fill her socket.
+    _ = write_bytes_until("ann", "?\n".repeat(5_000), 0s, _ => true)
+    expect send("office", "POST {smith}").last() == "OFFERED 1 ann"
+    wait(2m)
+    expect receive("bo") == ["OFFER 1 {smith}"]
   })
 }
 

@@ -1,0 +1,12 @@
+test "any line is either parsed or refused" (words: List<Text>, tail: List<u8>) {
+  command =
+    each("", "LOGIN ", "ENROLL ", "POST ", "POST smith math 2027-03-01 ", "ACCEPT ", "AWAY ")
+  line = concat([command, words.join(" "), tail])
+  _ = parse(line) catch _ {}
+  _ = parse_login(line) catch _ {}
+}
+
+test "a job reads back as it's written" (shift: Shift) {
+  job = Job { teacher: "o.neil-2", subject: "special_ed", shift }
+  expect parse("POST {job.text()}") == :office(:post(job))
+}
