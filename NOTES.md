@@ -8,6 +8,8 @@
 - **May a substitute hold two offers at once?** Here only if the jobs don't overlap. If everyone
   who's left for an absence holds an offer for the same hours, it waits for their answers, and the
   office isn't yet told that nobody is left.
+- **What is the school's time zone?** The server doesn't know, so it refuses a date only once that's
+  over everywhere. It doesn't notice that a job's hours have already gone by.
 
 ## Rules that must always hold
 1. Only one person holds the offer for an absence at any moment.
@@ -18,3 +20,20 @@
 5. A confirmed booking is never lost or given to someone else, even if the server crashes.
 6. No absence is forgotten: it moves down the list until someone accepts, or the office is told that
    nobody is left.
+
+## Other rules
+- The list is ranked again for each offer, so someone who connects partway through is included.
+- Nobody is offered the same absence twice, even if they lost it by disconnecting.
+- When several absences need an offer, the one that was posted first chooses first.
+- An offer also passes on if its holder stops being qualified, or says they're away that day.
+- A booking stands if its substitute later loses the subject or is removed. Only the office can
+  cancel it, and until then they can't be away that day.
+- An answer's time is when the server comes to save it, and one at the very deadline is late.
+- An offer expires if the server's clock is set back to before it was made.
+- An absence that's still open when its date has passed ends as unfilled.
+- Repeating an `ACCEPT` or a `CANCEL` that worked gets `OK`. Repeating a `POST` gets `ERR duplicate`,
+  unless the first was canceled or went unfilled.
+- A shutdown doesn't count as a disconnection. If absences are open at startup, no offer is made or
+  passed on for 30 seconds, so that people can reconnect. Deadlines aren't extended.
+- While the disk is full, offers still expire, but nothing can be accepted or passed on.
+- Absences and their history are never deleted.
