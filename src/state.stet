@@ -90,6 +90,24 @@ pub State is saved_state.Stored {
       tx.keeps_rule("a job goes only to someone who's qualified and isn't away", suitable)
     proved require kept_suitable
 
+    stays_ended = after.absences.all_changes(
+      before.absences,
+      (_, was, absence) => does_ending_stand(was, absence),
+    )
+    kept_ended = tx.keeps_rule("an absence that has ended is never reopened", stays_ended)
+    proved require kept_ended
+
+    same_job = after.absences.all_changes(
+      before.absences,
+      (_, was, absence) => was is none or was?.job == absence?.job,
+    )
+    kept_job = tx.keeps_rule("an absence is never removed, and its job never changes", same_job)
+    proved require kept_job
+
+    history_stands = after.history.all_old_rows(before.history, _ => false)
+    kept_history = tx.keeps_rule("the history is never rewritten", history_stands)
+    proved require kept_history
+
     no_clash = after.absences.all_changes(
       before.absences,
       (id, was, absence) => after.adds_no_clash(id, was, absence),
@@ -135,6 +153,14 @@ fn is_booked_in_turn(before: Absence?, after: Absence?, now: Moment) -> Bool {
 fn does_booking_stand(before: Absence?, after: Absence?) -> Bool {
   some(:filled(name)) = before?.status else return true
   after?.status == :canceled(name)
+}
+
+fn does_ending_stand(before: Absence?, after: Absence?) -> Bool {
+  match before?.status {
+    some(:canceled(_)) => after?.status == before?.status
+    some(:unfilled) => after?.status is some(:unfilled | :canceled(none))
+    else => true
+  }
 }
 
 fn State.is_taker_suitable(self, changed: Absence?) -> Bool {

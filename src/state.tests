@@ -28,12 +28,16 @@ fn starting_state() -> State {
   state
 }
 
-// Returns the name of the rule that an event breaks, or "" if there's none.
-fn broken_rule(before: State, id: Int, event: Event, elapsed: Duration = 0s) -> Text {
+// Returns the name of the first rule that a change breaks, or "" if there's none.
+fn rule_broken_by(before: State, elapsed: Duration, change: fn(edit State)) -> Text {
   var after = copy before, tx = saved_state.fake_tx("", at(elapsed))
-  after.record(AbsenceId(id), event)
+  change(edit after)
   saved_state.run_rules(before, after, edit tx)
   if tx.broken_rule is some(rule) { "{rule.text()}" } else { "" }
+}
+
+fn broken_rule(before: State, id: Int, event: Event, elapsed: Duration = 0s) -> Text {
+  rule_broken_by(before, elapsed, (edit state) => state.record(AbsenceId(id), event))
 }
 
 test "only an offer's holder can be booked, and only in time" {
@@ -58,4 +62,37 @@ test "an offer can't go to someone who's unqualified, away or taken" {
   expect broken_rule(state, 2, offer_to(each("cy", "di", "stranger")))
     == "a job goes only to someone who's qualified and isn't away"
   expect broken_rule(state, 2, offer_to("ann")) == "nobody is given jobs that overlap"
+}
+
+test "an absence that's canceled or unfilled can't be reopened" {
+  var state = starting_state()
+  state.record(AbsenceId(2), each(Event.unfilled, :canceled(none)))
+  expect broken_rule(state, 2, each(offer_to("bo"), :posted))
+    == "an absence that has ended is never reopened"
+}
+
+test "an unfilled absence can be canceled, but a canceled one can't be unfilled" {
+  var state = starting_state()
+  state.record(AbsenceId(2), :unfilled)
+  expect broken_rule(state, 2, :canceled(none)) == ""
+  state.record(AbsenceId(2), :canceled(none))
+  expect broken_rule(state, 2, :unfilled) == "an absence that has ended is never reopened"
+}
+
+test "an absence can't be removed, or turned into another job" {
+  (start, id) = (starting_state(), AbsenceId(2))
+  rule = "an absence is never removed, and its job never changes"
+  expect rule_broken_by(start, 0s, (edit state) => state.absences.remove(id)) == rule
+
+  other = Absence { job: Job { ..start.absence(id).job, subject: "art" }, status: :waiting }
+  expect rule_broken_by(start, 0s, (edit state) => state.absences.put(id, other)) == rule
+}
+
+test "an entry in the history can't be removed or replaced" {
+  start = starting_state()
+  rule = "the history is never rewritten"
+  expect rule_broken_by(start, 0s, (edit state) => state.history.remove(3)) == rule
+
+  other = Entry { absence: AbsenceId(1), event: offer_to("bo") }
+  expect rule_broken_by(start, 0s, (edit state) => state.history.put(3, other)) == rule
 }
