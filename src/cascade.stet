@@ -1,29 +1,16 @@
 // Takes each absence from its posting to its end. Nothing here waits or reads the clock.
+part promises
+
 import ./absences { AbsenceId, Job, Offer, PassReason }
 import ./calendar
 import ./names { Name }
 import ./refusal { Refusal }
 import ./roster
-import ./state { State }
+import ./state { EntryId, State, is_fair_pass }
 
 // Each waiting absence goes through the whole roster in `advance`, while other changes wait. With
 // this many and a full roster, that takes about a tenth of a second.
 const max_open_absences = 250
-
-spec fn is_suitable(state: State, name: Name, job: Job) -> Bool {
-  state.roster.row(name) is some(substitute)
-    and substitute.subjects.has(job.subject)
-    and state.days_away.row((name, job.shift.date)) is none
-}
-
-// Whether an absence is on offer to someone who's connected, and could still accept it.
-spec fn has_good_offer(state: State, id: AbsenceId, online: Set<Name>, now: Moment) -> Bool {
-  state.absences.row(id) is some(absence)
-    and absence.status is :offered(offer)
-    and offer.made <= now < offer.expires
-    and online.has(offer.holder)
-    and is_suitable(state, offer.holder, absence.job)
-}
 
 // ## The office
 
@@ -117,11 +104,30 @@ pub fn advance(edit state: State, online: Set<Name>, now: Moment, offer_time: Du
     }
   }
 
+  // An offer passes on only with word to its holder and a true reason, and never returns to them.
+  claim are_holders_told(old state, state)
+  claim are_offers_new(old state, state)
+  claim are_passes_fair(old state, state, now)
+
   open_ids = state.open_ids()
-  for id in open_ids { end_lapsed_offer(edit state, id, online, now) }
+  for id in open_ids {
+    invariant has_same_people(old state, state)
+    invariant only_ends_offers(old state, state)
+    invariant are_holders_told(old state, state)
+    invariant are_passes_fair(old state, state, now)
+
+    end_lapsed_offer(edit state, id, online, now)
+  }
 
   ranked = roster.ranked(state).filter(name => online.has(name))
-  for id in open_ids { offer_to_next(edit state, id, ranked, now, offer_time) }
+  for id in open_ids {
+    invariant has_same_people(old state, state)
+    invariant are_holders_told(old state, state)
+    invariant are_offers_new(old state, state)
+    invariant are_passes_fair(old state, state, now)
+
+    offer_to_next(edit state, id, ranked, now, offer_time)
+  }
 }
 
 pub fn next_expiry(state: State) -> Moment? {
@@ -177,7 +183,9 @@ fn offer_to_next(
 type Choice = ask(Name) | wait | give_up
 
 fn choose(state: State, id: AbsenceId, job: Job, ranked: [Name]) -> Choice {
-  claim if result is :ask(name) { state.is_free(name, job.shift) }
+  claim if result is :ask(name) {
+    state.is_free(name, job.shift) and not state.has_lost(id, name)
+  }
 
   // It asks the first who's free, and gives up only if everyone is out.
   claim match result {
@@ -203,7 +211,9 @@ fn choose(state: State, id: AbsenceId, job: Job, ranked: [Name]) -> Choice {
 type Standing = free | deciding | out
 
 fn standing(state: State, id: AbsenceId, job: Job, name: Name) -> Standing {
-  claim if result is :free { state.is_free(name, job.shift) }
+  claim if result is :free {
+    state.is_free(name, job.shift) and not state.has_lost(id, name)
+  }
 
   if not roster.is_qualified(state, name, job.subject) { return :out }
   if roster.is_away(state, name, job.shift.date) { return :out }

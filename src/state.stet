@@ -90,6 +90,28 @@ pub State is saved_state.Stored {
       tx.keeps_rule("a job goes only to someone who's qualified and isn't away", suitable)
     proved require kept_suitable
 
+    holder_told = after.absences.all_changes(
+      before.absences,
+      (id, was, absence) => after.is_holder_told(id, was, absence),
+    )
+    kept_told = tx.keeps_rule("an offer ends only with word to its holder", holder_told)
+    proved require kept_told
+
+    asked_once = after.absences.all_changes(
+      before.absences,
+      (id, _, absence) => after.is_first_offer(id, absence),
+    )
+    kept_once = tx.keeps_rule("nobody is offered the same absence twice", asked_once)
+    proved require kept_once
+
+    passed_fairly = after.history.all_changes(
+      before.history,
+      (_, _, entry) => is_fair_pass(before, after, entry, tx.now),
+    )
+    kept_fair =
+      tx.keeps_rule("an offer passes on only from its holder, for a true reason", passed_fairly)
+    proved require kept_fair
+
     stays_ended = after.absences.all_changes(
       before.absences,
       (_, was, absence) => does_ending_stand(was, absence),
@@ -139,6 +161,23 @@ pub spec fn State.is_free(self, name: Name, shift: Shift) -> Bool {
   }
 }
 
+// Whether the history tells of this event.
+pub spec fn State.has_entry(self, id: AbsenceId, event: Event) -> Bool {
+  any key: EntryId {
+    @history.row(key) is some(entry) and entry.absence == id and entry.event == event
+  }
+}
+
+// Whether this absence's offer has passed on from someone.
+pub spec fn State.has_lost(self, id: AbsenceId, name: Name) -> Bool {
+  any key: EntryId {
+    @history.row(key) is some(entry)
+      and entry.absence == id
+      and entry.event is :passed(from, _)
+      and from == name
+  }
+}
+
 // ## The rules. Each is about one absence that a change has added, edited or removed.
 
 fn is_booked_in_turn(before: Absence?, after: Absence?, now: Moment) -> Bool {
@@ -155,6 +194,41 @@ fn does_booking_stand(before: Absence?, after: Absence?) -> Bool {
   after?.status == :canceled(name)
 }
 
+// Its holder is booked, or is named in its cancellation, or has a pass in the history.
+fn State.is_holder_told(self, id: AbsenceId, before: Absence?, after: Absence?) -> Bool {
+  some(:offered(offer)) = before?.status else return true
+  after?.status == :filled(offer.holder)
+    or after?.status == :canceled(offer.holder)
+    or @pass_reason(id, offer.holder) is not none
+}
+
+// Together with the rule above, this means that a deadline can't be moved.
+fn State.is_first_offer(self, id: AbsenceId, changed: Absence?) -> Bool {
+  some(:offered(offer)) = changed?.status else return true
+  @pass_reason(id, offer.holder) is none
+}
+
+// The saved data can't show that someone declined or disconnected, so cascade.stet proves those.
+pub fn is_fair_pass(before: State, after: State, added: Entry?, now: Moment) -> Bool {
+  entry = added else return true
+  :passed(name, reason) = entry.event else return true
+  absence = before.absences.get(entry.absence) else return false
+  :offered(offer) = absence.status else return false
+  if offer.holder != name { return false }
+
+  is_in_time = offer.made <= now < offer.expires
+  match reason {
+    :expired => not is_in_time
+    :unqualified => is_in_time and not after.teaches(name, absence.job.subject)
+    :away => is_in_time and after.days_away.has((name, absence.job.shift.date))
+    :declined | :disconnected => is_in_time
+  }
+}
+
+fn State.teaches(self, name: Name, subject: Subject) -> Bool {
+  @roster.get(name) is some(substitute) and substitute.subjects.has(subject)
+}
+
 fn does_ending_stand(before: Absence?, after: Absence?) -> Bool {
   match before?.status {
     some(:canceled(_)) => after?.status == before?.status
@@ -166,9 +240,7 @@ fn does_ending_stand(before: Absence?, after: Absence?) -> Bool {
 fn State.is_taker_suitable(self, changed: Absence?) -> Bool {
   absence = changed else return true
   name = absence.taker() else return true
-  @roster.get(name) is some(substitute)
-    and substitute.subjects.has(absence.job.subject)
-    and not @days_away.has((name, absence.job.shift.date))
+  @teaches(name, absence.job.subject) and not @days_away.has((name, absence.job.shift.date))
 }
 
 fn State.adds_no_clash(self, id: AbsenceId, before: Absence?, after: Absence?) -> Bool {
@@ -209,6 +281,9 @@ pub fn State.taken_by(self, name: Name, date: time.Date) -> List<Absence> {
 
 // Returns why this absence's offer passed on from someone, if it did.
 pub fn State.pass_reason(self, id: AbsenceId, name: Name) -> PassReason? {
+  claim (result is not none) == @has_lost(id, name)
+  claim every reason: PassReason { (result == reason) == @has_entry(id, :passed(name, reason)) }
+
   (_, entry) = try @history.find(it => it.pass, (id, name))
   :passed(_, reason) = entry.event else panic("only passes are in this index")
   reason
@@ -222,6 +297,12 @@ pub fn State.add_absence(edit self, job: Job) -> AbsenceId {
 }
 
 pub fn State.record(edit self, id: AbsenceId, event: Event) {
+  claim every other: AbsenceId, name: Name {
+    @has_lost(other, name)
+      == ((old self).has_lost(other, name)
+        or (other == id and event is :passed(from, _) and from == name))
+  }
+
   @absences.put(id, Absence { job: @absence(id).job, status: event.status_after() })
   @history.insert(@history.size() + 1, Entry { absence: id, event })
 }

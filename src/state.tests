@@ -64,6 +64,81 @@ test "an offer can't go to someone who's unqualified, away or taken" {
   expect broken_rule(state, 2, offer_to("ann")) == "nobody is given jobs that overlap"
 }
 
+// ## Offers
+
+fn broken_by_events(before: State, events: [Event], elapsed: Duration = 0s) -> Text {
+  rule_broken_by(before, elapsed, (edit state) => {
+    for event in events { state.record(AbsenceId(1), event) }
+  })
+}
+
+fn later_offer_to(holder: Name) -> Event {
+  :offered(Offer { holder, made: at(2m), expires: at(4m) })
+}
+
+test "an offer can't be taken away without word to its holder" {
+  state = starting_state()
+  expect broken_by_events(state, [:passed("ann", :declined), offer_to("bo")]) == ""
+  expect broken_by_events(state, [:passed("ann", :disconnected), :unfilled]) == ""
+  expect broken_rule(state, 1, :canceled("ann")) == ""
+
+  event = each(
+    offer_to("bo"),
+    :passed("bo", :declined),
+    :unfilled,
+    :posted,
+    :canceled(none),
+    :canceled("bo"),
+  )
+  expect broken_rule(state, 1, event, each(0s, 2m)) == "an offer ends only with word to its holder"
+}
+
+test "an offer that has expired can't be given a later deadline" {
+  var state = starting_state()
+  expect broken_rule(state, 1, later_offer_to("ann"), 2m)
+    == "an offer ends only with word to its holder"
+
+  rule = "nobody is offered the same absence twice"
+  expect broken_by_events(state, [:passed("ann", :expired), later_offer_to("ann")], 2m) == rule
+
+  state.record(AbsenceId(1), :passed("ann", :expired))
+  expect broken_rule(state, 1, later_offer_to("ann"), 2m) == rule
+  expect broken_rule(state, 1, later_offer_to("bo"), 2m) == ""
+}
+
+const unfair_pass = "an offer passes on only from its holder, for a true reason"
+
+test "an offer can't pass on from someone who doesn't hold it" {
+  state = starting_state()
+  expect broken_rule(state, 2, :passed("bo", :declined)) == unfair_pass
+  expect broken_by_events(state, [:passed("ann", :declined), :passed("bo", :declined)])
+    == unfair_pass
+}
+
+test "an offer is said to have expired exactly when it has" {
+  (state, reason) = (starting_state(), each(PassReason.expired, :declined, :disconnected))
+  (elapsed, is_over) = each((-1ms, true), (0s, false), (2m - 1ms, false), (2m, true))
+  expect broken_rule(state, 1, :passed("ann", reason), elapsed)
+    == if is_over == (reason is :expired) { "" } else { unfair_pass }
+}
+
+test "a holder can't be called unqualified or away unless they are" {
+  var state = starting_state()
+  reason = each(PassReason.unqualified, :away)
+  expect broken_rule(state, 1, :passed("ann", reason)) == unfair_pass
+
+  if reason is :away {
+    state.days_away.put(("ann", monday), DayAway {})
+  } else {
+    state.roster.remove("ann")
+  }
+
+  expect broken_rule(state, 1, :passed("ann", reason)) == ""
+  expect broken_rule(state, 1, :passed("ann", reason), 2m) == unfair_pass
+}
+
+// ## The past
+
 test "an absence that's canceled or unfilled can't be reopened" {
   var state = starting_state()
   state.record(AbsenceId(2), each(Event.unfilled, :canceled(none)))

@@ -1,0 +1,53 @@
+// The terms that the cascade's claims use. They're written from SPEC.md and README.md, and mustn't
+// call the helpers that the cascade decides by, or a mistake in one would be in the claims too.
+part of cascade
+
+spec fn is_suitable(state: State, name: Name, job: Job) -> Bool {
+  state.roster.row(name) is some(substitute)
+    and substitute.subjects.has(job.subject)
+    and state.days_away.row((name, job.shift.date)) is none
+}
+
+// Whether an absence is on offer to someone who's connected, and could still accept it.
+spec fn has_good_offer(state: State, id: AbsenceId, online: Set<Name>, now: Moment) -> Bool {
+  state.absences.row(id) is some(absence)
+    and absence.status is :offered(offer)
+    and offer.made <= now < offer.expires
+    and online.has(offer.holder)
+    and is_suitable(state, offer.holder, absence.job)
+}
+
+// ## What moving down the list changes
+
+spec fn has_same_people(before: State, after: State) -> Bool {
+  identical(after.roster, before.roster) and identical(after.days_away, before.days_away)
+}
+
+spec fn only_ends_offers(before: State, after: State) -> Bool {
+  every id: AbsenceId {
+    after.absences.row(id) == before.absences.row(id) or after.absences.row(id)?.status == :waiting
+  }
+}
+
+spec fn are_holders_told(before: State, after: State) -> Bool {
+  every id: AbsenceId {
+    if before.absences.row(id)?.status is some(:offered(offer)) {
+      after.absences.row(id) == before.absences.row(id) or after.has_lost(id, offer.holder)
+    }
+  }
+}
+
+spec fn are_offers_new(before: State, after: State) -> Bool {
+  every id: AbsenceId {
+    if after.absences.row(id)?.status is some(:offered(offer)) {
+      after.absences.row(id) == before.absences.row(id) or not after.has_lost(id, offer.holder)
+    }
+  }
+}
+
+spec fn are_passes_fair(before: State, after: State, now: Moment) -> Bool {
+  every key: EntryId {
+    after.history.row(key) == before.history.row(key)
+      or is_fair_pass(before, after, after.history.row(key), now)
+  }
+}
