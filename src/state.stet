@@ -1,4 +1,6 @@
-// The saved data, and the rules that every change to it has to follow.
+// The saved data. state_rules.stet has the rules that every change to it has to follow.
+part state_rules
+
 import time
 import server/saved_state
 import server/store
@@ -64,82 +66,7 @@ pub const database = saved_state.Database<State>.new()
 
 pub fn State.new() -> State { State {} }
 
-pub State is saved_state.Stored {
-  // These are proved of every change, including any that's added later. They're also checked as the
-  // server runs, and a change that broke one wouldn't be saved.
-  fn rules(before: State, after: State, edit tx: saved_state.Tx) {
-    in_turn = after.absences.all_changes(
-      before.absences,
-      (_, was, absence) => is_booked_in_turn(was, absence, tx.now),
-    )
-    kept_in_turn = tx.keeps_rule("only an offer's holder is booked, and only in time", in_turn)
-    proved require kept_in_turn
-
-    stands = after.absences.all_changes(
-      before.absences,
-      (_, was, absence) => does_booking_stand(was, absence),
-    )
-    kept_stands = tx.keeps_rule("a booking stands unless it's canceled", stands)
-    proved require kept_stands
-
-    suitable = after.absences.all_changes(
-      before.absences,
-      (_, _, absence) => after.is_taker_suitable(absence),
-    )
-    kept_suitable =
-      tx.keeps_rule("a job goes only to someone who's qualified and isn't away", suitable)
-    proved require kept_suitable
-
-    holder_told = after.absences.all_changes(
-      before.absences,
-      (id, was, absence) => after.is_holder_told(id, was, absence),
-    )
-    kept_told = tx.keeps_rule("an offer ends only with word to its holder", holder_told)
-    proved require kept_told
-
-    asked_once = after.absences.all_changes(
-      before.absences,
-      (id, _, absence) => after.is_first_offer(id, absence),
-    )
-    kept_once = tx.keeps_rule("nobody is offered the same absence twice", asked_once)
-    proved require kept_once
-
-    passed_fairly = after.history.all_changes(
-      before.history,
-      (_, _, entry) => is_fair_pass(before, after, entry, tx.now),
-    )
-    kept_fair =
-      tx.keeps_rule("an offer passes on only from its holder, for a true reason", passed_fairly)
-    proved require kept_fair
-
-    stays_ended = after.absences.all_changes(
-      before.absences,
-      (_, was, absence) => does_ending_stand(was, absence),
-    )
-    kept_ended = tx.keeps_rule("an absence that has ended is never reopened", stays_ended)
-    proved require kept_ended
-
-    same_job = after.absences.all_changes(
-      before.absences,
-      (_, was, absence) => was is none or was?.job == absence?.job,
-    )
-    kept_job = tx.keeps_rule("an absence is never removed, and its job never changes", same_job)
-    proved require kept_job
-
-    history_stands = after.history.all_old_rows(before.history, _ => false)
-    kept_history = tx.keeps_rule("the history is never rewritten", history_stands)
-    proved require kept_history
-
-    no_clash = after.absences.all_changes(
-      before.absences,
-      (id, was, absence) => after.adds_no_clash(id, was, absence),
-    )
-    tx.guard_rule("nobody is given jobs that overlap", no_clash)
-    if not tx.skips_proof {
-      proved require if before.has_no_clash() { after.has_no_clash() }
-    }
-  }
-}
+// ## Terms for claims
 
 // Nobody has two jobs that overlap, counting both their bookings and the offers that they hold.
 pub spec fn State.has_no_clash(self) -> Bool {
@@ -176,83 +103,6 @@ pub spec fn State.has_lost(self, id: AbsenceId, name: Name) -> Bool {
       and entry.event is :passed(from, _)
       and from == name
   }
-}
-
-// ## The rules. Each is about one absence that a change has added, edited or removed.
-
-fn is_booked_in_turn(before: Absence?, after: Absence?, now: Moment) -> Bool {
-  some(:filled(name)) = after?.status else return true
-  before is some(was)
-    and was.job == after?.job
-    and was.status is :offered(offer)
-    and offer.holder == name
-    and now < offer.expires
-}
-
-fn does_booking_stand(before: Absence?, after: Absence?) -> Bool {
-  some(:filled(name)) = before?.status else return true
-  after?.status == :canceled(name)
-}
-
-// Its holder is booked, or is named in its cancellation, or has a pass in the history.
-fn State.is_holder_told(self, id: AbsenceId, before: Absence?, after: Absence?) -> Bool {
-  some(:offered(offer)) = before?.status else return true
-  after?.status == :filled(offer.holder)
-    or after?.status == :canceled(offer.holder)
-    or @pass_reason(id, offer.holder) is not none
-}
-
-// Together with the rule above, this means that a deadline can't be moved.
-fn State.is_first_offer(self, id: AbsenceId, changed: Absence?) -> Bool {
-  some(:offered(offer)) = changed?.status else return true
-  @pass_reason(id, offer.holder) is none
-}
-
-// The saved data can't show that someone declined or disconnected, so cascade.stet proves those.
-pub fn is_fair_pass(before: State, after: State, added: Entry?, now: Moment) -> Bool {
-  entry = added else return true
-  :passed(name, reason) = entry.event else return true
-  absence = before.absences.get(entry.absence) else return false
-  :offered(offer) = absence.status else return false
-  if offer.holder != name { return false }
-
-  is_in_time = offer.made <= now < offer.expires
-  match reason {
-    :expired => not is_in_time
-    :unqualified => is_in_time and not after.teaches(name, absence.job.subject)
-    :away => is_in_time and after.days_away.has((name, absence.job.shift.date))
-    :declined | :disconnected => is_in_time
-  }
-}
-
-fn State.teaches(self, name: Name, subject: Subject) -> Bool {
-  @roster.get(name) is some(substitute) and substitute.subjects.has(subject)
-}
-
-fn does_ending_stand(before: Absence?, after: Absence?) -> Bool {
-  match before?.status {
-    some(:canceled(_)) => after?.status == before?.status
-    some(:unfilled) => after?.status is some(:unfilled | :canceled(none))
-    else => true
-  }
-}
-
-fn State.is_taker_suitable(self, changed: Absence?) -> Bool {
-  absence = changed else return true
-  name = absence.taker() else return true
-  @teaches(name, absence.job.subject) and not @days_away.has((name, absence.job.shift.date))
-}
-
-fn State.adds_no_clash(self, id: AbsenceId, before: Absence?, after: Absence?) -> Bool {
-  absence = after else return true
-  name = absence.taker() else return true
-  if before is some(was) and was.taker() == name and was.job == absence.job { return true }
-
-  shift = absence.job.shift
-  @absences
-    .all_with_key(it => it.taker, (name, shift.date))
-    .to_list()
-    .all(((other_id, other)) => other_id == id or not other.job.shift.overlaps(shift))
 }
 
 // ## Reading and recording
