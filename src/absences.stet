@@ -22,6 +22,12 @@ pub type Status =
   | unfilled  // Nobody was left to ask.
   | canceled(taker: Name?)
 
+pub spec fn Status.is_about(self, name: Name) -> Bool {
+  (self is :offered(offer) and offer.holder == name)
+    or self == :filled(name)
+    or self == :canceled(name)
+}
+
 pub data Absence { job: Job, status: Status }
 
 pub fn Absence.is_open(self) -> Bool { @status is :waiting | :offered(_) }
@@ -34,6 +40,7 @@ pub fn Absence.taker(self) -> Name? {
   // The rules and the code both call this, so a mistake here would get past the rules' proofs.
   claim if @status is :offered(offer) { result == offer.holder }
   claim if @status is :filled(name) { result == name }
+  claim if @status is not :offered(_) | :filled(_) { result is none }
 
   match @status {
     :offered(offer) => offer.holder
@@ -53,6 +60,13 @@ pub type Event =
   | unfilled
   | canceled(taker: Name?)
 
+pub spec fn Event.is_about(self, name: Name) -> Bool {
+  (self is :offered(offer) and offer.holder == name)
+    or (self is :passed(from, _) and from == name)
+    or self == :filled(name)
+    or self == :canceled(name)
+}
+
 pub fn Event.status_after(self) -> Status {
   match self {
     :posted | :passed(_, _) => :waiting
@@ -65,6 +79,8 @@ pub fn Event.status_after(self) -> Status {
 
 // Returns the event that brought an absence to this status, unless it's only waiting.
 pub fn Status.cause(self) -> Event? {
+  claim if result is some(event) { event.status_after() == self } else { self is :waiting }
+
   match self {
     :waiting => none
     :offered(offer) => :offered(offer)

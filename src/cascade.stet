@@ -6,7 +6,7 @@ import ./calendar
 import ./names { Name }
 import ./refusal { Refusal }
 import ./roster
-import ./state { EntryId, State, is_fair_pass }
+import ./state { EntryId, State, has_happened, is_fair_pass }
 
 // Each waiting absence goes through the whole roster in `advance`, while other changes wait. With
 // this many and a full roster, that takes about a tenth of a second.
@@ -96,6 +96,7 @@ table refusal_for(reason: PassReason) -> Refusal {
 // that has none, oldest first.
 pub fn advance(edit state: State, online: Set<Name>, now: Moment, offer_time: Duration) {
   claim if (old state).has_no_clash() { state.has_no_clash() }
+  claim if (old state).agrees_with_history() { state.agrees_with_history() }
 
   // Nobody loses an offer that they could still accept.
   claim every id: AbsenceId {
@@ -108,6 +109,7 @@ pub fn advance(edit state: State, online: Set<Name>, now: Moment, offer_time: Du
   claim are_holders_told(old state, state)
   claim are_offers_new(old state, state)
   claim are_passes_fair(old state, state, now)
+  claim are_entries_true(old state, state)
 
   open_ids = state.open_ids()
   for id in open_ids {
@@ -115,6 +117,8 @@ pub fn advance(edit state: State, online: Set<Name>, now: Moment, offer_time: Du
     invariant only_ends_offers(old state, state)
     invariant are_holders_told(old state, state)
     invariant are_passes_fair(old state, state, now)
+    invariant changes_only_open(old state, state)
+    invariant are_entries_true(old state, state)
 
     end_lapsed_offer(edit state, id, online, now)
   }
@@ -125,6 +129,8 @@ pub fn advance(edit state: State, online: Set<Name>, now: Moment, offer_time: Du
     invariant are_holders_told(old state, state)
     invariant are_offers_new(old state, state)
     invariant are_passes_fair(old state, state, now)
+    invariant changes_only_open(old state, state)
+    invariant are_entries_true(old state, state)
 
     offer_to_next(edit state, id, ranked, now, offer_time)
   }
@@ -141,6 +147,7 @@ pub fn next_expiry(state: State) -> Moment? {
 
 fn end_lapsed_offer(edit state: State, id: AbsenceId, online: Set<Name>, now: Moment) {
   claim if (old state).has_no_clash() { state.has_no_clash() }
+  claim if (old state).agrees_with_history() { state.agrees_with_history() }
 
   absence = state.absence(id)
   :offered(offer) = absence.status else return
@@ -167,6 +174,7 @@ fn offer_to_next(
   offer_time: Duration,
 ) {
   claim if (old state).has_no_clash() { state.has_no_clash() }
+  claim if (old state).agrees_with_history() { state.agrees_with_history() }
 
   absence = state.absence(id)
   if absence.status is not :waiting { return }

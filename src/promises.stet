@@ -23,6 +23,15 @@ spec fn has_same_people(before: State, after: State) -> Bool {
   identical(after.roster, before.roster) and identical(after.days_away, before.days_away)
 }
 
+spec fn changes_only_open(before: State, after: State) -> Bool {
+  every id: AbsenceId {
+    after.absences.row(id) == before.absences.row(id)
+      or (before.absences.row(id) is some(was)
+        and was.is_open()
+        and after.absences.row(id)?.job == was.job)
+  }
+}
+
 spec fn only_ends_offers(before: State, after: State) -> Bool {
   every id: AbsenceId {
     after.absences.row(id) == before.absences.row(id) or after.absences.row(id)?.status == :waiting
@@ -49,5 +58,12 @@ spec fn are_passes_fair(before: State, after: State, now: Moment) -> Bool {
   every key: EntryId {
     after.history.row(key) == before.history.row(key)
       or is_fair_pass(before, after, after.history.row(key), now)
+  }
+}
+
+spec fn are_entries_true(before: State, after: State) -> Bool {
+  every key: EntryId {
+    after.history.row(key) == before.history.row(key)
+      or has_happened(before, after, after.history.row(key))
   }
 }

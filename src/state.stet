@@ -105,6 +105,57 @@ pub spec fn State.has_lost(self, id: AbsenceId, name: Name) -> Bool {
   }
 }
 
+// Whether the history has an offer of this absence to someone.
+pub spec fn State.was_offered(self, id: AbsenceId, name: Name) -> Bool {
+  any key: EntryId {
+    @history.row(key) is some(entry)
+      and entry.absence == id
+      and entry.event is :offered(offer)
+      and offer.holder == name
+  }
+}
+
+// Clients learn of events from the history, so it has to tell the same story as the absences.
+pub spec fn State.agrees_with_history(self) -> Bool {
+  @is_each_status_told() and @is_each_loss_final() and @names_only_those_asked()
+}
+
+spec fn State.is_each_status_told(self) -> Bool {
+  every id: AbsenceId {
+    if @absences.row(id)?.status.cause() is some(event) { @has_entry(id, event) }
+  }
+}
+
+spec fn State.is_each_loss_final(self) -> Bool {
+  every id: AbsenceId, name: Name {
+    if @has_lost(id, name) {
+      @absences.row(id) is some(absence) and not absence.status.is_about(name)
+    }
+  }
+}
+
+spec fn State.names_only_those_asked(self) -> Bool {
+  every key: EntryId, name: Name {
+    if @history.row(key) is some(entry) and entry.event.is_about(name) {
+      @was_offered(entry.absence, name)
+    }
+  }
+}
+
+pub proof fn new_state_agrees_with_history() { claim State {}.agrees_with_history() }
+
+// Whether an event can be the next one for an absence. An offer has to end before another is made.
+pub spec fn State.can_come_next(self, id: AbsenceId, event: Event) -> Bool {
+  absence = @absences.row(id) else return false
+  match event {
+    :posted => false
+    :offered(offer) => absence.status is :waiting and not @has_lost(id, offer.holder)
+    :passed(name, _) | :filled(name) => absence.status is :offered(offer) and offer.holder == name
+    :unfilled => absence.status is :waiting
+    :canceled(taker) => absence.status is not :canceled(_) and taker == absence.taker()
+  }
+}
+
 // ## Reading and recording
 
 // Looks up an id that came from the State, and not from a client.
@@ -140,6 +191,8 @@ pub fn State.pass_reason(self, id: AbsenceId, name: Name) -> PassReason? {
 }
 
 pub fn State.add_absence(edit self, job: Job) -> AbsenceId {
+  claim if (old self).agrees_with_history() { @agrees_with_history() }
+
   id = AbsenceId(@absences.size() + 1)
   @absences.insert(id, Absence { job, status: :waiting })
   @history.insert(@history.size() + 1, Entry { absence: id, event: :posted })
@@ -147,6 +200,8 @@ pub fn State.add_absence(edit self, job: Job) -> AbsenceId {
 }
 
 pub fn State.record(edit self, id: AbsenceId, event: Event) {
+  proved require @can_come_next(id, event)
+  claim if (old self).agrees_with_history() { @agrees_with_history() }
   claim every other: AbsenceId, name: Name {
     @has_lost(other, name)
       == ((old self).has_lost(other, name)

@@ -171,3 +171,19 @@ test "an entry in the history can't be removed or replaced" {
   other = Entry { absence: AbsenceId(1), event: offer_to("bo") }
   expect rule_broken_by(start, 0s, (edit state) => state.history.put(3, other)) == rule
 }
+
+test "the history can't tell of something that didn't happen, or tell of it twice" {
+  (id, event) = each(
+    (1, Event.posted),
+    (1, offer_to("ann")),
+    (1, offer_to("bo")),
+    (1, :passed("ann", :declined)),
+    (1, :filled("ann")),
+    (1, :canceled("ann")),
+    (2, :unfilled),
+    (3, :posted),
+  )
+  entry = Entry { absence: AbsenceId(id), event }
+  expect rule_broken_by(starting_state(), 0s, (edit state) => state.history.insert(4, entry))
+    == "the history tells only of what has just happened"
+}

@@ -67,6 +67,11 @@ pub State is saved_state.Stored {
     kept_history = tx.keeps_rule("the history is never rewritten", history_stands)
     proved require kept_history
 
+    happened =
+      after.history.all_changes(before.history, (_, _, entry) => has_happened(before, after, entry))
+    kept_happened = tx.keeps_rule("the history tells only of what has just happened", happened)
+    proved require kept_happened
+
     no_clash = after.absences.all_changes(
       before.absences,
       (id, was, absence) => after.adds_no_clash(id, was, absence),
@@ -74,6 +79,7 @@ pub State is saved_state.Stored {
     tx.guard_rule("nobody is given jobs that overlap", no_clash)
     if not tx.skips_proof {
       proved require if before.has_no_clash() { after.has_no_clash() }
+      proved require if before.agrees_with_history() { after.agrees_with_history() }
     }
   }
 }
@@ -122,6 +128,19 @@ pub fn is_fair_pass(before: State, after: State, added: Entry?, now: Moment) -> 
     :unqualified => is_in_time and not after.teaches(name, absence.job.subject)
     :away => is_in_time and after.days_away.has((name, absence.job.shift.date))
     :declined | :disconnected => is_in_time
+  }
+}
+
+// Each entry is sent to clients as a notice, so a false one would mislead them.
+pub fn has_happened(before: State, after: State, added: Entry?) -> Bool {
+  entry = added else return true
+  was = before.absences.get(entry.absence)?.status
+  status = after.absences.get(entry.absence)?.status else return false
+  match entry.event {
+    :posted => was is none
+    :passed(_, _) => was != status
+    :offered(_) | :filled(_) | :unfilled | :canceled(_) =>
+      was != status and entry.event.status_after() == status
   }
 }
 
