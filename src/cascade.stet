@@ -1,7 +1,7 @@
 // Takes each absence from its posting to its end. Nothing here waits or reads the clock.
 part promises
 
-import ./absences { AbsenceId, Job, Offer, PassReason }
+import ./absences { Absence, AbsenceId, Job, Offer, PassReason }
 import ./calendar
 import ./names { Name }
 import ./refusal { Refusal }
@@ -15,6 +15,13 @@ const max_open_absences = 250
 // ## The office
 
 pub fn post(edit state: State, job: Job, now: Moment) -> AbsenceId {
+  claim if succeeds {
+    old state.absences.row(result) is none
+      and state.absences.row(result) == Absence { job, status: :waiting }
+      and state.has_entry(result, :posted)
+      and changes_only(result, old state, state)
+  }
+
   calendar.check_is_upcoming(job.shift.date, now)
   if is_posted(state, job) { fail Refusal.duplicate }
   if state.open_count() >= max_open_absences { fail Refusal.too_many_open }
@@ -30,6 +37,10 @@ fn is_posted(state: State, job: Job) -> Bool {
 }
 
 pub fn cancel(edit state: State, id: AbsenceId) {
+  claim succeeds == (old state.absences.row(id) is not none)
+  claim if succeeds { state.absences.row(id)?.status is some(:canceled(_)) }
+  claim changes_only(id, old state, state)
+
   absence = state.absences.get(id) else fail Refusal.missing
   if absence.status is not :canceled(_) { state.record(id, :canceled(absence.taker())) }
 }
@@ -38,24 +49,14 @@ pub fn cancel(edit state: State, id: AbsenceId) {
 
 pub fn accept(edit state: State, id: AbsenceId, name: Name, now: Moment) {
   // It succeeds exactly for the holder who's in time and can still do the job, or for a repeat.
-  spec before = old state.absences.row(id)
-  claim succeeds
-    == (before is some(absence)
-      and (absence.status == :filled(name)
-        or (absence.status is :offered(offer)
-          and offer.holder == name
-          and offer.made <= now < offer.expires
-          and is_suitable(old state, name, absence.job))))
+  spec is_repeat = old state.absences.row(id)?.status == :filled(name)
+  claim succeeds == (may_answer(old state, id, name, now) or is_repeat)
   claim if succeeds { state.absences.row(id)?.status == :filled(name) }
+  claim if is_late(old state, id, name, now) { fails Refusal.expired }
 
-  // An answer that's late is told so, and one that's refused changes nothing.
-  claim if before?.status is some(:offered(offer))
-      and offer.holder == name
-      and now >= offer.expires {
-    fails Refusal.expired
-  }
-
-  claim if fails { identical(state, old state) }
+  // It takes nothing from anyone else, and if it's refused it changes nothing.
+  claim if fails or is_anothers(old state, id, name) { identical(state, old state) }
+  claim changes_only(id, old state, state)
 
   // Someone who missed the confirmation can ask again.
   if state.absences.get(id)?.status == :filled(name) { return }
@@ -65,6 +66,18 @@ pub fn accept(edit state: State, id: AbsenceId, name: Name, now: Moment) {
 }
 
 pub fn decline(edit state: State, id: AbsenceId, name: Name, now: Moment) {
+  // It succeeds exactly for someone who could have accepted, and the absence then needs an offer.
+  claim succeeds == may_answer(old state, id, name, now)
+  claim if succeeds {
+    state.absences.row(id)?.status == :waiting and state.has_entry(id, :passed(name, :declined))
+  }
+
+  claim if is_late(old state, id, name, now) { fails Refusal.expired }
+
+  // It takes nothing from anyone else, and if it's refused it changes nothing.
+  claim if fails or is_anothers(old state, id, name) { identical(state, old state) }
+  claim changes_only(id, old state, state)
+
   check_holds_offer(state, id, name, now)
   state.record(id, :passed(name, :declined))
 }

@@ -17,6 +17,41 @@ spec fn has_good_offer(state: State, id: AbsenceId, online: Set<Name>, now: Mome
     and is_suitable(state, offer.holder, absence.job)
 }
 
+// Whether a change leaves the substitutes and every other absence alone.
+spec fn changes_only(id: AbsenceId, before: State, after: State) -> Bool {
+  has_same_people(before, after) and every other: AbsenceId {
+    other == id or after.absences.row(other) == before.absences.row(other)
+  }
+}
+
+// ## Answers
+
+// Whether someone holds an absence's offer, is in time, and can still do the job.
+spec fn may_answer(state: State, id: AbsenceId, name: Name, now: Moment) -> Bool {
+  state.absences.row(id) is some(absence)
+    and absence.status is :offered(offer)
+    and offer.holder == name
+    and offer.made <= now < offer.expires
+    and is_suitable(state, name, absence.job)
+}
+
+// Whether someone's time to answer has run out, whether or not the offer has passed on yet.
+spec fn is_late(state: State, id: AbsenceId, name: Name, now: Moment) -> Bool {
+  holds_expired_offer(state, id, name, now)
+    or (state.agrees_with_history() and state.has_entry(id, :passed(name, :expired)))
+}
+
+spec fn holds_expired_offer(state: State, id: AbsenceId, name: Name, now: Moment) -> Bool {
+  state.absences.row(id)?.status is some(:offered(offer))
+    and offer.holder == name
+    and now >= offer.expires
+}
+
+// Whether an absence is on offer to someone else, or is booked to them.
+spec fn is_anothers(state: State, id: AbsenceId, name: Name) -> Bool {
+  state.absences.row(id)?.taker() is some(taker) and taker != name
+}
+
 // ## What moving down the list changes
 
 spec fn has_same_people(before: State, after: State) -> Bool {
