@@ -1,11 +1,13 @@
 // Takes each absence from its posting to its end. Nothing here waits or reads the clock.
-part promises
+part promises, cascade_lemmas
 
+import time
 import ./absences { Absence, AbsenceId, Job, Offer, PassReason }
 import ./calendar
 import ./names { Name }
 import ./refusal { Refusal }
 import ./roster
+import ./shifts { Shift }
 import ./state { EntryId, State, has_happened, is_fair_pass }
 
 // Each waiting absence goes through the whole roster in `advance`, while other changes wait. With
@@ -108,8 +110,7 @@ table refusal_for(reason: PassReason) -> Refusal {
 // Ends each offer that can no longer be accepted, and then finds the next holder for each absence
 // that has none, oldest first.
 pub fn advance(edit state: State, online: Set<Name>, now: Moment, offer_time: Duration) {
-  claim if (old state).has_no_clash() { state.has_no_clash() }
-  claim if (old state).agrees_with_history() { state.agrees_with_history() }
+  claim stays_sound(old state, state)
 
   // Nobody loses an offer that they could still accept.
   claim every id: AbsenceId {
@@ -124,29 +125,18 @@ pub fn advance(edit state: State, online: Set<Name>, now: Moment, offer_time: Du
   claim are_passes_fair(old state, state, now)
   claim are_entries_true(old state, state)
 
+  // The office hears that nobody is left only when that's so.
+  claim gives_up_rightly(old state, state, online, now)
+
+  // No absence is stuck. Each that's open has an offer that can be accepted, or has to wait.
+  claim every id: AbsenceId { waits_rightly(state, id, online) }
+  claim if now < now + offer_time {
+    every id: AbsenceId { not has_lapsed_offer(state, id, online, now) }
+  }
+
   open_ids = state.open_ids()
-  for id in open_ids {
-    invariant has_same_people(old state, state)
-    invariant only_ends_offers(old state, state)
-    invariant are_holders_told(old state, state)
-    invariant are_passes_fair(old state, state, now)
-    invariant changes_only_open(old state, state)
-    invariant are_entries_true(old state, state)
-
-    end_lapsed_offer(edit state, id, online, now)
-  }
-
-  ranked = roster.ranked(state).filter(name => online.has(name))
-  for id in open_ids {
-    invariant has_same_people(old state, state)
-    invariant are_holders_told(old state, state)
-    invariant are_offers_new(old state, state)
-    invariant are_passes_fair(old state, state, now)
-    invariant changes_only_open(old state, state)
-    invariant are_entries_true(old state, state)
-
-    offer_to_next(edit state, id, ranked, now, offer_time)
-  }
+  end_lapsed_offers(edit state, open_ids, online, now)
+  make_offers(edit state, open_ids, online, now, offer_time)
 }
 
 pub fn next_expiry(state: State) -> Moment? {
@@ -158,9 +148,23 @@ pub fn next_expiry(state: State) -> Moment? {
     .min()
 }
 
+fn end_lapsed_offers(edit state: State, ids: [AbsenceId], online: Set<Name>, now: Moment) {
+  claim stays_sound(old state, state)
+  claim only_ends_lapsed_offers(old state, state, online, now)
+  claim are_passes_fair(old state, state, now) and are_entries_true(old state, state)
+  claim every id in ids { not has_lapsed_offer(state, id, online, now) }
+
+  for done, id in ids {
+    invariant only_ends_lapsed_offers(old state, state, online, now)
+    invariant are_passes_fair(old state, state, now) and are_entries_true(old state, state)
+    invariant every other in ids[..done] { not has_lapsed_offer(state, other, online, now) }
+
+    end_lapsed_offer(edit state, id, online, now)
+  }
+}
+
 fn end_lapsed_offer(edit state: State, id: AbsenceId, online: Set<Name>, now: Moment) {
-  claim if (old state).has_no_clash() { state.has_no_clash() }
-  claim if (old state).agrees_with_history() { state.agrees_with_history() }
+  claim stays_sound(old state, state)
 
   absence = state.absence(id)
   :offered(offer) = absence.status else return
@@ -179,15 +183,58 @@ fn lapse(state: State, job: Job, offer: Offer, now: Moment) -> PassReason? {
   none
 }
 
+fn make_offers(
+  edit state: State,
+  ids: [AbsenceId],
+  online: Set<Name>,
+  now: Moment,
+  offer_time: Duration,
+) {
+  claim stays_sound(old state, state)
+  claim only_settles_waiting(old state, state)
+  claim adds_no_pass(old state, state) and are_entries_true(old state, state)
+  claim every id: AbsenceId {
+    if ids.has(id) and old state.absences.row(id)?.status == :waiting {
+      is_right_outcome(state, id, online, now, offer_time)
+    } else {
+      state.absences.row(id) == old state.absences.row(id)
+    }
+  }
+
+  ranked = roster.ranked(state).filter(name => online.has(name))
+  for done, id in ids {
+    invariant only_settles_waiting(old state, state)
+    invariant adds_no_pass(old state, state) and are_entries_true(old state, state)
+    invariant every other: AbsenceId {
+      if ids[..done].has(other) and old state.absences.row(other)?.status == :waiting {
+        is_right_outcome(state, other, online, now, offer_time)
+      } else {
+        state.absences.row(other) == old state.absences.row(other)
+      }
+    }
+
+    spec before = state
+    offer_to_next(edit state, id, ranked, proof_only(online), now, offer_time)
+    proof outcomes_stay_right(before, state, online, now, offer_time)
+  }
+}
+
 fn offer_to_next(
   edit state: State,
   id: AbsenceId,
   ranked: [Name],
+  online: ProofOnly<Set<Name>>,
   now: Moment,
   offer_time: Duration,
 ) {
-  claim if (old state).has_no_clash() { state.has_no_clash() }
-  claim if (old state).agrees_with_history() { state.agrees_with_history() }
+  proved require lists_all_online(state, ranked, online)
+  claim stays_sound(old state, state)
+  claim only_settles_waiting(old state, state) and changes_only(id, old state, state)
+  claim if old state.absences.row(id)?.status == :waiting {
+    is_right_outcome(state, id, online, now, offer_time)
+  } else {
+    identical(state, old state)
+  }
 
   absence = state.absence(id)
   if absence.status is not :waiting { return }
@@ -199,6 +246,8 @@ fn offer_to_next(
     :wait => {}
     :give_up => state.record(id, :unfilled)
   }
+
+  proof settling_keeps_people_eligible(old state, state)
 }
 
 type Choice = ask(Name) | wait | give_up
@@ -206,6 +255,14 @@ type Choice = ask(Name) | wait | give_up
 fn choose(state: State, id: AbsenceId, job: Job, ranked: [Name]) -> Choice {
   claim if result is :ask(name) {
     state.is_free(name, job.shift) and not state.has_lost(id, name)
+  }
+
+  claim match result {
+    :ask(name) => ranked.has(name) and is_eligible(state, id, job, name)
+    :wait => (any name in ranked { is_eligible(state, id, job, name) }) and every name in ranked {
+      if is_eligible(state, id, job, name) { holds_offer_during(state, name, job.shift) }
+    }
+    :give_up => every name in ranked { not is_eligible(state, id, job, name) }
   }
 
   // It asks the first who's free, and gives up only if everyone is out.
@@ -232,6 +289,8 @@ fn choose(state: State, id: AbsenceId, job: Job, ranked: [Name]) -> Choice {
 type Standing = free | deciding | out
 
 fn standing(state: State, id: AbsenceId, job: Job, name: Name) -> Standing {
+  claim (result is not :out) == is_eligible(state, id, job, name)
+  claim if result is :deciding { holds_offer_during(state, name, job.shift) }
   claim if result is :free {
     state.is_free(name, job.shift) and not state.has_lost(id, name)
   }

@@ -52,25 +52,82 @@ spec fn is_anothers(state: State, id: AbsenceId, name: Name) -> Bool {
   state.absences.row(id)?.taker() is some(taker) and taker != name
 }
 
+// ## Who is left
+
+// Whether someone could still be given an absence: they're qualified, aren't away, haven't had its
+// offer, and aren't booked for any of its hours.
+spec fn is_eligible(state: State, id: AbsenceId, job: Job, name: Name) -> Bool {
+  is_suitable(state, name, job)
+    and not state.has_lost(id, name)
+    and not is_booked_during(state, name, job.shift)
+}
+
+spec fn is_booked_during(state: State, name: Name, shift: Shift) -> Bool {
+  any id: AbsenceId {
+    state.absences.row(id) is some(other)
+      and other.status == :filled(name)
+      and other.job.shift.overlaps(shift)
+  }
+}
+
+spec fn holds_offer_during(state: State, name: Name, shift: Shift) -> Bool {
+  any id: AbsenceId {
+    state.absences.row(id) is some(other)
+      and other.status is :offered(offer)
+      and offer.holder == name
+      and other.job.shift.overlaps(shift)
+  }
+}
+
+spec fn is_nobody_left(state: State, id: AbsenceId, job: Job, online: Set<Name>) -> Bool {
+  every name: Name { not (online.has(name) and is_eligible(state, id, job, name)) }
+}
+
+// Whether someone is left, but all who are have yet to answer another offer for the same hours.
+spec fn has_to_wait(state: State, id: AbsenceId, job: Job, online: Set<Name>) -> Bool {
+  not is_nobody_left(state, id, job, online) and every name: Name {
+    if online.has(name) and is_eligible(state, id, job, name) {
+      holds_offer_during(state, name, job.shift)
+    }
+  }
+}
+
+// The last time zone is 12 hours behind UTC.
+spec fn is_over(job: Job, now: Moment) -> Bool { job.shift.date < time.date(now - 12h) }
+
+// Whether each absence that a change gave up on has nobody left, or is for a date that's over.
+spec fn gives_up_rightly(before: State, after: State, online: Set<Name>, now: Moment) -> Bool {
+  every id: AbsenceId {
+    if after.absences.row(id) is some(absence)
+        and absence.status is :unfilled
+        and before.absences.row(id) != absence {
+      is_nobody_left(after, id, absence.job, online) or is_over(absence.job, now)
+    }
+  }
+}
+
+// Whether an absence isn't held up, unless it's by other offers.
+spec fn waits_rightly(state: State, id: AbsenceId, online: Set<Name>) -> Bool {
+  if state.absences.row(id) is some(absence) and absence.status is :waiting {
+    has_to_wait(state, id, absence.job, online)
+  } else {
+    true
+  }
+}
+
+spec fn has_lapsed_offer(state: State, id: AbsenceId, online: Set<Name>, now: Moment) -> Bool {
+  state.absences.row(id)?.status is some(:offered(_)) and not has_good_offer(state, id, online, now)
+}
+
 // ## What moving down the list changes
+
+spec fn stays_sound(before: State, after: State) -> Bool {
+  (not before.has_no_clash() or after.has_no_clash())
+    and (not before.agrees_with_history() or after.agrees_with_history())
+}
 
 spec fn has_same_people(before: State, after: State) -> Bool {
   identical(after.roster, before.roster) and identical(after.days_away, before.days_away)
-}
-
-spec fn changes_only_open(before: State, after: State) -> Bool {
-  every id: AbsenceId {
-    after.absences.row(id) == before.absences.row(id)
-      or (before.absences.row(id) is some(was)
-        and was.is_open()
-        and after.absences.row(id)?.job == was.job)
-  }
-}
-
-spec fn only_ends_offers(before: State, after: State) -> Bool {
-  every id: AbsenceId {
-    after.absences.row(id) == before.absences.row(id) or after.absences.row(id)?.status == :waiting
-  }
 }
 
 spec fn are_holders_told(before: State, after: State) -> Bool {

@@ -23,7 +23,11 @@ pub fn remove(edit state: State, name: Name) {
 }
 
 // Returns everyone, in the order in which they're asked: by rank, and then by name.
-pub fn ranked(state: State) -> List<Name> { state.roster.all_by(it => it.rank).keys() }
+pub fn ranked(state: State) -> List<Name> {
+  claim every name: Name { result.has(name) == (state.roster.row(name) is not none) }
+
+  state.roster.all_by(it => it.rank).keys()
+}
 
 pub fn is_qualified(state: State, name: Name, subject: Subject) -> Bool {
   state.roster.read(name, substitute => substitute.subjects.has(subject)) == true

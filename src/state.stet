@@ -163,7 +163,13 @@ pub fn State.absence(self, id: AbsenceId) -> Absence {
   @absences.get(id) else panic("an absence is never removed")
 }
 
-pub fn State.open_ids(self) -> List<AbsenceId> { @absences.all_by(it => it.open).keys() }
+pub fn State.open_ids(self) -> List<AbsenceId> {
+  claim every id: AbsenceId {
+    result.has(id) == (@absences.row(id)?.status is some(:waiting | :offered(_)))
+  }
+
+  @absences.all_by(it => it.open).keys()
+}
 
 pub fn State.open_count(self) -> Size { @absences.all_by(it => it.open).count() }
 
@@ -175,6 +181,10 @@ pub fn State.taken_by(self, name: Name, date: time.Date) -> List<Absence> {
         and absence.job.shift.date == date {
       result.has(absence)
     }
+  }
+
+  claim every absence in result {
+    absence.taker() == name and any id: AbsenceId { @absences.row(id) == absence }
   }
 
   @absences.all_with_key(it => it.taker, (name, date)).values()

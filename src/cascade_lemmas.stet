@@ -1,0 +1,99 @@
+// The steps by which `advance` is proved. What it promises is in promises.stet.
+part of cascade
+
+spec fn only_ends_lapsed_offers(
+  before: State,
+  after: State,
+  online: Set<Name>,
+  now: Moment,
+) -> Bool {
+  has_same_people(before, after) and every id: AbsenceId {
+    after.absences.row(id) == before.absences.row(id)
+      or (has_lapsed_offer(before, id, online, now)
+        and before.absences.row(id) is some(was)
+        and was.status is :offered(offer)
+        and after.absences.row(id) == Absence { job: was.job, status: :waiting }
+        and after.has_lost(id, offer.holder))
+  }
+}
+
+// Whether a change leaves everyone as eligible as they were, and ends no offer.
+spec fn only_settles_waiting(before: State, after: State) -> Bool {
+  has_same_people(before, after) and has_same_losses(before, after) and every id: AbsenceId {
+    after.absences.row(id) == before.absences.row(id)
+      or (before.absences.row(id) is some(was)
+        and was.status is :waiting
+        and after.absences.row(id) is some(absence)
+        and absence.job == was.job
+        and absence.status is :offered(_) | :unfilled)
+  }
+}
+
+spec fn has_same_losses(before: State, after: State) -> Bool {
+  every id: AbsenceId, name: Name { after.has_lost(id, name) == before.has_lost(id, name) }
+}
+
+spec fn adds_no_pass(before: State, after: State) -> Bool {
+  every key: EntryId {
+    after.history.row(key) == before.history.row(key)
+      or (before.history.row(key) is none
+        and after.history.row(key)?.event is some(:offered(_) | :unfilled))
+  }
+}
+
+spec fn lists_all_online(state: State, ranked: [Name], online: Set<Name>) -> Bool {
+  every name: Name {
+    ranked.has(name) == (online.has(name) and state.roster.row(name) is not none)
+  }
+}
+
+// Whether an absence that needed an offer has been dealt with as README.md says.
+spec fn is_right_outcome(
+  state: State,
+  id: AbsenceId,
+  online: Set<Name>,
+  now: Moment,
+  offer_time: Duration,
+) -> Bool {
+  opaque
+  absence = state.absences.row(id) else return false
+  match absence.status {
+    :offered(offer) => offer.made == now
+      and offer.expires == now + offer_time
+      and online.has(offer.holder)
+      and is_eligible(state, id, absence.job, offer.holder)
+    :waiting => has_to_wait(state, id, absence.job, online)
+    :unfilled => is_nobody_left(state, id, absence.job, online) or is_over(absence.job, now)
+    :filled(_) | :canceled(_) => false
+  }
+}
+
+proof fn settling_keeps_people_eligible(before: State, after: State) {
+  require only_settles_waiting(before, after)
+  claim every id: AbsenceId, job: Job, name: Name {
+    is_eligible(after, id, job, name) == is_eligible(before, id, job, name)
+  }
+
+  claim every name: Name, shift: Shift {
+    if holds_offer_during(before, name, shift) { holds_offer_during(after, name, shift) }
+  }
+}
+
+// Dealing with one absence doesn't spoil what was decided for an earlier one.
+proof fn outcomes_stay_right(
+  before: State,
+  after: State,
+  online: Set<Name>,
+  now: Moment,
+  offer_time: Duration,
+) {
+  require only_settles_waiting(before, after)
+  claim every id: AbsenceId {
+    if after.absences.row(id) == before.absences.row(id)
+        and is_right_outcome(before, id, online, now, offer_time) {
+      is_right_outcome(after, id, online, now, offer_time)
+    }
+  }
+
+  settling_keeps_people_eligible(before, after)
+}
