@@ -125,7 +125,9 @@ pub fn advance(edit state: State, online: Set<Name>, now: Moment, offer_time: Du
   claim are_passes_fair(old state, state, now)
   claim are_entries_true(old state, state)
 
-  // The office hears that nobody is left only when that's so.
+  // Each offer goes to the best-ranked person who could take it, and the office hears that nobody
+  // is left only when that's so.
+  claim offers_rightly(old state, state, online, now, offer_time)
   claim gives_up_rightly(old state, state, online, now)
 
   // No absence is stuck. Each that's open has an offer that can be accepted, or has to wait.
@@ -227,7 +229,7 @@ fn offer_to_next(
   now: Moment,
   offer_time: Duration,
 ) {
-  proved require lists_all_online(state, ranked, online)
+  proved require lists_all_online(state, ranked, online) and roster.is_in_order(state, ranked)
   claim stays_sound(old state, state)
   claim only_settles_waiting(old state, state) and changes_only(id, old state, state)
   claim if old state.absences.row(id)?.status == :waiting {
@@ -253,24 +255,22 @@ fn offer_to_next(
 type Choice = ask(Name) | wait | give_up
 
 fn choose(state: State, id: AbsenceId, job: Job, ranked: [Name]) -> Choice {
-  claim if result is :ask(name) {
-    state.is_free(name, job.shift) and not state.has_lost(id, name)
-  }
+  proved require roster.is_in_order(state, ranked)
 
+  // It asks the first who's eligible and free, and gives up only if nobody is eligible.
   claim match result {
-    :ask(name) => ranked.has(name) and is_eligible(state, id, job, name)
+    :ask(first) => ranked.has(first)
+      and is_eligible(state, id, job, first)
+      and state.is_free(first, job.shift)
+      and every name in ranked {
+        if is_eligible(state, id, job, name) and roster.ranks_before(state, name, first) {
+          holds_offer_during(state, name, job.shift)
+        }
+      }
     :wait => (any name in ranked { is_eligible(state, id, job, name) }) and every name in ranked {
       if is_eligible(state, id, job, name) { holds_offer_during(state, name, job.shift) }
     }
     :give_up => every name in ranked { not is_eligible(state, id, job, name) }
-  }
-
-  // It asks the first who's free, and gives up only if everyone is out.
-  claim match result {
-    :ask(name) => ranked.first_where(other => standing(state, id, job, other) is :free) == name
-    :wait => ranked.all(other => standing(state, id, job, other) is not :free)
-      and ranked.any(other => standing(state, id, job, other) is :deciding)
-    :give_up => ranked.all(other => standing(state, id, job, other) is :out)
   }
 
   var is_anyone_left = false
@@ -291,9 +291,7 @@ type Standing = free | deciding | out
 fn standing(state: State, id: AbsenceId, job: Job, name: Name) -> Standing {
   claim (result is not :out) == is_eligible(state, id, job, name)
   claim if result is :deciding { holds_offer_during(state, name, job.shift) }
-  claim if result is :free {
-    state.is_free(name, job.shift) and not state.has_lost(id, name)
-  }
+  claim if result is :free { state.is_free(name, job.shift) }
 
   if not roster.is_qualified(state, name, job.subject) { return :out }
   if roster.is_away(state, name, job.shift.date) { return :out }

@@ -60,8 +60,7 @@ spec fn is_right_outcome(
   match absence.status {
     :offered(offer) => offer.made == now
       and offer.expires == now + offer_time
-      and online.has(offer.holder)
-      and is_eligible(state, id, absence.job, offer.holder)
+      and is_first_in_line(state, id, absence.job, online, offer.holder)
     :waiting => has_to_wait(state, id, absence.job, online)
     :unfilled => is_nobody_left(state, id, absence.job, online) or is_over(absence.job, now)
     :filled(_) | :canceled(_) => false

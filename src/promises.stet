@@ -92,6 +92,43 @@ spec fn has_to_wait(state: State, id: AbsenceId, job: Job, online: Set<Name>) ->
   }
 }
 
+// Whether someone is the best-ranked of those who are left, apart from any who have yet to answer
+// another offer for the same hours.
+spec fn is_first_in_line(
+  state: State,
+  id: AbsenceId,
+  job: Job,
+  online: Set<Name>,
+  first: Name,
+) -> Bool {
+  online.has(first) and is_eligible(state, id, job, first) and every name: Name {
+    if online.has(name)
+        and is_eligible(state, id, job, name)
+        and roster.ranks_before(state, name, first) {
+      holds_offer_during(state, name, job.shift)
+    }
+  }
+}
+
+// Whether each offer that a change made went to the right person, for the full time.
+spec fn offers_rightly(
+  before: State,
+  after: State,
+  online: Set<Name>,
+  now: Moment,
+  offer_time: Duration,
+) -> Bool {
+  every id: AbsenceId {
+    if after.absences.row(id) is some(absence)
+        and absence.status is :offered(offer)
+        and before.absences.row(id) != absence {
+      is_first_in_line(after, id, absence.job, online, offer.holder)
+        and offer.made == now
+        and offer.expires == now + offer_time
+    }
+  }
+}
+
 // The last time zone is 12 hours behind UTC.
 spec fn is_over(job: Job, now: Moment) -> Bool { job.shift.date < time.date(now - 12h) }
 
@@ -156,6 +193,6 @@ spec fn are_passes_fair(before: State, after: State, now: Moment) -> Bool {
 spec fn are_entries_true(before: State, after: State) -> Bool {
   every key: EntryId {
     after.history.row(key) == before.history.row(key)
-      or has_happened(before, after, after.history.row(key))
+      or (before.history.row(key) is none and has_happened(before, after, after.history.row(key)))
   }
 }

@@ -25,8 +25,21 @@ pub fn remove(edit state: State, name: Name) {
 // Returns everyone, in the order in which they're asked: by rank, and then by name.
 pub fn ranked(state: State) -> List<Name> {
   claim every name: Name { result.has(name) == (state.roster.row(name) is not none) }
+  claim is_in_order(state, result)
 
   state.roster.all_by(it => it.rank).keys()
+}
+
+pub spec fn ranks_before(state: State, first: Name, second: Name) -> Bool {
+  state.roster.row(first) is some(a)
+    and state.roster.row(second) is some(b)
+    and (a.rank < b.rank or (a.rank == b.rank and first < second))
+}
+
+pub spec fn is_in_order(state: State, names: [Name]) -> Bool {
+  every later in 0..names.size {
+    every earlier in 0..later { not ranks_before(state, names[later], names[earlier]) }
+  }
 }
 
 pub fn is_qualified(state: State, name: Name, subject: Subject) -> Bool {
