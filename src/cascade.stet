@@ -122,8 +122,15 @@ pub fn advance(edit state: State, online: Set<Name>, now: Moment, offer_time: Du
   // An offer passes on only with word to its holder and a true reason, and never returns to them.
   claim are_holders_told(old state, state)
   claim are_offers_new(old state, state)
-  claim are_passes_fair(old state, state, now)
+  claim are_passes_fair(old state, state, now) and blames_nobody_wrongly(old state, state, online)
   claim are_entries_true(old state, state)
+
+  // Someone who's late stays late, whatever the clock says afterward.
+  claim every id: AbsenceId, name: Name {
+    if (old state).agrees_with_history() and is_late(old state, id, name, now) {
+      state.has_entry(id, :passed(name, :expired))
+    }
+  }
 
   // Each offer goes to the best-ranked person who could take it, and the office hears that nobody
   // is left only when that's so.
@@ -154,11 +161,13 @@ fn end_lapsed_offers(edit state: State, ids: [AbsenceId], online: Set<Name>, now
   claim stays_sound(old state, state)
   claim only_ends_lapsed_offers(old state, state, online, now)
   claim are_passes_fair(old state, state, now) and are_entries_true(old state, state)
+  claim blames_nobody_wrongly(old state, state, online)
   claim every id in ids { not has_lapsed_offer(state, id, online, now) }
 
   for done, id in ids {
     invariant only_ends_lapsed_offers(old state, state, online, now)
     invariant are_passes_fair(old state, state, now) and are_entries_true(old state, state)
+    invariant blames_nobody_wrongly(old state, state, online)
     invariant every other in ids[..done] { not has_lapsed_offer(state, other, online, now) }
 
     end_lapsed_offer(edit state, id, online, now)

@@ -190,6 +190,16 @@ spec fn are_passes_fair(before: State, after: State, now: Moment) -> Bool {
   }
 }
 
+// Only a holder can decline, and they're said to have disconnected only if they have.
+spec fn blames_nobody_wrongly(before: State, after: State, online: Set<Name>) -> Bool {
+  every key: EntryId {
+    if before.history.row(key) is none
+        and after.history.row(key)?.event is some(:passed(name, reason)) {
+      reason is not :declined and (reason is not :disconnected or not online.has(name))
+    }
+  }
+}
+
 spec fn are_entries_true(before: State, after: State) -> Bool {
   every key: EntryId {
     after.history.row(key) == before.history.row(key)
