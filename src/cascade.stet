@@ -55,6 +55,9 @@ pub fn accept(edit state: State, id: AbsenceId, name: Name, now: Moment) {
   claim succeeds == (may_answer(old state, id, name, now) or is_repeat)
   claim if succeeds { state.absences.row(id)?.status == :filled(name) }
   claim if is_late(old state, id, name, now) { fails Refusal.expired }
+  claim every refusal: Refusal {
+    if fails refusal { refusal_due(old state, id, name, now) == refusal }
+  }
 
   // It takes nothing from anyone else, and if it's refused it changes nothing.
   claim if fails or is_anothers(old state, id, name) { identical(state, old state) }
@@ -75,6 +78,9 @@ pub fn decline(edit state: State, id: AbsenceId, name: Name, now: Moment) {
   }
 
   claim if is_late(old state, id, name, now) { fails Refusal.expired }
+  claim every refusal: Refusal {
+    if fails refusal { refusal_due(old state, id, name, now) == refusal }
+  }
 
   // It takes nothing from anyone else, and if it's refused it changes nothing.
   claim if fails or is_anothers(old state, id, name) { identical(state, old state) }
@@ -86,6 +92,8 @@ pub fn decline(edit state: State, id: AbsenceId, name: Name, now: Moment) {
 
 // This checks the time itself, since the offer may have expired without yet having been passed on.
 fn check_holds_offer(state: State, id: AbsenceId, name: Name, now: Moment) {
+  claim if refusal_due(state, id, name, now) is some(refusal) { fails refusal } else { succeeds }
+
   absence = state.absences.get(id) else fail Refusal.not_offered
   match absence.status {
     :offered(offer) if offer.holder == name => {

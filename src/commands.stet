@@ -33,14 +33,24 @@ fn run_for_office(request: OfficeRequest) -> Text {
 }
 
 fn run_for_substitute(name: Name, request: SubstituteRequest) -> Text {
-  save((state, now) => match request {
+  save((state, now) => apply_for_substitute(edit state, name, request, now))
+  "OK"
+}
+
+// A substitute's reply says only whether this was refused, and why. privacy.stet proves what that
+// can depend on, so put any new logic here.
+pub fn apply_for_substitute(
+  edit state: State,
+  name: Name,
+  request: SubstituteRequest,
+  now: Moment,
+) {
+  match request {
     :accept(id) => cascade.accept(edit state, id, name, now)
     :decline(id) => cascade.decline(edit state, id, name, now)
     :away(date) => roster.mark_away(edit state, name, date, now)
     :free(date) => roster.mark_free(edit state, name, date)
-  })
-
-  "OK"
+  }
 }
 
 fn list_roster(state: State, online: Set<Name>) -> Text {

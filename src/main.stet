@@ -9,6 +9,7 @@ import server/listener
 import server/saved_state
 import ./dispatcher
 import ./presence { Presence }
+import ./privacy
 import ./sign_in { Accounts }
 import ./state { database }
 import ./talk

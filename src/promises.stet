@@ -47,6 +47,29 @@ spec fn holds_expired_offer(state: State, id: AbsenceId, name: Name, now: Moment
     and now >= offer.expires
 }
 
+// Returns why someone can't answer an offer, or none if they can.
+pub spec fn refusal_due(state: State, id: AbsenceId, name: Name, now: Moment) -> Refusal? {
+  absence = state.absences.row(id) else return :not_offered
+  if absence.status.is_about(name) {
+    return match absence.status {
+      :filled(_) => :booked
+      :offered(offer) if not (offer.made <= now < offer.expires) => :expired
+      :offered(_) if state.roster.row(name)?.subjects.has(absence.job.subject) != true =>
+        :unqualified
+      :offered(_) if state.days_away.row((name, absence.job.shift.date)) is not none => :away
+      :offered(_) => none
+      else => :canceled
+    }
+  }
+
+  if state.has_entry(id, :passed(name, :expired)) { return :expired }
+  if state.has_entry(id, :passed(name, :declined)) { return :declined }
+  if state.has_entry(id, :passed(name, :disconnected)) { return :disconnected }
+  if state.has_entry(id, :passed(name, :unqualified)) { return :unqualified }
+  if state.has_entry(id, :passed(name, :away)) { return :away }
+  :not_offered
+}
+
 // Whether an absence is on offer to someone else, or is booked to them.
 spec fn is_anothers(state: State, id: AbsenceId, name: Name) -> Bool {
   state.absences.row(id)?.taker() is some(taker) and taker != name

@@ -1,5 +1,6 @@
 // The substitutes: what each can teach, when they're away, and the order in which they're asked.
 import time
+import ./absences { AbsenceId }
 import ./calendar
 import ./names { Name, Subject }
 import ./refusal { Refusal }
@@ -47,9 +48,22 @@ pub fn is_qualified(state: State, name: Name, subject: Subject) -> Bool {
 }
 
 pub fn mark_away(edit state: State, name: Name, date: time.Date, now: Moment) {
+  // Nobody can be away on a day that they're booked for, and no other job stands in the way.
+  claim if is_booked_on(old state, name, date) { fails }
+  claim if fails Refusal.booked { is_booked_on(old state, name, date) }
+  claim if succeeds { state.days_away.row((name, date)) is not none }
+
   calendar.check_is_upcoming(date, now)
   if state.taken_by(name, date).any(absence => absence.status is :filled(_)) { fail Refusal.booked }
   state.days_away.put((name, date), DayAway {})
+}
+
+pub spec fn is_booked_on(state: State, name: Name, date: time.Date) -> Bool {
+  any id: AbsenceId {
+    state.absences.row(id) is some(absence)
+      and absence.status == :filled(name)
+      and absence.job.shift.date == date
+  }
 }
 
 pub fn mark_free(edit state: State, name: Name, date: time.Date) {

@@ -184,7 +184,9 @@ pub fn State.taken_by(self, name: Name, date: time.Date) -> List<Absence> {
   }
 
   claim every absence in result {
-    absence.taker() == name and any id: AbsenceId { @absences.row(id) == absence }
+    absence.taker() == name
+      and absence.job.shift.date == date
+      and any id: AbsenceId { @absences.row(id) == absence }
   }
 
   @absences.all_with_key(it => it.taker, (name, date)).values()
@@ -212,6 +214,11 @@ pub fn State.add_absence(edit self, job: Job) -> AbsenceId {
 pub fn State.record(edit self, id: AbsenceId, event: Event) {
   proved require @can_come_next(id, event)
   claim if (old self).agrees_with_history() { @agrees_with_history() }
+  claim every other: AbsenceId, told: Event {
+    @has_entry(other, told)
+      == ((old self).has_entry(other, told) or (other == id and told == event))
+  }
+
   claim every other: AbsenceId, name: Name {
     @has_lost(other, name)
       == ((old self).has_lost(other, name)
