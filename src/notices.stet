@@ -2,6 +2,7 @@
 // hears of events in the same order, and only once they're on disk. A slow client delays nobody.
 import time
 import ./absences { AbsenceId, Event, Job }
+import ./names { Name }
 import ./sign_in { Client }
 import ./state { Entry, EntryId, State }
 
@@ -14,7 +15,21 @@ pub fn Feed.new(state: State, client: Client) -> Feed {
   Feed { client, last_sent: state.history.size() }
 }
 
+// Whether a substitute may be sent this notice: it's in the history, it's about them, and it's for
+// a job that was offered to them.
+spec fn may_hear(state: State, name: Name, id: AbsenceId, job: Job, event: Event) -> Bool {
+  state.absences.row(id)?.job == job
+    and event.is_about(name)
+    and (not state.agrees_with_history()
+      or (state.has_entry(id, event) and state.was_offered(id, name)))
+}
+
 fn Feed.unsent(self, state: State, limit: Int) -> List<(EntryId, Entry)> {
+  claim every (key, entry) in result { state.history.row(key) == entry }
+  claim if @client is :substitute(name) {
+    every (_, entry) in result { entry.event.is_about(name) }
+  }
+
   match @client {
     :office => state.history.all().after(@last_sent).limit(limit).to_list()
     :substitute(name) =>
@@ -26,6 +41,13 @@ pub fn Feed.has_news(self, state: State) -> Bool { not @unsent(state, 1).is_empt
 
 // Returns the next batch of lines, and moves past them.
 pub fn Feed.take_news(edit self, state: State) -> Text {
+  spec client = old @client
+  claim before substitute_line(id, job, event) {
+    client is :substitute(name) and may_hear(state, name, id, job, event)
+  }
+
+  claim if client is :substitute(_) { office_line never called }
+
   var lines = ""
   for (entry_id, entry) in @unsent(state, max_batch_size) {
     lines.add(line_for(@client, entry.absence, state.absence(entry.absence).job, entry.event))
@@ -38,21 +60,30 @@ pub fn Feed.take_news(edit self, state: State) -> Text {
 // Tells a client who has just signed in how things stand, for the absences from `first_date` on.
 pub fn catch_up<E>(state: State, client: Client, first_date: time.Date, send: fn(Str) fails E)
     fails E {
+  claim before substitute_line(id, job, event) {
+    client is :substitute(name) and may_hear(state, name, id, job, event)
+  }
+
+  claim if client is :substitute(_) { office_line never called }
+
   match client {
     :office => for row in state.absences.all_by(it => it.teacher).from(first_date) {
       absence = row.value()
       send(office_line(row.key(), absence.job, :posted))
       if absence.status.cause() is some(event) { send(office_line(row.key(), absence.job, event)) }
     }
-    :substitute(name) => for row in state.absences
-        .all_by(it => it.substitute)
-        .under(name)
-        .from((name, first_date)) {
-      absence = row.value()
+    :substitute(name) => for id in own_ids(state, name, first_date) {
+      absence = state.absence(id)
       event = absence.status.cause() else panic("an absence that's waiting has no substitute")
-      send(substitute_line(row.key(), absence.job, event))
+      send(substitute_line(id, absence.job, event))
     }
   }
+}
+
+fn own_ids(state: State, name: Name, first_date: time.Date) -> List<AbsenceId> {
+  claim every id in result { state.absences.row(id)?.status.cause()?.substitute() == name }
+
+  state.absences.all_by(it => it.substitute).from((name, first_date)).under(name).keys()
 }
 
 fn line_for(client: Client, id: AbsenceId, job: Job, event: Event) -> Text {
