@@ -405,6 +405,24 @@ test "an acceptance that races its deadline either books the job or leaves it to
   })
 }
 
+test "a decline that races its deadline passes the offer on just once" {
+  with_server(() => {
+    gather(["ann", "bo", "cy"])
+    _ = send("office", "POST {smith}")
+    wait(receive_deadline("ann") - Clock.now() + each(-2ms, -1ms, 0ms, 1ms))
+    (from_ann, from_cy) = simulate(
+      only: [],
+      () => tasks.all(() => send("ann", "DECLINE 1\nDECLINE 1"), () => refusal("cy", "DECLINE 1")),
+    )
+    reason = if from_ann.has("OK") { "declined" } else { "expired" }
+    expect from_ann.last_where(line => line.starts_with("ERR"))?.starts_with("ERR {reason} ")
+      == true
+    expect from_cy == "not_offered"
+    expect receive("office") == ["PASSED 1 ann {reason}", "OFFERED 1 bo"]
+    expect send("bo", "ACCEPT 1") == ["OFFER 1 {smith}", "OK", "BOOKED 1 {smith}"]
+  })
+}
+
 test "when overlapping absences are posted and grabbed at once, each person gets one" {
   with_server(() => {
     gather(["ann", "bo"])
@@ -533,6 +551,25 @@ test "after a restart, an offer's holder has time to reconnect, and then the lis
   })
 }
 
+test "a restart doesn't forget who was late, or ask them again" {
+  with_server(() => {
+    gather(["ann", "bo"])
+    _ = send("office", "POST {smith}")
+    wait(2m)
+    expect receive("bo") == ["OFFER 1 {smith}"]
+    power_loss()
+    for name in ["office", "ann", "bo"] { close(name) }
+
+    start([])
+    expect log_in("ann") == ["OK substitute ann"]
+    expect refusal("ann", "ACCEPT 1") == "expired"
+    _ = log_in("office")
+    wait(30s)
+    expect receive("office") == ["PASSED 1 bo disconnected", "UNFILLED 1 nobody is left"]
+    expect receive("ann") == []
+  })
+}
+
 test "an absence isn't offered again once its date has passed" {
   with_server(() => {
     gather(["ann", "bo"])
@@ -577,6 +614,23 @@ test "whatever fails, a confirmed booking is kept, and the job goes to nobody el
       wait(3m)
       expect refusal("bo", "ACCEPT 1") == "not_offered"
     }
+  })
+}
+
+test "whatever fails, an offer that has passed on doesn't go back to its last holder" {
+  with_server(() => {
+    gather(["ann", "bo"])
+    _ = send("office", "POST {smith}")
+    _ = receive("ann")
+    (from_ann, from_bo) = simulate(() => (send("ann", "DECLINE 1"), receive("bo")))
+    has_passed =
+      from_ann.has("OK") or from_ann.has("ENDED 1 declined") or from_bo.has("OFFER 1 {smith}")
+
+    holders = ["ann", "bo"].filter(
+      name => send("{name}'s phone", "LOGIN {token_of(name)}").has("OFFER 1 {smith}")
+    )
+    expect holders.size <= 1
+    expect not (has_passed and holders.has("ann"))
   })
 }
 
