@@ -79,6 +79,7 @@ pub State is saved_state.Stored {
     tx.guard_rule("nobody is given jobs that overlap", no_clash)
     if not tx.skips_proof {
       proved require if before.has_no_clash() { after.has_no_clash() }
+      proved require if before.has_no_clash() { no_clash }
       proved require if before.agrees_with_history() { after.agrees_with_history() }
     }
   }
