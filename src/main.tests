@@ -213,6 +213,17 @@ test "a change that can't be saved isn't confirmed" {
   })
 }
 
+test "a change that may or may not have been saved says so, and ends the connection" {
+  with_server(() => {
+    _ = log_in("office")
+    set_disk_fault(:error)
+    reply = write_bytes("office", "ENROLL ann 1 math\nROSTER\n", 1m)
+    expect reply.bytes()
+      == "ERR unconfirmed that may or may not have been saved, so sign in again to see\n"
+    expect reply.is_closed()
+  })
+}
+
 // ## Posting
 
 test "everyone in the office hears of an absence" {
@@ -275,6 +286,28 @@ test "an offer ends at the time that it gives" {
 
     _ = write_bytes_until("ann", "", 3m, reply => reply.contains("ENDED"))
     expect 0s <= Clock.now() - expires <= 200ms
+  })
+}
+
+test "each of several offers ends on time, when that's between the dispatcher's regular looks" {
+  settings = settings_with(["--offer-time", "2500ms"])
+  scenarios.run(main, settings: settings.map(it => it[..]), () => {
+    gather(["ann", "bo"])
+    for job in [smith, jones] { _ = send("office", "POST {job}") }
+    deadlines = ["ann", "bo"].map(name => receive_deadline(name))
+    expect 2s < deadlines[1] - Clock.now() < 2500ms
+
+    _ = write_bytes_until("ann", "", 5s, reply => reply.contains("ENDED"))
+    expect 0s <= Clock.now() - deadlines[0] <= 150ms
+  })
+}
+
+test "an absence that's waiting is offered as soon as someone else connects" {
+  with_server(() => {
+    gather(["ann"])
+    _ = send("office", "ENROLL bo 2 math")
+    for job in [smith, jones] { _ = send("office", "POST {job}") }
+    expect log_in("bo") == ["OK substitute bo", "OFFER 2 {jones}"]
   })
 }
 
