@@ -224,6 +224,8 @@ fn make_offers(
   for done, id in ids {
     invariant only_settles_waiting(old state, state)
     invariant adds_no_pass(old state, state) and are_entries_true(old state, state)
+
+    // Each absence that's done stays rightly decided, since later offers only add to what's held.
     invariant every other: AbsenceId {
       if ids[..done].has(other) and old state.absences.row(other)?.status == :waiting {
         is_right_outcome(state, other, online, now, offer_time)

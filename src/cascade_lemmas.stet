@@ -93,6 +93,4 @@ proof fn outcomes_stay_right(
       is_right_outcome(after, id, online, now, offer_time)
     }
   }
-
-  settling_keeps_people_eligible(before, after)
 }
