@@ -120,6 +120,12 @@ table refusal_for(reason: PassReason) -> Refusal {
 pub fn advance(edit state: State, online: Set<Name>, now: Moment, offer_time: Duration) {
   claim stays_sound(old state, state)
 
+  // It books nobody and cancels nothing.
+  claim every id: AbsenceId {
+    state.absences.row(id) == (old state).absences.row(id)
+      or state.absences.row(id)?.status is some(:waiting | :offered(_) | :unfilled)
+  }
+
   // Nobody loses an offer that they could still accept.
   claim every id: AbsenceId {
     if has_good_offer(old state, id, online, now) {

@@ -2,8 +2,8 @@
 part of state
 
 pub State is saved_state.Stored {
-  // These are proved of every change, including any that's added later. They're also checked as the
-  // server runs, and a change that broke one wouldn't be saved.
+  // These are proved of every change, including any that's added later. Those with a name are also
+  // checked as the server runs, and a change that broke one wouldn't be saved.
   fn rules(before: State, after: State, edit tx: saved_state.Tx) {
     in_turn = after.absences.all_changes(
       before.absences,
