@@ -10,16 +10,23 @@
   office isn't yet told that nobody is left.
 - **What is the school's time zone?** The server doesn't know, so it refuses a date only once that's
   over everywhere. It doesn't notice that a job's hours have already gone by.
+- **May a substitute learn how busy the office is?** Ids count up from 1, so the id in an offer shows
+  how many absences came before it, and its timing may hint that others were asked first. Hiding
+  the count would take random ids, so here it's allowed.
 
 ## Rules that must always hold
-1. Only one person holds the offer for an absence at any moment.
-2. Only the person who holds the offer can accept it, and only before it expires. A late acceptance
-   is told why it's refused, and takes nothing from whoever holds the offer next.
+1. Only one person holds the offer for an absence at any moment. It's never taken from them
+   without a notice, and never comes back to them.
+2. Only the person who holds the offer can accept it, and only before it expires. The same goes for
+   declining. A late answer is told why it's refused, and takes nothing from the next holder.
 3. Nobody is offered work that they aren't qualified for.
 4. Nobody is booked into, or offered, two jobs that overlap.
 5. A confirmed booking is never lost or given to someone else, even if the server crashes.
 6. No absence is forgotten: it moves down the list until someone accepts, or the office is told that
-   nobody is left.
+   nobody is left. The office is told that only when it's so, or the date has passed.
+7. Each offer goes to the best-ranked person who could take it.
+8. An absence that's canceled or unfilled is never offered again.
+9. A substitute's replies and notices say nothing about a job that wasn't offered to them.
 
 ## Other rules
 - The list is ranked again for each offer, so someone who connects partway through is included.
