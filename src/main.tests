@@ -567,6 +567,17 @@ test "someone who signs in is told how the upcoming absences stand" {
   })
 }
 
+test "someone whose offer passed on while they were offline is told when they sign in" {
+  with_server(() => {
+    gather(["ann", "bo"])
+    _ = send("office", "POST {smith}")
+    expect receive("ann") == ["OFFER 1 {smith}"]
+    close("ann")
+    expect receive("bo") == ["OFFER 1 {smith}"]
+    expect log_in("ann") == ["OK substitute ann", "ENDED 1 disconnected"]
+  })
+}
+
 test "after a restart, an offer's holder has time to reconnect, and then the list carries on" {
   with_server(() => {
     gather(["ann", "bo", "cy"])
