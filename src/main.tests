@@ -764,3 +764,91 @@ test "a substitute hears the same whether or not there are other jobs, and whate
   expect heard.has("OFFER 1 {smith}")
   expect heard == heard_by_ann(rounds, has_secrets: false)
 }
+
+// ## Signing in after anything
+
+type Person = ann | bo
+type Teacher = smith | jones
+
+type Happening =
+  | posts(Teacher, Day)
+  | cancels(AnyId)
+  | enrolls(Person, teaches_math: Bool)
+  | sends(Person, Request)
+  | reconnects(Person)
+  | time_passes
+
+// Returns what the head of the office was sent on the connection that's still open.
+fn live_through(happenings: [Happening]) -> List<Text> {
+  gather(["ann", "bo"])
+  heard_by_head = log_in("head")
+  for job in [smith, jones, "lee math 2027-03-02 08:00 12:00"] { _ = send("office", "POST {job}") }
+  for happening in happenings {
+    match happening {
+      :posts(teacher, day) =>
+        _ = send("office", "POST {teacher.name} math 2027-03-0{day} 16:00 17:00")
+      :cancels(id) => _ = send("office", "CANCEL {id}")
+      :enrolls(person, teaches_math) =>
+        _ = send("office", "ENROLL {person.name} 1 {if teaches_math { "math" } else { "art" }}")
+      :sends(person, request) => _ = send(person.name, request.line())
+      :reconnects(person) => {
+        close(person.name)
+        _ = receive("office")
+        _ = log_in(person.name)
+      }
+      :time_passes => wait(2m)
+    }
+  }
+
+  heard_by_head + receive("head")
+}
+
+fn last_notice(lines: [Text], id: Int) -> Text {
+  lines.last_where(line => line.words().get(1) == "{id}") else ""
+}
+
+// Returns the start of the reply that this notice leads a substitute to expect, if they accept.
+fn reply_promised_by(notice: Str) -> Text {
+  match notice.words().list()[..] {
+    ["OFFER" | "BOOKED", ..] => "OK"
+    ["ENDED", _, reason] => "ERR {reason}"
+    ["CANCELED", ..] => "ERR canceled"
+    else => "ERR not_offered"
+  }
+}
+
+test "what a substitute is told on signing in is what they find when they accept" (
+  happenings: [Happening; 8],
+) {
+  with_server(() => {
+    _ = live_through(happenings)
+    for person in Person.all {
+      phone = "{person.name}'s phone"
+      told = send(phone, "LOGIN {token_of(person.name)}")
+      for id in 1..=7 {
+        reply = send(phone, "ACCEPT {id}")[0]
+        expect reply.words().list().first_items(2).join(" ")
+          == reply_promised_by(last_notice(told, id))
+      }
+    }
+  })
+}
+
+test "the office is told the same on signing in as if it had been connected all along" (
+  happenings: [Happening; 8],
+) {
+  with_server(() => {
+    followed = live_through(happenings)
+    told = send("laptop", "LOGIN {token_of("head")}")
+    for id in 1..=7 {
+      latest = last_notice(followed, id)
+      expected = if latest.starts_with("PASSED") {
+        followed.first_where(line => line.starts_with("POSTED {id} "))  // It's waiting again.
+      } else {
+        latest
+      }
+
+      expect last_notice(told, id) == expected
+    }
+  })
+}
