@@ -478,7 +478,8 @@ test "someone who's removed from the roster loses their offers, and keeps their 
     expect send("office", "REMOVE ann")
       == ["FILLED 1 ann", "OK", "PASSED 2 ann unqualified", "OFFERED 2 bo"]
     expect refusal("office", "REMOVE ann") == "not_enrolled"
-    expect send("phone", "LOGIN {token_of("ann")}") == ["OK substitute ann", "BOOKED 1 {smith}"]
+    expect send("phone", "LOGIN {token_of("ann")}")
+      == ["OK substitute ann", "BOOKED 1 {smith}", "ENDED 2 unqualified"]
   })
 }
 
@@ -605,7 +606,7 @@ test "a restart doesn't forget who was late, or ask them again" {
     for name in ["office", "ann", "bo"] { close(name) }
 
     start([])
-    expect log_in("ann") == ["OK substitute ann"]
+    expect log_in("ann") == ["OK substitute ann", "ENDED 1 expired"]
     expect refusal("ann", "ACCEPT 1") == "expired"
     _ = log_in("office")
     wait(30s)

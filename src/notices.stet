@@ -66,24 +66,38 @@ pub fn catch_up<E>(state: State, client: Client, first_date: time.Date, send: fn
 
   claim if client is :substitute(_) { office_line never called }
 
-  match client {
-    :office => for row in state.absences.all_by(it => it.teacher).from(first_date) {
-      absence = row.value()
-      send(office_line(row.key(), absence.job, :posted))
-      if absence.status.cause() is some(event) { send(office_line(row.key(), absence.job, event)) }
-    }
-    :substitute(name) => for id in own_ids(state, name, first_date) {
-      absence = state.absence(id)
-      event = absence.status.cause() else panic("an absence that's waiting has no substitute")
-      send(substitute_line(id, absence.job, event))
+  for id in state.absences.all_by(it => it.teacher).from(first_date).keys() {
+    absence = state.absence(id)
+    match client {
+      :office => {
+        send(office_line(id, absence.job, :posted))
+        if absence.status.cause() is some(event) { send(office_line(id, absence.job, event)) }
+      }
+      :substitute(name) => if last_word(state, id, name) is some(event) {
+        send(substitute_line(id, absence.job, event))
+      }
     }
   }
 }
 
-fn own_ids(state: State, name: Name, first_date: time.Date) -> List<AbsenceId> {
-  claim every id in result { state.absences.row(id)?.status.cause()?.substitute() == name }
+// Returns an absence's latest event about this person. Once its offer has passed on from them, they
+// mustn't learn what became of it.
+fn last_word(state: State, id: AbsenceId, name: Name) -> Event? {
+  // Whoever has the job, or has lost its offer, is told so, and nobody else is told anything.
+  spec status = state.absences.row(id)?.status
+  claim if status?.is_about(name) == true {
+    result?.status_after() == status
+  } else {
+    (result is not none) == state.has_lost(id, name)
+  }
 
-  state.absences.all_by(it => it.substitute).from((name, first_date)).under(name).keys()
+  claim if result is some(event) {
+    state.absences.row(id) is some(absence) and may_hear(state, name, id, absence.job, event)
+  }
+
+  cause = state.absence(id).status.cause()
+  if cause?.substitute() == name { return cause }
+  :passed(name, try state.pass_reason(id, name))
 }
 
 fn line_for(client: Client, id: AbsenceId, job: Job, event: Event) -> Text {

@@ -24,7 +24,6 @@ pub data AbsenceIndexes {
   open: store.Index<AbsenceId>,  // those that still need a substitute, oldest first
   teacher: store.Index<(time.Date, Name)>,
   taker: store.Index<(Name, time.Date)>,
-  substitute: store.Index<(Name, time.Date)>,  // the taker, even if the job was then canceled
 }
 
 pub AbsenceIndexes is store.Indexes<AbsenceId, Absence> {
@@ -33,7 +32,6 @@ pub AbsenceIndexes is store.Indexes<AbsenceId, Absence> {
     if absence.is_open() { @open.add(id) }
     @teacher.add((date, absence.job.teacher))
     if absence.taker() is some(name) { @taker.add((name, date)) }
-    if absence.status.cause()?.substitute() is some(name) { @substitute.add((name, date)) }
   }
 }
 
