@@ -69,6 +69,15 @@ fn refusal(connection: Str, line: Str) -> Text {
   reason
 }
 
+// Stops the server, closes these connections, and starts it again.
+fn restart(connections: [Str], after: Duration = 0s) {
+  send_sigterm()
+  for name in connections { close(name) }
+  wait(after)
+  start([])
+  wait(1s)
+}
+
 // ## Connections
 
 test "a connection that doesn't begin with a valid token is closed, and nothing it sent is run" {
@@ -593,6 +602,33 @@ test "after a restart, an offer's holder has time to reconnect, and then the lis
     expect log_in("cy") == ["OK substitute cy"]
     wait(10s)
     expect receive("cy") == ["OFFER 2 {jones}"]
+  })
+}
+
+test "someone who's removed just after a restart isn't offered the job as they sign in" {
+  with_server(() => {
+    gather(["ann", "bo"])
+    _ = send("office", "POST {smith}")
+    restart(["office", "ann", "bo"])
+    _ = log_in("office")
+    _ = send("office", "REMOVE ann")
+    expect log_in("ann") == ["OK substitute ann", "ENDED 1 unqualified"]
+  })
+}
+
+test "an offer that ran out while the server was down isn't shown as open" {
+  with_server(() => {
+    gather(["ann", "bo"])
+    _ = send("office", "POST {smith}")
+    restart(["office", "ann", "bo"], after: 10m)
+    expect log_in("ann") == ["OK substitute ann", "ENDED 1 expired"]
+    expect log_in("office") == ["OK office", "POSTED 1 {smith}"]
+
+    // The next offer still waits until everyone has had time to reconnect.
+    wait(27s)
+    expect log_in("bo") == ["OK substitute bo"]
+    wait(3s)
+    expect receive("bo") == ["OFFER 1 {smith}"]
   })
 }
 
