@@ -814,11 +814,12 @@ type Happening =
   | sends(Person, Request)
   | reconnects(Person)
   | time_passes
+  | restarts(is_long_outage: Bool)
 
 // Returns what the head of the office was sent on the connection that's still open.
 fn live_through(happenings: [Happening]) -> List<Text> {
   gather(["ann", "bo"])
-  heard_by_head = log_in("head")
+  var heard_by_head = log_in("head")
   for job in [smith, jones, "lee math 2027-03-02 08:00 12:00"] { _ = send("office", "POST {job}") }
   for happening in happenings {
     match happening {
@@ -834,6 +835,11 @@ fn live_through(happenings: [Happening]) -> List<Text> {
         _ = log_in(person.name)
       }
       :time_passes => wait(2m)
+      :restarts(is_long_outage) => {
+        restart(["office", "head", "ann", "bo"], after: if is_long_outage { 2m } else { 0s })
+        for name in ["office", "ann", "bo"] { _ = log_in(name) }
+        heard_by_head = log_in("head")
+      }
     }
   }
 
