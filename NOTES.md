@@ -40,7 +40,8 @@
 - An absence that's still open when its date has passed ends as unfilled.
 - Repeating an `ACCEPT` or a `CANCEL` that worked gets `OK`. Repeating a `POST` gets `ERR duplicate`,
   unless the first was canceled or went unfilled.
-- A shutdown doesn't count as a disconnection. If absences are open at startup, no offer is made or
-  passed on for 30 seconds, so that people can reconnect. Deadlines aren't extended.
+- A shutdown doesn't count as a disconnection. If absences are open at startup, people have about 30
+  seconds to reconnect. Until then no offer is made, no absence is given up on, and nobody loses an
+  offer for being offline. Offers still end for the other reasons, and deadlines aren't extended.
 - While the disk is full, offers still expire, but nothing can be accepted or passed on.
 - Absences and their history are never deleted.

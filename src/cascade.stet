@@ -162,6 +162,23 @@ pub fn advance(edit state: State, online: Set<Name>, now: Moment, offer_time: Du
   make_offers(edit state, open_ids, online, now, offer_time)
 }
 
+// Takes the place of `advance` while people are reconnecting after a restart. It ends each offer
+// whose holder couldn't accept it even if they were connected, and does nothing else.
+pub fn end_dead_offers(edit state: State, now: Moment) {
+  claim stays_sound(old state, state)
+  claim every id: AbsenceId {
+    if (old state).absences.row(id)?.status is some(:offered(offer))
+        and not may_answer(old state, id, offer.holder, now) {
+      state.absences.row(id)?.status == :waiting and state.has_lost(id, offer.holder)
+    } else {
+      state.absences.row(id) == (old state).absences.row(id)
+    }
+  }
+
+  everyone = Set.of(roster.ranked(state))
+  end_lapsed_offers(edit state, state.open_ids(), everyone, now)
+}
+
 pub fn next_expiry(state: State) -> Moment? {
   state.open_ids()
     .filter_map(id => {

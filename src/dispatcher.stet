@@ -18,22 +18,30 @@ pub fn wake() { something_changed.wake_all() }
 
 pub fn run(offer_time: Duration) {
   // Nobody is connected just after a restart, so every open absence would be given up on.
-  if database.state().open_count() > 0 { _ = tasks.sleep(time_to_reconnect) }
+  has_open_absences = database.state().open_count() > 0
+  resumes_at = Clock.monotonic() + if has_open_absences { time_to_reconnect } else { 0s }
 
   // A shutdown ends every connection, and that mustn't count against their offers.
   while not tasks.is_canceled() and not listener.is_stopping() {
+    is_holding = Clock.monotonic() < resumes_at
+
     // The watch also notes a wake that comes during the step.
-    _ = something_changed.watch(changes => changes.wait(step(offer_time)))
+    _ = something_changed.watch(changes => changes.wait(step(offer_time, is_holding)))
   }
 }
 
 // Returns how long to pause.
-fn step(offer_time: Duration) -> Duration {
+fn step(offer_time: Duration, is_holding: Bool) -> Duration {
   if database.state().open_count() == 0 { return max_pause }
 
   online = Presence.online()
   database.change(rules.no_caller(), (state, tx) => {
-    cascade.advance(edit state, online, tx.now, offer_time)
+    if is_holding {
+      cascade.end_dead_offers(edit state, tx.now)
+    } else {
+      cascade.advance(edit state, online, tx.now, offer_time)
+    }
+
     expiry = cascade.next_expiry(state) else return max_pause
     min(expiry - tx.now, max_pause)
   }) catch e {
