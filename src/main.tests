@@ -1,5 +1,6 @@
 // These tests run the real main on a simulated network, disk and clock, so a wait takes no time and
 // a race can be repeated. Each begins on 2027-03-01, just after 09:00 UTC.
+import fake_net
 import tasks
 import time
 import server/scenarios {
@@ -92,6 +93,39 @@ test "a connection that doesn't begin with a valid token is closed, and nothing 
 
     expect log_in("office") == ["OK office"]
     expect send("office", "ROSTER") == ["OK 0"]
+  })
+}
+
+// Signs in from an address on the Internet, where guesses are limited, and returns the reply.
+fn log_in_from_afar(token: Str) -> Text {
+  fake_net.at(fake_net.nth_address(1))
+  :ok(socket) = Net.connect("127.0.0.1", 8090) else panic("the server is listening")
+  expect Net.write(socket, "LOGIN {token}\n") is :sent
+  var reply = List<u8>()
+  expect Net.read(socket, edit reply, 100) is :ok(_)
+  reply.utf8_lossy()
+}
+
+test "an address gets 30 wrong tokens, and a right one never counts against it" {
+  // Only a token of under 16 bytes is limited.
+  settings: [Str] = [
+    "--listen",
+    "127.0.0.1:8090",
+    "OFFICE_TOKENS=pat:short-pat,head:token-0123456789-head",
+    "SUB_TOKENS=ann:short-ann",
+  ]
+  scenarios.run(main, settings: settings, () => {
+    (token, welcome) = each(("short-pat", "OK office\n"), ("short-ann", "OK substitute ann\n"))
+    for _ in 0..40 { expect log_in_from_afar(token) == welcome }
+    for _ in 0..30 {
+      expect log_in_from_afar("guess").starts_with("ERR bad_token")
+    }
+
+    for limited in ["guess", token] {
+      expect log_in_from_afar(limited).starts_with("ERR try_later")
+    }
+
+    expect log_in_from_afar(token_of("head")) == "OK office\n"
   })
 }
 
