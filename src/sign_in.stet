@@ -1,5 +1,6 @@
 // Who may connect. Each person has a token, which the server is given as it starts.
 import net
+import server/auth
 import server/auth_throttle
 import server/config
 import ./names { Name }
@@ -26,18 +27,19 @@ pub fn read_accounts() -> Accounts {
   Accounts { office, substitutes }
 }
 
-// Returns the token's owner.
+// Returns the token's owner. Both lists are searched in one attempt, so that a token counts as a
+// wrong guess only if it's in neither.
 pub fn Accounts.identify(self, socket: net.Conn, token: Str) -> Client {
-  match auth_throttle.verify_token_text(socket, token, @substitutes) {
-    :valid(name) =>
-      return :substitute(Name.of(name) else panic("the names were checked at startup"))
-    :invalid => {}
-    :try_later => fail Refusal.try_later
-  }
-
-  match auth_throttle.verify_token_text(socket, token, @office) {
-    :valid(_) => :office
+  source = auth_throttle.from_conn(socket).unless_long_token_text(token)
+  match auth_throttle.attempt(source, () => @owner_of(token)) {
+    :valid(client) => client
     :invalid => fail Refusal.bad_token
     :try_later => fail Refusal.try_later
   }
+}
+
+fn Accounts.owner_of(self, token: Str) -> Client? {
+  if auth.verify_token_text(token, @office) is not none { return :office }
+  name = (try auth.verify_token_text(token, @substitutes)).subject
+  :substitute(Name.of(name) else panic("the names were checked at startup"))
 }
