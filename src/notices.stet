@@ -87,8 +87,10 @@ fn last_word(state: State, id: AbsenceId, name: Name) -> Event? {
   spec status = state.absences.row(id)?.status
   claim if status?.is_about(name) == true {
     result?.status_after() == status
+  } else if state.has_lost(id, name) {
+    result is some(:passed(_, _))
   } else {
-    (result is not none) == state.has_lost(id, name)
+    result is none
   }
 
   claim if result is some(event) {
