@@ -9,7 +9,14 @@
   who's left for an absence holds an offer for the same hours, it waits for their answers, and the
   office isn't yet told that nobody is left.
 - **What is the school's time zone?** The server doesn't know, so it refuses a date only once that's
-  over everywhere. It doesn't notice that a job's hours have already gone by.
+  over everywhere. It doesn't notice that a job's hours have already gone by, so yesterday's job can
+  be posted, offered and booked. A setting for the zone would let it refuse those.
+- **Should the office be told when it's the date that ended the search?** Here it gets
+  `UNFILLED id nobody is left`, even if someone wasn't asked. Another reason would change the
+  protocol and the saved history.
+- **Is an answer timed when it arrives, or when its turn comes?** Here it's when its turn comes. A
+  connection's requests run one at a time, so on a slow disk an `ACCEPT` that was sent in time, behind
+  another request, can be refused as expired. Timing it on arrival would hold up the next offer.
 - **May a substitute learn how busy the office is?** Ids count up from 1, so the id in an offer shows
   how many absences came before it, and its timing may hint that others were asked first. Hiding
   the count would take random ids, so here it's allowed.
@@ -36,8 +43,12 @@
 - A booking stands if its substitute later loses the subject or is removed. Only the office can
   cancel it, and until then they can't be away that day.
 - An answer's time is when the server comes to save it, and one at the very deadline is late.
-- An offer expires if the server's clock is set back to before it was made.
-- An absence that's still open when its date has passed ends as unfilled.
+- An offer expires if the server's clock is set back by over a minute, to before it was made. After
+  a smaller step back, it lasts until the clock reaches its deadline.
+- Once an absence's date has passed, it gets no more offers and ends as unfilled. An offer that was
+  already made can still be accepted until its deadline.
+- Someone who reconnects before the server has acted on their disconnection, as when its disk is
+  slow or full, keeps their offers. A connection that ends with `ERR unconfirmed` is a disconnection.
 - Repeating an `ACCEPT` or a `CANCEL` that worked gets `OK`. Repeating a `POST` gets `ERR duplicate`,
   unless the first was canceled or went unfilled.
 - A shutdown doesn't count as a disconnection. If absences are open at startup, people have about 30

@@ -11,7 +11,8 @@ import ./shifts { Shift }
 import ./state { EntryId, State, has_happened, is_fair_pass }
 
 // Each waiting absence goes through the whole roster in `advance`, while other changes wait. With
-// this many and a full roster, that takes about a tenth of a second.
+// this many and a full roster, that takes about a tenth of a second if each substitute has one
+// booking that day, and a second if each has twenty.
 const max_open_absences = 250
 
 // ## The office
