@@ -1,25 +1,12 @@
 # Notes
 
 ## Open questions
-- **Does "free that day" mean the whole day?** The spec also speaks of "overlapping jobs", so an
-  absence has hours. A substitute may work a morning and an afternoon, with no time between them.
-- **Who says what a substitute is qualified for?** Here the office does, and it also sets the order
-  in which they're asked.
-- **May a substitute hold two offers at once?** Here only if the jobs don't overlap. If everyone
-  who's left for an absence holds an offer for the same hours, it waits for their answers, and the
-  office isn't yet told that nobody is left.
 - **What is the school's time zone?** The server doesn't know, so it refuses a date only once that's
   over everywhere. It doesn't notice that a job's hours have already gone by, so yesterday's job can
   be posted, offered and booked. A setting for the zone would let it refuse those.
 - **Should the office be told when it's the date that ended the search?** Here it gets
   `UNFILLED id nobody is left`, even if someone wasn't asked. Another reason would change the
   protocol and the saved history.
-- **Is an answer timed when it arrives, or when its turn comes?** Here it's when its turn comes. A
-  connection's requests run one at a time, so on a slow disk an `ACCEPT` that was sent in time, behind
-  another request, can be refused as expired. Timing it on arrival would hold up the next offer.
-- **May a substitute learn how busy the office is?** Ids count up from 1, so the id in an offer shows
-  how many absences came before it, and its timing may hint that others were asked first. Hiding
-  the count would take random ids, so here it's allowed.
 
 ## Rules that must always hold
 1. Only one person holds the offer for an absence at any moment. It's never taken from them
@@ -36,13 +23,18 @@
 9. A substitute's replies and notices say nothing about a job that wasn't offered to them.
 
 ## Other rules
+- "Free" goes by hours. A substitute may work a morning and an afternoon, with no time between them,
+  and may hold two offers that don't overlap.
+- The office sets each substitute's subjects and rank.
 - The list is ranked again for each offer, so someone who connects partway through is included.
 - Nobody is offered the same absence twice, even if they lost it by disconnecting.
 - When several absences need an offer, the one that was posted first chooses first.
 - An offer also passes on if its holder stops being qualified, or says they're away that day.
 - A booking stands if its substitute later loses the subject or is removed. Only the office can
   cancel it, and until then they can't be away that day.
-- An answer's time is when the server comes to save it, and one at the very deadline is late.
+- An answer is timed when its turn comes, and one at the very deadline is late. A connection's
+  requests run one at a time, so on a slow disk an `ACCEPT` that was sent in time, behind another
+  request, can be refused as expired.
 - An offer expires if the server's clock is set back by over a minute, to before it was made. After
   a smaller step back, it lasts until the clock reaches its deadline.
 - Once an absence's date has passed, it gets no more offers and ends as unfilled. An offer that was
@@ -55,4 +47,5 @@
   seconds to reconnect. Until then no offer is made, no absence is given up on, and nobody loses an
   offer for being offline. Offers still end for the other reasons, and deadlines aren't extended.
 - While the disk is full, offers still expire, but nothing can be accepted or passed on.
+- Ids count up from 1, so the id in an offer shows how many absences came before it.
 - Absences and their history are never deleted.

@@ -704,6 +704,7 @@ test "an offer passes on once a full disk has room again" {
     wait(2m)
 
     // The offer is still saved as ann's, but its time has run out.
+    expect send("phone", "LOGIN {token_of("ann")}") == ["OK substitute ann", "OFFER 1 {smith}"]
     expect refusal("ann", "ACCEPT 1") == "expired"
     expect receive("bo") == []
     set_disk_fault(:ok)
