@@ -25,9 +25,11 @@ fn settings_with(flags: [Str]) -> List<Text> {
   settings
 }
 
-fn with_server(scene: fn()) {
-  scenarios.run(main, settings: settings_with([]).map(it => it[..]), scene)
+fn with_flags(flags: [Str], scene: fn()) {
+  scenarios.run(main, settings: settings_with(flags).map(it => it[..]), scene)
 }
+
+fn with_server(scene: fn()) { with_flags([], scene) }
 
 // Sends a line on the named connection, which stays open, and returns the lines that arrive.
 fn send(connection: Str, line: Str) -> List<Text> {
@@ -78,6 +80,12 @@ fn restart(connections: [Str], after: Duration = 0s) {
   start([])
   wait(1s)
 }
+
+fn utc(date_and_time: Str) -> Moment {
+  time.parse("{date_and_time}Z") else panic("expected a date and a time")
+}
+
+fn set_clock(moment: Moment) { move_clock(moment - Clock.now()) }
 
 // ## Connections
 
@@ -333,8 +341,7 @@ test "an offer ends at the time that it gives" {
 }
 
 test "each of several offers ends on time, when that's between the dispatcher's regular looks" {
-  settings = settings_with(["--offer-time", "2500ms"])
-  scenarios.run(main, settings: settings.map(it => it[..]), () => {
+  with_flags(["--offer-time", "2500ms"], () => {
     gather(["ann", "bo"])
     for job in [smith, jones] { _ = send("office", "POST {job}") }
     deadlines = ["ann", "bo"].map(name => receive_deadline(name))
@@ -523,6 +530,27 @@ test "someone who's removed from the roster loses their offers, and keeps their 
     expect refusal("office", "REMOVE ann") == "not_enrolled"
     expect send("phone", "LOGIN {token_of("ann")}")
       == ["OK substitute ann", "BOOKED 1 {smith}", "ENDED 2 unqualified"]
+  })
+}
+
+// ## Jobs that are over
+
+test "yesterday's job can't be posted on a school morning" {
+  with_server(() => {
+    gather(["ann"])
+    set_clock(utc("2027-01-06 07:21:00"))
+    expect send("office", "POST smith math 2027-01-05 08:00 15:00")[0].starts_with("ERR past")
+    expect receive("ann") == []
+  })
+}
+
+test "a long offer can't be accepted after its job's date" {
+  with_flags(["--offer-time", "24h"], () => {
+    gather(["ann"])
+    set_clock(utc("2027-03-01 20:00:00"))
+    expect send("office", "POST {smith}").last() == "OFFERED 1 ann"
+    set_clock(utc("2027-03-02 13:00:00"))
+    expect send("ann", "ACCEPT 1").has("ERR expired your time to answer ran out")
   })
 }
 
@@ -798,8 +826,7 @@ fn do_secretly(secret: Secret) {
 // Returns all that Ann is sent. She's first in line for math, and Bo is next, and also teaches art.
 fn heard_by_ann(rounds: [(Secret, AnnStep)], has_secrets: Bool) -> List<Text> {
   var heard = List<Text>()
-  settings = settings_with(["--data", "data/{has_secrets}"])
-  scenarios.run(main, settings: settings.map(it => it[..]), () => {
+  with_flags(["--data", "data/{has_secrets}"], () => {
     gather(["ann", "bo"])
     _ = send("office", "ENROLL bo 2 math art")
     for job in [smith, "lee math 2027-03-02 08:00 12:00", "wu math 2027-03-02 12:00 15:00"] {
