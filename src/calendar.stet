@@ -1,16 +1,13 @@
-// Which dates can still be planned for. The server doesn't know the school's time zone, so a date
-// has passed only once it's over everywhere.
+// The school's calendar and clock, which go by its time zone.
 import time
+import zone { Zone }
 import ./refusal { Refusal }
 
 const max_days_ahead = 366
 
-// Returns the date in the last time zone to reach it.
-pub fn earliest_date(now: Moment) -> time.Date { time.date(now - 12h) }
+pub fn today(now: Moment, zone: Zone) -> time.Date { zone.to_local(now).date }
 
-pub fn has_passed(date: time.Date, now: Moment) -> Bool { date < earliest_date(now) }
-
-pub fn check_is_upcoming(date: time.Date, now: Moment) {
-  if has_passed(date, now) { fail Refusal.past }
+pub fn check_is_upcoming(date: time.Date, now: Moment, zone: Zone) {
+  if date < today(now, zone) { fail Refusal.past }
   if time.days_between(time.date(now), date) > max_days_ahead { fail Refusal.too_far }
 }

@@ -2,6 +2,7 @@
 part promises, cascade_lemmas
 
 import time
+import zone { Zone }
 import ./absences { Absence, AbsenceId, Job, Offer, PassReason }
 import ./calendar
 import ./names { Name }
@@ -17,7 +18,7 @@ const max_open_absences = 250
 
 // ## The office
 
-pub fn post(edit state: State, job: Job, now: Moment) -> AbsenceId {
+pub fn post(edit state: State, job: Job, now: Moment, zone: Zone) -> AbsenceId {
   claim if succeeds {
     old state.absences.row(result) is none
       and state.absences.row(result) == Absence { job, status: :waiting }
@@ -25,7 +26,7 @@ pub fn post(edit state: State, job: Job, now: Moment) -> AbsenceId {
       and changes_only(result, old state, state)
   }
 
-  calendar.check_is_upcoming(job.shift.date, now)
+  calendar.check_is_upcoming(job.shift.date, now, zone)
   if is_posted(state, job) { fail Refusal.duplicate }
   if state.open_count() >= max_open_absences { fail Refusal.too_many_open }
 
@@ -118,7 +119,13 @@ table refusal_for(reason: PassReason) -> Refusal {
 
 // Ends each offer that can no longer be accepted, and then finds the next holder for each absence
 // that has none, oldest first.
-pub fn advance(edit state: State, online: Set<Name>, now: Moment, offer_time: Duration) {
+pub fn advance(
+  edit state: State,
+  online: Set<Name>,
+  now: Moment,
+  zone: Zone,
+  offer_time: Duration,
+) {
   claim stays_sound(old state, state)
 
   // It books nobody and cancels nothing.
@@ -150,7 +157,7 @@ pub fn advance(edit state: State, online: Set<Name>, now: Moment, offer_time: Du
   // Each offer goes to the best-ranked person who could take it, and the office hears that nobody
   // is left only when that's so.
   claim offers_rightly(old state, state, online, now, offer_time)
-  claim gives_up_rightly(old state, state, online, now)
+  claim gives_up_rightly(old state, state, online, now, zone)
 
   // No absence is stuck. Each that's open has an offer that can be accepted, or has to wait.
   claim every id: AbsenceId { waits_rightly(state, id, online) }
@@ -160,7 +167,7 @@ pub fn advance(edit state: State, online: Set<Name>, now: Moment, offer_time: Du
 
   open_ids = state.open_ids()
   end_lapsed_offers(edit state, open_ids, online, now)
-  make_offers(edit state, open_ids, online, now, offer_time)
+  make_offers(edit state, open_ids, online, now, zone, offer_time)
 }
 
 // Takes the place of `advance` while people are reconnecting after a restart. It ends each offer
@@ -231,6 +238,7 @@ fn make_offers(
   ids: [AbsenceId],
   online: Set<Name>,
   now: Moment,
+  zone: Zone,
   offer_time: Duration,
 ) {
   claim stays_sound(old state, state)
@@ -238,7 +246,7 @@ fn make_offers(
   claim adds_no_pass(old state, state) and are_entries_true(old state, state)
   claim every id: AbsenceId {
     if ids.has(id) and old state.absences.row(id)?.status == :waiting {
-      is_right_outcome(state, id, online, now, offer_time)
+      is_right_outcome(state, id, online, now, zone, offer_time)
     } else {
       state.absences.row(id) == old state.absences.row(id)
     }
@@ -252,15 +260,15 @@ fn make_offers(
     // Each absence that's done stays rightly decided, since later offers only add to what's held.
     invariant every other: AbsenceId {
       if ids[..done].has(other) and old state.absences.row(other)?.status == :waiting {
-        is_right_outcome(state, other, online, now, offer_time)
+        is_right_outcome(state, other, online, now, zone, offer_time)
       } else {
         state.absences.row(other) == old state.absences.row(other)
       }
     }
 
     spec before = state
-    offer_to_next(edit state, id, ranked, proof_only(online), now, offer_time)
-    proof outcomes_stay_right(before, state, online, now, offer_time)
+    offer_to_next(edit state, id, ranked, proof_only(online), now, zone, offer_time)
+    proof outcomes_stay_right(before, state, online, now, zone, offer_time)
   }
 }
 
@@ -270,20 +278,21 @@ fn offer_to_next(
   ranked: [Name],
   online: ProofOnly<Set<Name>>,
   now: Moment,
+  zone: Zone,
   offer_time: Duration,
 ) {
   proved require lists_all_online(state, ranked, online) and roster.is_in_order(state, ranked)
   claim stays_sound(old state, state)
   claim only_settles_waiting(old state, state) and changes_only(id, old state, state)
   claim if old state.absences.row(id)?.status == :waiting {
-    is_right_outcome(state, id, online, now, offer_time)
+    is_right_outcome(state, id, online, now, zone, offer_time)
   } else {
     identical(state, old state)
   }
 
   absence = state.absence(id)
   if absence.status is not :waiting { return }
-  if calendar.has_passed(absence.job.shift.date, now) { return state.record(id, :unfilled) }
+  if absence.job.shift.date < calendar.today(now, zone) { return state.record(id, :unfilled) }
 
   match choose(state, id, absence.job, ranked) {
     :ask(holder) =>

@@ -151,14 +151,14 @@ fn post_in_both(edit state: State, edit model: Model) {
   shift = Shift { date: date_of(day), start: start * 60, end: (start + length) * 60 }
   job = Job { teacher: teachers[teacher], subject: subjects[subject], shift }
   hours = List.filled_by(length, hour => start + hour)
-  expect outcome(() => { _ = post(edit state, job, model.now()) })
+  expect outcome(() => { _ = post(edit state, job, model.now(), Zone.new_utc()) })
     == model.post(ModelJob { teacher, subject, day, hours })
 }
 
 fn advance_both(edit state: State, edit model: Model) {
   online =
     [0, 1, 2].filter(person => model.people[person].is_online).map(person => Name(people[person]))
-  advance(edit state, Set.of(online), model.now(), 1s * offer_seconds)
+  advance(edit state, Set.of(online), model.now(), Zone.new_utc(), 1s * offer_seconds)
   model.advance()
 }
 
@@ -175,7 +175,7 @@ fn take_random_step(edit state: State, edit model: Model) {
     6 => expect outcome(() => decline(edit state, id, name, now))
       == model.answer(index, person, false)
     7 => expect outcome(() => cancel(edit state, id)) == model.cancel(index)
-    8 => expect outcome(() => roster.mark_away(edit state, name, date_of(day), now))
+    8 => expect outcome(() => roster.mark_away(edit state, name, date_of(day), now, Zone.new_utc()))
       == model.mark_away(person, day)
     9 => {
       roster.mark_free(edit state, name, date_of(day))

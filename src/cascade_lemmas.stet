@@ -53,6 +53,7 @@ spec fn is_right_outcome(
   id: AbsenceId,
   online: Set<Name>,
   now: Moment,
+  zone: Zone,
   offer_time: Duration,
 ) -> Bool {
   opaque
@@ -62,7 +63,7 @@ spec fn is_right_outcome(
       and offer.expires == now + offer_time
       and is_first_in_line(state, id, absence.job, online, offer.holder)
     :waiting => has_to_wait(state, id, absence.job, online)
-    :unfilled => is_nobody_left(state, id, absence.job, online) or is_over(absence.job, now)
+    :unfilled => is_nobody_left(state, id, absence.job, online) or is_over(absence.job, now, zone)
     :filled(_) | :canceled(_) => false
   }
 }
@@ -84,13 +85,14 @@ proof fn outcomes_stay_right(
   after: State,
   online: Set<Name>,
   now: Moment,
+  zone: Zone,
   offer_time: Duration,
 ) {
   require only_settles_waiting(before, after)
   claim every id: AbsenceId {
     if after.absences.row(id) == before.absences.row(id)
-        and is_right_outcome(before, id, online, now, offer_time) {
-      is_right_outcome(after, id, online, now, offer_time)
+        and is_right_outcome(before, id, online, now, zone, offer_time) {
+      is_right_outcome(after, id, online, now, zone, offer_time)
     }
   }
 }

@@ -1,5 +1,7 @@
 // Carries out a client's request, and returns the reply. A change is on disk before it's confirmed.
 import error
+import settings { Given }
+import zone { Zone }
 import server/rules
 import ./cascade
 import ./dispatcher
@@ -12,28 +14,29 @@ import ./sign_in { Client }
 import ./state { database, State }
 
 pub fn run(client: Client, line: [u8]) -> Text {
+  zone = Given<Zone>.get()
   match (client, requests.parse(line)) {
-    (:office, :office(request)) => run_for_office(request)
-    (:substitute(name), :substitute(request)) => run_for_substitute(name, request)
+    (:office, :office(request)) => run_for_office(request, zone)
+    (:substitute(name), :substitute(request)) => run_for_substitute(name, request, zone)
     (:office, :substitute(_)) => fail Refusal.subs_only
     (:substitute(_), :office(_)) => fail Refusal.office_only
   }
 }
 
-fn run_for_office(request: OfficeRequest) -> Text {
+fn run_for_office(request: OfficeRequest, zone: Zone) -> Text {
   match request {
     :enroll(name, substitute) => save((state, _) => roster.enroll(edit state, name, substitute))
     :remove(name) => save((state, _) => roster.remove(edit state, name))
     :list_roster => return list_roster(database.state(), Presence.online())
     :cancel(id) => save((state, _) => cascade.cancel(edit state, id))
-    :post(job) => return "OK {save((state, now) => cascade.post(edit state, job, now))}"
+    :post(job) => return "OK {save((state, now) => cascade.post(edit state, job, now, zone))}"
   }
 
   "OK"
 }
 
-fn run_for_substitute(name: Name, request: SubstituteRequest) -> Text {
-  save((state, now) => apply_for_substitute(edit state, name, request, now))
+fn run_for_substitute(name: Name, request: SubstituteRequest, zone: Zone) -> Text {
+  save((state, now) => apply_for_substitute(edit state, name, request, now, zone))
   "OK"
 }
 
@@ -44,11 +47,12 @@ pub fn apply_for_substitute(
   name: Name,
   request: SubstituteRequest,
   now: Moment,
+  zone: Zone,
 ) {
   match request {
     :accept(id) => cascade.accept(edit state, id, name, now)
     :decline(id) => cascade.decline(edit state, id, name, now)
-    :away(date) => roster.mark_away(edit state, name, date, now)
+    :away(date) => roster.mark_away(edit state, name, date, now, zone)
     :free(date) => roster.mark_free(edit state, name, date)
   }
 }

@@ -1,6 +1,8 @@
 // The background task that moves the absences along. It's the only place where an offer is made,
 // and it works from the saved state and who is connected, so it can't miss an event.
+import settings { Given }
 import tasks
+import zone { Zone }
 import server/listener
 import server/rules
 import ./cascade
@@ -39,7 +41,7 @@ fn step(offer_time: Duration, is_holding: Bool) -> Duration {
     if is_holding {
       cascade.end_dead_offers(edit state, tx.now)
     } else {
-      cascade.advance(edit state, online, tx.now, offer_time)
+      cascade.advance(edit state, online, tx.now, Given<Zone>.get(), offer_time)
     }
 
     expiry = cascade.next_expiry(state) else return max_pause

@@ -1,10 +1,12 @@
-// cascade --listen HOST:PORT [--data DIR] [--offer-time DURATION]
+// cascade --listen HOST:PORT [--data DIR] [--offer-time DURATION] [--zone NAME]
 //
 // Offers each teacher's absence to one substitute at a time. README.md describes the protocol.
 import cli
 import net
+import settings
 import system
 import tasks
+import tzdata
 import server/listener
 import server/saved_state
 import ./dispatcher
@@ -14,10 +16,14 @@ import ./sign_in { Accounts }
 import ./state { database }
 import ./talk
 
+// This is 12 hours behind UTC, in spite of its sign. What's over there is over everywhere.
+const last_zone = "Etc/GMT+12"
+
 data Options is cli.Cli {
   listen: net.Address,        // where clients connect
   data: cli.File?,            // the folder for the saved data (data by default)
   offer_time: Duration = 2m,  // how long each substitute has to answer
+  zone: Text = last_zone,     // the school's time zone, such as America/Chicago
 }
 
 fn serve(options: Options, accounts: Accounts) {
@@ -41,9 +47,14 @@ fn main() {
     fail cli.invalid("cascade", "--offer-time has to be from 1s to 24h")
   }
 
+  zone = tzdata.load(options.zone)
+    else fail cli.invalid("cascade", "--zone has to be an IANA name, such as America/Chicago")
+
   accounts = sign_in.read_accounts()
   data: Path = options.data?.path() else "data"
-  with saved_state.Store = database.open_in(data), Presence = presence.new() {
+  with saved_state.Store = database.open_in(data),
+      Presence = presence.new(),
+      settings.Given = settings.give(zone) {
     database.upkeep().run(() => serve(options, accounts))
   }
 }

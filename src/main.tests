@@ -172,6 +172,16 @@ test "the server doesn't start with an offer time that's out of range" {
   })
 }
 
+test "the server doesn't start with a zone that it doesn't know, and says so" {
+  settings = settings_with(["--zone", each("Mars/Base", "america/chicago", "CST6", "")])
+  scenarios.run(main, autostart: false, settings: settings.map(it => it[..]), () => {
+    since = checkpoint()
+    start([])
+    expect since.exit_codes() == [2]
+    expect since.was_logged("--zone has to be an IANA name")
+  })
+}
+
 test "a substitute is online until their last connection ends, and may have 16" {
   with_server(() => {
     _ = log_in("office")
@@ -551,6 +561,32 @@ test "a long offer can't be accepted after its job's date" {
     expect send("office", "POST {smith}").last() == "OFFERED 1 ann"
     set_clock(utc("2027-03-02 13:00:00"))
     expect send("ann", "ACCEPT 1").has("ERR expired your time to answer ran out")
+  })
+}
+
+fn in_chicago(scene: fn()) { with_flags(["--zone", "America/Chicago"], scene) }
+
+// Chicago is six hours behind UTC in winter.
+fn chicago(date_and_time: Str) -> Moment { utc(date_and_time) + 6h }
+
+test "a day ends at the school's midnight" {
+  in_chicago(() => {
+    gather(["ann", "bo"])
+    job = "smith math 2027-03-01 08:00 15:00"
+    _ = send("office", "POST {job}")
+    expect send("ann", "ACCEPT 1").has("OK")
+
+    set_clock(chicago("2027-03-01 23:59:00"))
+    expect send("phone", "LOGIN {token_of("ann")}") == ["OK substitute ann", "BOOKED 1 {job}"]
+    expect log_in("head") == ["OK office", "POSTED 1 {job}", "FILLED 1 ann"]
+    expect send("bo", "AWAY 2027-03-01") == ["OK"]
+
+    set_clock(chicago(each("2027-03-02 00:00:00", "2027-03-02 05:30:00")))
+    expect refusal("head", "POST jones math 2027-03-01 08:00 15:00") == "past"
+    expect refusal("bo", "AWAY 2027-03-01") == "past"
+    expect send("bo", "AWAY 2027-03-02") == ["OK"]
+    expect send("tablet", "LOGIN {token_of("ann")}") == ["OK substitute ann"]
+    expect send("laptop", "LOGIN {token_of("office")}") == ["OK office"]
   })
 }
 

@@ -1,6 +1,7 @@
 // Proves that a substitute's replies depend on nothing but their own jobs. Nothing calls this code.
 // The claims on what their notices say are in notices.stet.
 import time
+import zone { Zone }
 import ./absences { Absence, AbsenceId, PassReason }
 import ./cascade
 import ./commands
@@ -37,8 +38,17 @@ pub proof fn never_offered_is_hidden(state: State, name: Name, id: AbsenceId) {
   claim every reason: PassReason { not state.has_entry(id, :passed(name, reason)) }
 }
 
-fn refusal_of(edit state: State, name: Name, request: SubstituteRequest, now: Moment) -> Refusal? {
-  commands.apply_for_substitute(edit state, name, request, now) catch refusal { return refusal }
+fn refusal_of(
+  edit state: State,
+  name: Name,
+  request: SubstituteRequest,
+  now: Moment,
+  zone: Zone,
+) -> Refusal? {
+  commands.apply_for_substitute(edit state, name, request, now, zone) catch refusal {
+    return refusal
+  }
+
   none
 }
 
@@ -49,6 +59,7 @@ pub fn other_jobs_change_no_reply(
   name: Name,
   request: SubstituteRequest,
   now: Moment,
+  zone: Zone,
 ) -> ProofOnly<Bool> fails nothing {
   proved require a.agrees_with_history() and b.agrees_with_history() and look_alike(a, b, name)
   claim result
@@ -61,8 +72,8 @@ pub fn other_jobs_change_no_reply(
     cascade.refusal_due(a, id, name, now) == cascade.refusal_due(b, id, name, now)
   }
 
-  in_a = refusal_of(edit a, name, request, now)
-  in_b = refusal_of(edit b, name, request, now)
+  in_a = refusal_of(edit a, name, request, now, zone)
+  in_b = refusal_of(edit b, name, request, now, zone)
   prove in_a == in_b by { cases request }
   prove look_alike(a, b, name) by { cases request }
   proof_only(in_a == in_b and look_alike(a, b, name))

@@ -152,16 +152,23 @@ spec fn offers_rightly(
   }
 }
 
-// The last time zone is 12 hours behind UTC.
-spec fn is_over(job: Job, now: Moment) -> Bool { job.shift.date < time.date(now - 12h) }
+spec fn is_over(job: Job, now: Moment, zone: Zone) -> Bool {
+  job.shift.date < zone.to_local(now).date
+}
 
 // Whether each absence that a change gave up on has nobody left, or is for a date that's over.
-spec fn gives_up_rightly(before: State, after: State, online: Set<Name>, now: Moment) -> Bool {
+spec fn gives_up_rightly(
+  before: State,
+  after: State,
+  online: Set<Name>,
+  now: Moment,
+  zone: Zone,
+) -> Bool {
   every id: AbsenceId {
     if after.absences.row(id) is some(absence)
         and absence.status is :unfilled
         and before.absences.row(id) != absence {
-      is_nobody_left(after, id, absence.job, online) or is_over(absence.job, now)
+      is_nobody_left(after, id, absence.job, online) or is_over(absence.job, now, zone)
     }
   }
 }

@@ -1,5 +1,6 @@
 // The substitutes: what each can teach, when they're away, and the order in which they're asked.
 import time
+import zone { Zone }
 import ./absences { AbsenceId }
 import ./calendar
 import ./names { Name, Subject }
@@ -47,13 +48,13 @@ pub fn is_qualified(state: State, name: Name, subject: Subject) -> Bool {
   state.roster.read(name, substitute => substitute.subjects.has(subject)) == true
 }
 
-pub fn mark_away(edit state: State, name: Name, date: time.Date, now: Moment) {
+pub fn mark_away(edit state: State, name: Name, date: time.Date, now: Moment, zone: Zone) {
   // Nobody can be away on a day that they're booked for, and no other job stands in the way.
   claim if is_booked_on(old state, name, date) { fails }
   claim if fails Refusal.booked { is_booked_on(old state, name, date) }
   claim if succeeds { state.days_away.row((name, date)) is not none }
 
-  calendar.check_is_upcoming(date, now)
+  calendar.check_is_upcoming(date, now, zone)
   if state.taken_by(name, date).any(absence => absence.status is :filled(_)) { fail Refusal.booked }
   state.days_away.put((name, date), DayAway {})
 }

@@ -1,6 +1,8 @@
 // Handles one connection: it signs the client in, and then replies to each line and sends notices.
 import net
+import settings { Given }
 import tasks
+import zone { Zone }
 import server/listener
 import ./calendar
 import ./commands
@@ -68,7 +70,7 @@ fn serve(edit connection: listener.Connection, client: Client) {
 // The feed starts from the same State that the client is shown, so no event is missed or repeated.
 fn catch_up(edit connection: listener.Connection, client: Client) -> Feed {
   state = database.state()
-  first_date = calendar.earliest_date(Clock.now())
+  first_date = calendar.today(Clock.now(), Given<Zone>.get())
   notices.catch_up(state, client, first_date, line => connection.send(line))
   Feed(state, client)
 }
