@@ -16,3 +16,22 @@ test "a date can be up to 366 days ahead" {
   check_is_upcoming(last_date, monday.start_of_day(), zone)
   expect check_is_upcoming(last_date, monday.start_of_day() - 1ms, zone) fails :too_far
 }
+
+test "a shift ends by the school's clock, and at the later moment if that's repeated or skipped" {
+  for (name, date, hour, minute, end) in [
+    ("America/Chicago", "2027-03-01", 15, 0, "2027-03-01T21:00:00Z"),
+    ("America/Chicago", "2027-06-01", 15, 0, "2027-06-01T20:00:00Z"),
+    ("America/Chicago", "2027-11-07", 1, 30, "2027-11-07T07:30:00Z"),  // This comes twice.
+    ("America/Chicago", "2027-03-14", 2, 30, "2027-03-14T08:30:00Z"),  // This is skipped.
+    ("Asia/Kathmandu", "2027-03-01", 0, 1, "2027-02-28T18:16:00Z"),
+    ("Etc/GMT+12", "2027-03-01", 23, 59, "2027-03-02T11:59:00Z"),
+  ] {
+    shift = Shift {
+      date: time.Date.parse(date) else panic("expected a date"),
+      start: 0,
+      end: hour * 60 + minute,
+    }
+
+    expect end_of(shift, zone_named(name)) == time.parse(end)
+  }
+}

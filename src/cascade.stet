@@ -19,6 +19,8 @@ const max_open_absences = 250
 // ## The office
 
 pub fn post(edit state: State, job: Job, now: Moment, zone: Zone) -> AbsenceId {
+  claim (fails Refusal.past) == is_over(job, now, zone)
+  claim if fails { identical(state, old state) }
   claim if succeeds {
     old state.absences.row(result) is none
       and state.absences.row(result) == Absence { job, status: :waiting }
@@ -156,11 +158,11 @@ pub fn advance(
 
   // Each offer goes to the best-ranked person who could take it, and the office hears that nobody
   // is left only when that's so.
-  claim offers_rightly(old state, state, online, now, offer_time)
+  claim offers_rightly(old state, state, online, now, zone, offer_time)
   claim gives_up_rightly(old state, state, online, now, zone)
 
   // No absence is stuck. Each that's open has an offer that can be accepted, or has to wait.
-  claim every id: AbsenceId { waits_rightly(state, id, online) }
+  claim every id: AbsenceId { waits_rightly(state, id, online, now, zone) }
   claim if now < now + offer_time {
     every id: AbsenceId { not has_lapsed_offer(state, id, online, now) }
   }

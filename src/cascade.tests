@@ -1,6 +1,7 @@
 // Compares the cascade with a plain model of README.md's rules, which uses none of its code.
 import sim
 import time
+import tzdata
 import ./names { Subject }
 import ./shifts { Shift }
 import ./state { Substitute }
@@ -33,13 +34,20 @@ data ModelJob {
   passes: Map<Int, Text> = Map(),  // why it passed on from each person
 }
 
-type Model { people: List<ModelPerson>, jobs: List<ModelJob> = [], seconds: Int = 0 }
+type Model {
+  people: List<ModelPerson>,
+  jobs: List<ModelJob> = [],
+  seconds: Int,  // since the first day began at the school
+}
+
+fn ModelJob.end(self) -> Int { (24 * @day + @hours[0] + @hours.size) * 3600 }
 
 fn clash(a: ModelJob, b: ModelJob) -> Bool {
   a.day == b.day and a.hours.any(hour => b.hours.has(hour))
 }
 
 fn Model.post(edit self, job: ModelJob) -> Text {
+  if @seconds >= job.end() { return "past" }
   is_repeat = @jobs.any(
     other => other.teacher == job.teacher
       and clash(other, job)
@@ -116,11 +124,17 @@ fn Model.advance(edit self) {
 
   for index, job in copy @jobs {
     if job.stage is not :waiting { continue }
+    if @seconds >= job.end() {
+      @jobs[index].stage = :unfilled
+      continue
+    }
+
     left = [0, 1, 2].filter(person => @could_take(person, job))
     free = left.filter(person => not @has_clash(person, job, :offered))
     if left.is_empty() { @jobs[index].stage = :unfilled }
     if free.min_by(person => (@people[person].rank, person)) is some(person) {
-      @jobs[index] = ModelJob { ..job, stage: :offered, person, deadline: @seconds + offer_seconds }
+      deadline = min(@seconds + offer_seconds, job.end())
+      @jobs[index] = ModelJob { ..job, stage: :offered, person, deadline }
     }
   }
 }
@@ -131,7 +145,12 @@ const monday = time.Date { year: 2027, month: 3, day: 1 }
 
 fn date_of(day: Int) -> time.Date { monday.with_day(1 + day) }
 
-fn Model.now(self) -> Moment { monday.start_of_day() + 1s * @seconds }
+const chicago = tzdata.load("America/Chicago") else panic("expected a zone's name")
+
+// Chicago is six hours behind UTC on these days.
+fn moment_at(seconds: Int) -> Moment { monday.start_of_day() + 6h + 1s * seconds }
+
+fn Model.now(self) -> Moment { moment_at(@seconds) }
 
 fn outcome(command: fn() fails Refusal) -> Text {
   command() catch refusal { return refusal.name }
@@ -151,14 +170,14 @@ fn post_in_both(edit state: State, edit model: Model) {
   shift = Shift { date: date_of(day), start: start * 60, end: (start + length) * 60 }
   job = Job { teacher: teachers[teacher], subject: subjects[subject], shift }
   hours = List.filled_by(length, hour => start + hour)
-  expect outcome(() => { _ = post(edit state, job, model.now(), Zone.new_utc()) })
+  expect outcome(() => { _ = post(edit state, job, model.now(), chicago) })
     == model.post(ModelJob { teacher, subject, day, hours })
 }
 
 fn advance_both(edit state: State, edit model: Model) {
   online =
     [0, 1, 2].filter(person => model.people[person].is_online).map(person => Name(people[person]))
-  advance(edit state, Set.of(online), model.now(), Zone.new_utc(), 1s * offer_seconds)
+  advance(edit state, Set.of(online), model.now(), chicago, 1s * offer_seconds)
   model.advance()
 }
 
@@ -168,14 +187,14 @@ fn take_random_step(edit state: State, edit model: Model) {
   holder = model.jobs.get(index)?.person
   person = if holder is some(found) and Sim.below(3) > 0 { found } else { Sim.below(3) }
   (id, name, day, now) = (AbsenceId(index + 1), Name(people[person]), Sim.below(2), model.now())
-  match Sim.below(20) {
+  match Sim.below(22) {
     0..=3 => post_in_both(edit state, edit model)
     4..=5 =>
       expect outcome(() => accept(edit state, id, name, now)) == model.answer(index, person, true)
     6 => expect outcome(() => decline(edit state, id, name, now))
       == model.answer(index, person, false)
     7 => expect outcome(() => cancel(edit state, id)) == model.cancel(index)
-    8 => expect outcome(() => roster.mark_away(edit state, name, date_of(day), now, Zone.new_utc()))
+    8 => expect outcome(() => roster.mark_away(edit state, name, date_of(day), now, chicago))
       == model.mark_away(person, day)
     9 => {
       roster.mark_free(edit state, name, date_of(day))
@@ -187,6 +206,8 @@ fn take_random_step(edit state: State, edit model: Model) {
     ])
     11..=12 => model.people[person].is_online = Sim.below(3) > 0
     13..=14 => model.seconds += 1 + Sim.below(2)
+    // Jobs end on the hour, so this goes to just before the next.
+    15..=16 => model.seconds = max(model.seconds, (model.seconds + 1).round_up(3600) - Sim.below(4))
     else => advance_both(edit state, edit model)
   }
 }
@@ -196,7 +217,10 @@ fn expect_agreement(state: State, model: Model) {
   for index, job in model.jobs {
     found: (Stage, Name?) = match state.absence(AbsenceId(index + 1)).status {
       :waiting => (:waiting, none)
-      :offered(offer) => (:offered, offer.holder)
+      :offered(offer) => {
+        expect offer.expires == moment_at(job.deadline)
+        (:offered, offer.holder)
+      }
       :filled(name) => (:filled, name)
       :unfilled => (:unfilled, none)
       :canceled(taker) => (:canceled, taker)
@@ -208,7 +232,8 @@ fn expect_agreement(state: State, model: Model) {
 
 test "the cascade agrees with a plain model, and every absence reaches an end" {
   simulate(() => {
-    var state = State.new(), model = Model { people: List.filled(3, ModelPerson {}) }
+    var state = State.new()
+    var model = Model { people: List.filled(3, ModelPerson {}), seconds: (4 + Sim.below(8)) * 3600 }
     for person in 0..3 {
       enroll_in_both(edit state, edit model, person, 1 + Sim.below(2), [0, 1])
     }

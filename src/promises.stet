@@ -133,12 +133,14 @@ spec fn is_first_in_line(
   }
 }
 
-// Whether each offer that a change made went to the right person, for the full time.
+// Whether each offer that a change made went to the right person, for a job that isn't over, and
+// lasts until the end of the offer time or of the job.
 spec fn offers_rightly(
   before: State,
   after: State,
   online: Set<Name>,
   now: Moment,
+  zone: Zone,
   offer_time: Duration,
 ) -> Bool {
   every id: AbsenceId {
@@ -146,17 +148,18 @@ spec fn offers_rightly(
         and absence.status is :offered(offer)
         and before.absences.row(id) != absence {
       is_first_in_line(after, id, absence.job, online, offer.holder)
+        and not is_over(absence.job, now, zone)
         and offer.made == now
-        and offer.expires == now + offer_time
+        and offer.expires == min(now + offer_time, calendar.end_of(absence.job.shift, zone))
     }
   }
 }
 
 spec fn is_over(job: Job, now: Moment, zone: Zone) -> Bool {
-  job.shift.date < zone.to_local(now).date
+  now >= calendar.end_of(job.shift, zone)
 }
 
-// Whether each absence that a change gave up on has nobody left, or is for a date that's over.
+// Whether each absence that a change gave up on has nobody left, or is for a job that's over.
 spec fn gives_up_rightly(
   before: State,
   after: State,
@@ -173,10 +176,16 @@ spec fn gives_up_rightly(
   }
 }
 
-// Whether an absence isn't held up, unless it's by other offers.
-spec fn waits_rightly(state: State, id: AbsenceId, online: Set<Name>) -> Bool {
+// Whether an absence isn't held up, unless it's by other offers and its job isn't over.
+spec fn waits_rightly(
+  state: State,
+  id: AbsenceId,
+  online: Set<Name>,
+  now: Moment,
+  zone: Zone,
+) -> Bool {
   if state.absences.row(id) is some(absence) and absence.status is :waiting {
-    has_to_wait(state, id, absence.job, online)
+    has_to_wait(state, id, absence.job, online) and not is_over(absence.job, now, zone)
   } else {
     true
   }

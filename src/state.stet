@@ -1,10 +1,13 @@
 // The saved data. state_rules.stet has the rules that every change to it has to follow.
 part state_rules
 
+import settings { Given }
 import time
+import zone { Zone }
 import server/saved_state
 import server/store
 import ./absences { Absence, AbsenceId, Event, Job, PassReason }
+import ./calendar
 import ./names { Name, Subject }
 import ./shifts { Shift }
 

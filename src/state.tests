@@ -1,5 +1,8 @@
 // These tests break each rule in `State.rules` on purpose, which the commands never do.
+import settings
 import ./absences { Offer }
+
+with Given = settings.give(Zone.new_utc())
 
 const monday = time.Date { year: 2027, month: 3, day: 1 }
 
@@ -104,6 +107,23 @@ test "an offer that has expired can't be given a later deadline" {
   state.record(AbsenceId(1), :passed("ann", :expired))
   expect broken_rule(state, 1, later_offer_to("ann"), 2m) == rule
   expect broken_rule(state, 1, later_offer_to("bo"), 2m) == ""
+}
+
+test "an offer can't be made once its job is over, or last beyond that" {
+  end = 15h
+  (made, expires, is_allowed) = each(
+    (end - 1ms, end, true),
+    (end - 1ms, end + 1ms, false),
+    (end, end, false),
+    (end + 24h, end + 25h, false),
+  )
+  offer = Offer { holder: "bo", made: at(made), expires: at(expires) }
+  expect broken_rule(starting_state(), 2, :offered(offer), made)
+    == if is_allowed {
+      ""
+    } else {
+      "an offer is made before its job's end, and runs out by then"
+    }
 }
 
 const unfair_pass = "an offer passes on only from its holder, for a true reason"

@@ -27,6 +27,15 @@ pub State is saved_state.Stored {
       tx.keeps_rule("a job goes only to someone who's qualified and isn't away", suitable)
     proved require kept_suitable
 
+    zone = Given<Zone>.get()
+    before_end = after.absences.all_changes(
+      before.absences,
+      (_, _, absence) => is_offered_before_end(absence, tx.now, zone),
+    )
+    kept_before_end =
+      tx.keeps_rule("an offer is made before its job's end, and runs out by then", before_end)
+    proved require kept_before_end
+
     holder_told = after.absences.all_changes(
       before.absences,
       (id, was, absence) => after.is_holder_told(id, was, absence),
@@ -99,6 +108,13 @@ fn is_booked_in_turn(before: Absence?, after: Absence?, now: Moment) -> Bool {
 fn does_booking_stand(before: Absence?, after: Absence?) -> Bool {
   some(:filled(name)) = before?.status else return true
   after?.status == :canceled(name)
+}
+
+fn is_offered_before_end(changed: Absence?, now: Moment, zone: Zone) -> Bool {
+  absence = changed else return true
+  :offered(offer) = absence.status else return true
+  end = calendar.end_of(absence.job.shift, zone)
+  now < end and offer.expires <= end
 }
 
 // Its holder is booked, or is named in its cancellation, or has a pass in the history.
