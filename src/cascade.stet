@@ -28,7 +28,8 @@ pub fn post(edit state: State, job: Job, now: Moment, zone: Zone) -> AbsenceId {
       and changes_only(result, old state, state)
   }
 
-  calendar.check_is_upcoming(job.shift.date, now, zone)
+  if now >= calendar.end_of(job.shift, zone) { fail Refusal.past }
+  calendar.check_is_near(job.shift.date, now)
   if is_posted(state, job) { fail Refusal.duplicate }
   if state.open_count() >= max_open_absences { fail Refusal.too_many_open }
 
@@ -294,11 +295,13 @@ fn offer_to_next(
 
   absence = state.absence(id)
   if absence.status is not :waiting { return }
-  if absence.job.shift.date < calendar.today(now, zone) { return state.record(id, :unfilled) }
+
+  end = calendar.end_of(absence.job.shift, zone)
+  if now >= end { return state.record(id, :unfilled) }
 
   match choose(state, id, absence.job, ranked) {
     :ask(holder) =>
-      state.record(id, :offered(Offer { holder, made: now, expires: now + offer_time }))
+      state.record(id, :offered(Offer { holder, made: now, expires: min(now + offer_time, end) }))
     :wait => {}
     :give_up => state.record(id, :unfilled)
   }

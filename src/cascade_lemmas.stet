@@ -58,12 +58,13 @@ spec fn is_right_outcome(
 ) -> Bool {
   opaque
   absence = state.absences.row(id) else return false
+  if is_over(absence.job, now, zone) { return absence.status is :unfilled }
   match absence.status {
     :offered(offer) => offer.made == now
-      and offer.expires == now + offer_time
+      and offer.expires == min(now + offer_time, calendar.end_of(absence.job.shift, zone))
       and is_first_in_line(state, id, absence.job, online, offer.holder)
     :waiting => has_to_wait(state, id, absence.job, online)
-    :unfilled => is_nobody_left(state, id, absence.job, online) or is_over(absence.job, now, zone)
+    :unfilled => is_nobody_left(state, id, absence.job, online)
     :filled(_) | :canceled(_) => false
   }
 }

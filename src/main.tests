@@ -590,6 +590,72 @@ test "a day ends at the school's midnight" {
   })
 }
 
+test "a job can be posted until its end, and its offer lasts no longer" {
+  in_chicago(() => {
+    gather(["ann", "bo"])
+    set_clock(chicago("2027-03-01 12:00:00"))
+    expect send("office", "POST smith math 2027-03-01 08:00 12:00")
+      == ["ERR past that date or time has passed"]
+    expect send("office", "POST smith math 2027-03-01 08:00 12:01").first() == "OK 1"
+    expect write_bytes("ann", "", 1s).bytes()
+      == "OFFER 1 smith math 2027-03-01 08:00 12:01 2027-03-01T18:01:00.000Z\n"
+    expect send("ann", "ACCEPT 1").has("OK")
+
+    // The booking outlasts the job.
+    wait(2m)
+    expect receive("office") == ["FILLED 1 ann"]
+    expect log_in("head")
+      == ["OK office", "POSTED 1 smith math 2027-03-01 08:00 12:01", "FILLED 1 ann"]
+  })
+}
+
+test "without a zone, a job is over once it's over everywhere" {
+  with_server(() => {
+    gather(["ann", "bo"])
+    set_clock(utc("2027-03-02 02:59:00"))
+    expect send("office", "POST smith math 2027-03-01 08:00 15:00").first() == "OK 1"
+    expect receive_deadline("ann") == utc("2027-03-02 03:00:00")
+    set_clock(utc("2027-03-02 03:00:00"))
+    expect send("office", "POST jones math 2027-03-01 08:00 15:00")
+      .any(it => it.starts_with("ERR past"))
+  })
+}
+
+test "a job's end follows the school's zone, and its changes of the clocks" {
+  (zone, hours, end) = each(
+    ("America/Chicago", "2027-06-01 08:00 15:00", "2027-06-01 20:00:00"),
+    ("America/Chicago", "2027-11-07 00:30 01:30", "2027-11-07 07:30:00"),
+    ("Pacific/Auckland", "2027-03-01 08:00 15:00", "2027-03-01 02:00:00"),
+
+    // The clocks skip from 23:00 to midnight, so this job ends after its date does.
+    ("America/Nuuk", "2027-03-27 22:00 23:30", "2027-03-28 01:30:00"),
+  )
+  with_flags(["--zone", zone], () => {
+    gather([])
+    set_clock(utc(end) - 1m)
+    expect send("office", "POST smith math {hours}").first() == "OK 1"
+    set_clock(utc(end))
+    expect refusal("office", "POST jones math {hours}") == "past"
+  })
+}
+
+test "a deadline doesn't move if the server restarts with another zone" {
+  in_chicago(() => {
+    gather(["ann", "bo"])
+    set_clock(chicago("2027-03-01 14:59:00"))
+    _ = send("office", "POST {smith}")
+
+    // The job is long over in Auckland, and has hours to go in Honolulu.
+    start(settings_with(["--zone", each("Pacific/Auckland", "Pacific/Honolulu")]))
+    for name in ["office", "ann", "bo"] { close(name) }
+    for name in ["ann", "bo"] { _ = log_in(name) }
+    wait(chicago("2027-03-01 14:59:59") - Clock.now())
+    expect receive("ann") == []
+    wait(1s)
+    expect receive("ann") == ["ENDED 1 expired"]
+  })
+}
+
 // ## Days away
 
 test "someone who's away on a day is skipped, and gives up an offer for it" {
