@@ -656,6 +656,68 @@ test "a deadline doesn't move if the server restarts with another zone" {
   })
 }
 
+test "the office is told that a job is over, and told the same after a restart" {
+  in_chicago(() => {
+    gather(["ann", "bo"])
+    job = "smith math 2027-03-01 08:00 12:01"
+    set_clock(chicago("2027-03-01 12:00:00"))
+    _ = send("office", "POST {job}")
+    wait(chicago("2027-03-01 12:00:59") - Clock.now())
+    expect receive("office") == []
+
+    wait(1s)
+    expect receive("office") == ["PASSED 1 ann expired", "UNFILLED 1 the job is over"]
+    expect receive("ann") == ["OFFER 1 {job}", "ENDED 1 expired"]
+    expect refusal("ann", "ACCEPT 1") == "expired"
+    expect receive("bo") == []
+
+    restart(["office", "ann", "bo"], after: 4m)
+    expect log_in("office") == ["OK office", "POSTED 1 {job}", "UNFILLED 1 the job is over"]
+  })
+}
+
+test "an absence that's waiting for someone ends when its job does" {
+  in_chicago(() => {
+    gather(["ann"])
+    (long, short) = ("smith math 2027-03-01 08:00 15:00", "jones math 2027-03-01 08:00 12:00")
+    set_clock(chicago("2027-03-01 11:59:00"))
+    _ = send("office", "POST {long}")
+    expect send("office", "POST {short}") == ["OK 2", "POSTED 2 {short}"]
+    expect 0s <= receive_deadline("ann") - chicago("2027-03-01 12:01:00") <= 100ms
+    wait(chicago("2027-03-01 11:59:59") - Clock.now())
+    expect receive("office") == []
+
+    wait(chicago("2027-03-01 12:00:01") - Clock.now())
+    expect receive("office") == ["UNFILLED 2 the job is over"]
+    wait(29s)
+    expect send("ann", "DECLINE 1") == ["OK", "ENDED 1 declined"]
+    expect receive("office") == ["PASSED 1 ann declined", "UNFILLED 1 nobody is left"]
+    expect log_in("head") == [
+      "OK office",
+      "POSTED 2 {short}",
+      "UNFILLED 2 the job is over",
+      "POSTED 1 {long}",
+      "UNFILLED 1 nobody is left",
+    ]
+  })
+}
+
+test "a job that ends while the server is down isn't given up on until people have reconnected" {
+  in_chicago(() => {
+    gather(["ann"])
+    set_clock(chicago("2027-03-01 14:59:00"))
+    _ = send("office", "POST {smith}")
+    restart(["office", "ann"], after: 2m)
+    expect log_in("office") == ["OK office", "POSTED 1 {smith}"]
+    wait(27s)
+    expect receive("office") == []
+
+    // Nobody is left either, but that isn't the reason that's given.
+    wait(3s)
+    expect receive("office") == ["UNFILLED 1 the job is over"]
+  })
+}
+
 // ## Days away
 
 test "someone who's away on a day is skipped, and gives up an offer for it" {
@@ -821,7 +883,7 @@ test "an absence isn't offered again once its date has passed" {
     _ = send("office", "POST {smith}")
     move_clock(48h)
     wait(2s)
-    expect receive("office") == ["PASSED 1 ann expired", "UNFILLED 1 nobody is left"]
+    expect receive("office") == ["PASSED 1 ann expired", "UNFILLED 1 the job is over"]
   })
 }
 
