@@ -159,7 +159,7 @@ spec fn is_over(job: Job, now: Moment, zone: Zone) -> Bool {
   now >= calendar.end_of(job.shift, zone)
 }
 
-// Whether each absence that a change gave up on has nobody left, or is for a job that's over.
+// Whether each absence that a change gave up on was given a true reason.
 spec fn gives_up_rightly(
   before: State,
   after: State,
@@ -171,7 +171,7 @@ spec fn gives_up_rightly(
     if after.absences.row(id) is some(absence)
         and absence.status is :unfilled
         and before.absences.row(id) != absence {
-      is_nobody_left(after, id, absence.job, online) or is_over(absence.job, now, zone)
+      is_nobody_left(after, id, absence.job, online) and not is_over(absence.job, now, zone)
     }
   }
 }

@@ -157,6 +157,15 @@ test "a holder can't be called unqualified or away unless they are" {
   expect broken_rule(state, 1, :passed("ann", reason), 2m) == unfair_pass
 }
 
+// ## Endings
+
+test "an unfilled absence is called over exactly when it is" {
+  state = starting_state()
+  rule = "an unfilled absence is called over exactly when it is"
+  expect broken_rule(state, 2, :unfilled, 15h - 1ms) == ""
+  expect broken_rule(state, 2, :unfilled, 15h) == rule
+}
+
 // ## The past
 
 test "an absence that's canceled or unfilled can't be reopened" {

@@ -36,6 +36,14 @@ pub State is saved_state.Stored {
       tx.keeps_rule("an offer is made before its job's end, and runs out by then", before_end)
     proved require kept_before_end
 
+    true_reason = after.absences.all_changes(
+      before.absences,
+      (_, _, absence) => is_ending_true(absence, tx.now, zone),
+    )
+    kept_reason =
+      tx.keeps_rule("an unfilled absence is called over exactly when it is", true_reason)
+    proved require kept_reason
+
     holder_told = after.absences.all_changes(
       before.absences,
       (id, was, absence) => after.is_holder_told(id, was, absence),
@@ -115,6 +123,15 @@ fn is_offered_before_end(changed: Absence?, now: Moment, zone: Zone) -> Bool {
   :offered(offer) = absence.status else return true
   end = calendar.end_of(absence.job.shift, zone)
   now < end and offer.expires <= end
+}
+
+// The saved data can't show who is connected, so cascade.stet proves that nobody is left.
+fn is_ending_true(changed: Absence?, now: Moment, zone: Zone) -> Bool {
+  absence = changed else return true
+  match absence.status {
+    :unfilled => now < calendar.end_of(absence.job.shift, zone)
+    :waiting | :offered(_) | :filled(_) | :canceled(_) => true
+  }
 }
 
 // Its holder is booked, or is named in its cancellation, or has a pass in the history.
