@@ -5,7 +5,7 @@ import tasks
 import time
 import server/scenarios {
   Reply, checkpoint, close, move_clock, power_loss, send_sigterm, set_disk_fault, start, wait,
-  write_bytes, write_bytes_until,
+  write_bytes, write_bytes_until, write_file,
 }
 
 with scenarios
@@ -884,6 +884,26 @@ test "an absence isn't offered again once its date has passed" {
     move_clock(48h)
     wait(2s)
     expect receive("office") == ["PASSED 1 ann expired", "UNFILLED 1 the job is over"]
+  })
+}
+
+// The data folder that was left by the last version that had only one reason for giving up.
+const old_data: [(Str, [u8])] = embed "../test/old_data/"
+
+test "data from before there was a zone still opens, and keeps its reasons" {
+  settings = settings_with(["--zone", "America/Chicago"])
+  scenarios.run(main, autostart: false, settings: settings.map(it => it[..]), () => {
+    for (name, contents) in old_data { write_file("data/{name}", contents) }
+    start([])
+    set_clock(chicago(each("2027-03-01 06:00:00", "2027-03-01 16:00:00")))
+    expect log_in("office") == [
+      "OK office",
+      "POSTED 1 {smith}",
+      "FILLED 1 ann",
+      "POSTED 2 wu math 2027-03-01 10:00 15:00",
+      "UNFILLED 2 nobody is left",
+    ]
+    expect send("office", "CANCEL 2") == ["OK", "CANCELED 2"]
   })
 }
 

@@ -1,0 +1,2 @@
+
+1323501218 2624 10 2 1968
