@@ -1,4 +1,5 @@
 // An absence, and the events that it goes through.
+import bytes { Bytes }
 import ./names { Name, Subject }
 import ./shifts { Shift }
 
@@ -19,8 +20,11 @@ pub type Status =
   | waiting  // It needs an offer, and may have to wait for someone to answer another one.
   | offered(Offer)
   | filled(Name)
-  | unfilled  // Nobody was left to ask.
+  | nobody_left  // This and the next are the two ways to go unfilled.
+  | job_over
   | canceled(taker: Name?)
+
+pub Status is Bytes { nobody_left as "unfilled" }
 
 pub spec fn Status.is_about(self, name: Name) -> Bool {
   (self is :offered(offer) and offer.holder == name)
@@ -45,7 +49,7 @@ pub fn Absence.taker(self) -> Name? {
   match @status {
     :offered(offer) => offer.holder
     :filled(name) => name
-    :waiting | :unfilled | :canceled(_) => none
+    :waiting | :nobody_left | :job_over | :canceled(_) => none
   }
 }
 
@@ -57,8 +61,11 @@ pub type Event =
   | offered(Offer)
   | passed(Name, PassReason)
   | filled(Name)
-  | unfilled
+  | nobody_left
+  | job_over
   | canceled(taker: Name?)
+
+pub Event is Bytes { nobody_left as "unfilled" }
 
 pub spec fn Event.is_about(self, name: Name) -> Bool {
   (self is :offered(offer) and offer.holder == name)
@@ -72,7 +79,8 @@ pub fn Event.status_after(self) -> Status {
     :posted | :passed(_, _) => :waiting
     :offered(offer) => :offered(offer)
     :filled(name) => :filled(name)
-    :unfilled => :unfilled
+    :nobody_left => :nobody_left
+    :job_over => :job_over
     :canceled(taker) => :canceled(taker)
   }
 }
@@ -85,7 +93,8 @@ pub fn Status.cause(self) -> Event? {
     :waiting => none
     :offered(offer) => :offered(offer)
     :filled(name) => :filled(name)
-    :unfilled => :unfilled
+    :nobody_left => :nobody_left
+    :job_over => :job_over
     :canceled(taker) => :canceled(taker)
   }
 }
@@ -96,6 +105,6 @@ pub fn Event.substitute(self) -> Name? {
     :offered(offer) => offer.holder
     :passed(name, _) | :filled(name) => name
     :canceled(taker) => taker
-    :posted | :unfilled => none
+    :posted | :nobody_left | :job_over => none
   }
 }

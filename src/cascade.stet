@@ -134,7 +134,7 @@ pub fn advance(
   // It books nobody and cancels nothing.
   claim every id: AbsenceId {
     state.absences.row(id) == (old state).absences.row(id)
-      or state.absences.row(id)?.status is some(:waiting | :offered(_) | :unfilled)
+      or state.absences.row(id)?.status is some(:waiting | :offered(_) | :nobody_left | :job_over)
   }
 
   // Nobody loses an offer that they could still accept.
@@ -297,13 +297,13 @@ fn offer_to_next(
   if absence.status is not :waiting { return }
 
   end = calendar.end_of(absence.job.shift, zone)
-  if now >= end { return state.record(id, :unfilled) }
+  if now >= end { return state.record(id, :job_over) }
 
   match choose(state, id, absence.job, ranked) {
     :ask(holder) =>
       state.record(id, :offered(Offer { holder, made: now, expires: min(now + offer_time, end) }))
     :wait => {}
-    :give_up => state.record(id, :unfilled)
+    :give_up => state.record(id, :nobody_left)
   }
 
   proof settling_keeps_people_eligible(old state, state)

@@ -21,7 +21,7 @@ data ModelPerson {
   is_online: Bool = true,
 }
 
-type Stage = waiting | offered | filled | unfilled | canceled
+type Stage = waiting | offered | filled | nobody_left | job_over | canceled
 
 data ModelJob {
   teacher: Int,
@@ -125,13 +125,13 @@ fn Model.advance(edit self) {
   for index, job in copy @jobs {
     if job.stage is not :waiting { continue }
     if @seconds >= job.end() {
-      @jobs[index].stage = :unfilled
+      @jobs[index].stage = :job_over
       continue
     }
 
     left = [0, 1, 2].filter(person => @could_take(person, job))
     free = left.filter(person => not @has_clash(person, job, :offered))
-    if left.is_empty() { @jobs[index].stage = :unfilled }
+    if left.is_empty() { @jobs[index].stage = :nobody_left }
     if free.min_by(person => (@people[person].rank, person)) is some(person) {
       deadline = min(@seconds + offer_seconds, job.end())
       @jobs[index] = ModelJob { ..job, stage: :offered, person, deadline }
@@ -222,7 +222,8 @@ fn expect_agreement(state: State, model: Model) {
         (:offered, offer.holder)
       }
       :filled(name) => (:filled, name)
-      :unfilled => (:unfilled, none)
+      :nobody_left => (:nobody_left, none)
+      :job_over => (:job_over, none)
       :canceled(taker) => (:canceled, taker)
     }
 

@@ -25,7 +25,7 @@ spec fn only_settles_waiting(before: State, after: State) -> Bool {
         and was.status is :waiting
         and after.absences.row(id) is some(absence)
         and absence.job == was.job
-        and absence.status is :offered(_) | :unfilled)
+        and absence.status is :offered(_) | :nobody_left | :job_over)
   }
 }
 
@@ -37,7 +37,7 @@ spec fn adds_no_pass(before: State, after: State) -> Bool {
   every key: EntryId {
     after.history.row(key) == before.history.row(key)
       or (before.history.row(key) is none
-        and after.history.row(key)?.event is some(:offered(_) | :unfilled))
+        and after.history.row(key)?.event is some(:offered(_) | :nobody_left | :job_over))
   }
 }
 
@@ -58,14 +58,14 @@ spec fn is_right_outcome(
 ) -> Bool {
   opaque
   absence = state.absences.row(id) else return false
-  if is_over(absence.job, now, zone) { return absence.status is :unfilled }
+  if is_over(absence.job, now, zone) { return absence.status is :job_over }
   match absence.status {
     :offered(offer) => offer.made == now
       and offer.expires == min(now + offer_time, calendar.end_of(absence.job.shift, zone))
       and is_first_in_line(state, id, absence.job, online, offer.holder)
     :waiting => has_to_wait(state, id, absence.job, online)
-    :unfilled => is_nobody_left(state, id, absence.job, online)
-    :filled(_) | :canceled(_) => false
+    :nobody_left => is_nobody_left(state, id, absence.job, online)
+    :job_over | :filled(_) | :canceled(_) => false
   }
 }
 

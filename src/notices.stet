@@ -115,7 +115,8 @@ fn office_line(id: AbsenceId, job: Job, event: Event) -> Text {
     :offered(offer) => "OFFERED {id} {offer.holder}\n"
     :passed(name, reason) => "PASSED {id} {name} {reason.name}\n"
     :filled(name) => "FILLED {id} {name}\n"
-    :unfilled => "UNFILLED {id} nobody is left\n"
+    :nobody_left => "UNFILLED {id} nobody is left\n"
+    :job_over => "UNFILLED {id} the job is over\n"
     :canceled(_) => "CANCELED {id}\n"
   }
 }
@@ -126,6 +127,7 @@ fn substitute_line(id: AbsenceId, job: Job, event: Event) -> Text {
     :passed(_, reason) => "ENDED {id} {reason.name}\n"
     :filled(_) => "BOOKED {id} {job.text()}\n"
     :canceled(_) => "CANCELED {id} {job.text()}\n"
-    :posted | :unfilled => panic("a substitute is only sent the events that are about them")
+    :posted | :nobody_left | :job_over =>
+      panic("a substitute is only sent the events that are about them")
   }
 }

@@ -168,10 +168,13 @@ spec fn gives_up_rightly(
   zone: Zone,
 ) -> Bool {
   every id: AbsenceId {
-    if after.absences.row(id) is some(absence)
-        and absence.status is :unfilled
-        and before.absences.row(id) != absence {
-      is_nobody_left(after, id, absence.job, online) and not is_over(absence.job, now, zone)
+    if after.absences.row(id) is some(absence) and before.absences.row(id) != absence {
+      match absence.status {
+        :nobody_left =>
+          is_nobody_left(after, id, absence.job, online) and not is_over(absence.job, now, zone)
+        :job_over => is_over(absence.job, now, zone)
+        :waiting | :offered(_) | :filled(_) | :canceled(_) => true
+      }
     }
   }
 }

@@ -152,7 +152,7 @@ pub spec fn State.can_come_next(self, id: AbsenceId, event: Event) -> Bool {
     :posted => false
     :offered(offer) => absence.status is :waiting and not @has_lost(id, offer.holder)
     :passed(name, _) | :filled(name) => absence.status is :offered(offer) and offer.holder == name
-    :unfilled => absence.status is :waiting
+    :nobody_left | :job_over => absence.status is :waiting
     :canceled(taker) => absence.status is not :canceled(_) and taker == absence.taker()
   }
 }

@@ -82,13 +82,13 @@ fn later_offer_to(holder: Name) -> Event {
 test "an offer can't be taken away without word to its holder" {
   state = starting_state()
   expect broken_by_events(state, [:passed("ann", :declined), offer_to("bo")]) == ""
-  expect broken_by_events(state, [:passed("ann", :disconnected), :unfilled]) == ""
+  expect broken_by_events(state, [:passed("ann", :disconnected), :nobody_left]) == ""
   expect broken_rule(state, 1, :canceled("ann")) == ""
 
   event = each(
     offer_to("bo"),
     :passed("bo", :declined),
-    :unfilled,
+    :nobody_left,
     :posted,
     :canceled(none),
     :canceled("bo"),
@@ -162,25 +162,35 @@ test "a holder can't be called unqualified or away unless they are" {
 test "an unfilled absence is called over exactly when it is" {
   state = starting_state()
   rule = "an unfilled absence is called over exactly when it is"
-  expect broken_rule(state, 2, :unfilled, 15h - 1ms) == ""
-  expect broken_rule(state, 2, :unfilled, 15h) == rule
+  expect broken_rule(state, 2, :nobody_left, 15h - 1ms) == ""
+  expect broken_rule(state, 2, :nobody_left, 15h) == rule
+  expect broken_rule(state, 2, :job_over, 15h - 1ms) == rule
+  expect broken_rule(state, 2, :job_over, 15h) == ""
+}
+
+test "an unfilled absence's reason never changes" {
+  var state = starting_state()
+  (first, second, elapsed) =
+    each((Event.nobody_left, Event.job_over, 15h), (Event.job_over, Event.nobody_left, 0s))
+  state.record(AbsenceId(2), first)
+  expect broken_rule(state, 2, second, elapsed) == "an absence that has ended is never reopened"
 }
 
 // ## The past
 
 test "an absence that's canceled or unfilled can't be reopened" {
   var state = starting_state()
-  state.record(AbsenceId(2), each(Event.unfilled, :canceled(none)))
+  state.record(AbsenceId(2), each(Event.nobody_left, :job_over, :canceled(none)))
   expect broken_rule(state, 2, each(offer_to("bo"), :posted))
     == "an absence that has ended is never reopened"
 }
 
 test "an unfilled absence can be canceled, but a canceled one can't be unfilled" {
   var state = starting_state()
-  state.record(AbsenceId(2), :unfilled)
+  state.record(AbsenceId(2), each(Event.nobody_left, :job_over))
   expect broken_rule(state, 2, :canceled(none)) == ""
   state.record(AbsenceId(2), :canceled(none))
-  expect broken_rule(state, 2, :unfilled) == "an absence that has ended is never reopened"
+  expect broken_rule(state, 2, :nobody_left) == "an absence that has ended is never reopened"
 }
 
 test "an absence can't be removed, or turned into another job" {
@@ -209,7 +219,8 @@ test "the history can't tell of something that didn't happen, or tell of it twic
     (1, :passed("ann", :declined)),
     (1, :filled("ann")),
     (1, :canceled("ann")),
-    (2, :unfilled),
+    (2, :nobody_left),
+    (2, :job_over),
     (3, :posted),
   )
   entry = Entry { absence: AbsenceId(id), event }

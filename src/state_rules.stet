@@ -129,7 +129,8 @@ fn is_offered_before_end(changed: Absence?, now: Moment, zone: Zone) -> Bool {
 fn is_ending_true(changed: Absence?, now: Moment, zone: Zone) -> Bool {
   absence = changed else return true
   match absence.status {
-    :unfilled => now < calendar.end_of(absence.job.shift, zone)
+    :nobody_left => now < calendar.end_of(absence.job.shift, zone)
+    :job_over => now >= calendar.end_of(absence.job.shift, zone)
     :waiting | :offered(_) | :filled(_) | :canceled(_) => true
   }
 }
@@ -173,7 +174,7 @@ pub fn has_happened(before: State, after: State, added: Entry?) -> Bool {
   match entry.event {
     :posted => was is none
     :passed(_, _) => was != status
-    :offered(_) | :filled(_) | :unfilled | :canceled(_) =>
+    :offered(_) | :filled(_) | :nobody_left | :job_over | :canceled(_) =>
       was != status and entry.event.status_after() == status
   }
 }
@@ -185,7 +186,8 @@ fn State.teaches(self, name: Name, subject: Subject) -> Bool {
 fn does_ending_stand(before: Absence?, after: Absence?) -> Bool {
   match before?.status {
     some(:canceled(_)) => after?.status == before?.status
-    some(:unfilled) => after?.status is some(:unfilled | :canceled(none))
+    some(:nobody_left | :job_over) =>
+      after?.status == before?.status or after?.status == :canceled(none)
     else => true
   }
 }
