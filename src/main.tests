@@ -85,7 +85,8 @@ fn utc(date_and_time: Str) -> Moment {
   time.parse("{date_and_time}Z") else panic("expected a date and a time")
 }
 
-fn set_clock(moment: Moment) { move_clock(moment - Clock.now()) }
+// The clock moves by whole milliseconds, so the exact difference would leave it just short.
+fn set_clock(moment: Moment) { move_clock(Duration.from_ms(moment.ms() - Clock.now().ms())) }
 
 // ## Connections
 
@@ -962,6 +963,25 @@ test "whatever fails, an offer that has passed on doesn't go back to its last ho
   })
 }
 
+test "whatever fails, a job that ends unanswered is called over, and nobody can then accept it" {
+  in_chicago(() => {
+    gather(["ann", "bo"])
+    set_clock(chicago("2027-03-01 14:59:00"))
+    _ = send("office", "POST {smith}")
+
+    // The faults begin at the job's end. Before then, one that cut everyone off would leave nobody.
+    set_clock(chicago("2027-03-01 15:00:00"))
+    simulate(() => wait(2s))
+    wait(40s)
+    expect log_in("head") == ["OK office", "POSTED 1 {smith}", "UNFILLED 1 the job is over"]
+    for name in ["ann", "bo"] {
+      _ = send("{name}'s phone", "LOGIN {token_of(name)}")
+      expect refusal("{name}'s phone", "ACCEPT 1")
+        == if name == "ann" { "expired" } else { "not_offered" }
+    }
+  })
+}
+
 test "whatever fails, an absence that was confirmed reaches an end" {
   with_server(() => {
     gather(["ann"])
@@ -1060,6 +1080,7 @@ type Happening =
   | sends(Person, Request)
   | reconnects(Person)
   | time_passes
+  | first_job_ends
   | restarts(is_long_outage: Bool)
 
 // Returns what the head of the office was sent on the connection that's still open.
@@ -1081,6 +1102,10 @@ fn live_through(happenings: [Happening]) -> List<Text> {
         _ = log_in(person.name)
       }
       :time_passes => wait(2m)
+      :first_job_ends => {
+        set_clock(max(Clock.now(), utc("2027-03-02 03:00:00")))
+        wait(2s)
+      }
       :restarts(is_long_outage) => {
         restart(["office", "head", "ann", "bo"], after: if is_long_outage { 2m } else { 0s })
         for name in ["office", "ann", "bo"] { _ = log_in(name) }
