@@ -1,12 +1,11 @@
 # Notes
 
 ## Open questions
-- **What is the school's time zone?** The server doesn't know, so it refuses a date only once that's
-  over everywhere. It doesn't notice that a job's hours have already gone by, so yesterday's job can
-  be posted, offered and booked. A setting for the zone would let it refuse those.
-- **Should the office be told when it's the date that ended the search?** Here it gets
-  `UNFILLED id nobody is left`, even if someone wasn't asked. Another reason would change the
-  protocol and the saved history.
+- **Should an offer end early if its job turns out to be over?** That can happen only to one that was
+  made before a restart with another zone, or by a version that had no zone. Deadlines never move,
+  so here it can still be accepted until its own, and that books someone for a job that's over.
+- **Are the 366 days counted from the school's date?** Here they're counted from the date in UTC, so
+  for part of each day the school can plan one day more, or one day less.
 
 ## Rules that must always hold
 1. Only one person holds the offer for an absence at any moment. It's never taken from them
@@ -17,10 +16,11 @@
 4. Nobody is booked into, or offered, two jobs that overlap.
 5. A confirmed booking is never lost or given to someone else, even if the server crashes.
 6. No absence is forgotten: it moves down the list until someone accepts, or the office is told that
-   nobody is left. The office is told that only when it's so, or the date has passed.
+   it's unfilled. The reason that the office is given is true.
 7. Each offer goes to the best-ranked person who could take it.
 8. An absence that's canceled or unfilled is never offered again.
 9. A substitute's replies and notices say nothing about a job that wasn't offered to them.
+10. No offer is made for a job that's over, or with a deadline after its job's end.
 
 ## Other rules
 - "Free" goes by hours. A substitute may work a morning and an afternoon, with no time between them,
@@ -37,8 +37,11 @@
   request, can be refused as expired.
 - An offer expires if the server's clock is set back by over a minute, to before it was made. After
   a smaller step back, it lasts until the clock reaches its deadline.
-- Once an absence's date has passed, it gets no more offers and ends as unfilled. An offer that was
-  already made can still be accepted until its deadline.
+- If a change of the clocks skips or repeats a job's end time, it's over from the later of the two
+  moments that the time could mean.
+- A deadline stays as it is if the server restarts with another zone.
+- A booking doesn't change when its job is over.
+- An absence that went unfilled under a version that had no zone always says `nobody is left`.
 - Someone who reconnects before the server has acted on their disconnection, as when its disk is
   slow or full, keeps their offers. A connection that ends with `ERR unconfirmed` is a disconnection.
 - Repeating an `ACCEPT` or a `CANCEL` that worked gets `OK`. Repeating a `POST` gets `ERR duplicate`,
