@@ -1,11 +1,9 @@
 # Notes
 
 ## Open questions
-- **Should an offer end early if its job turns out to be over?** That can happen only to one that was
-  made before a restart with another zone, or by a version that had no zone. Deadlines never move,
-  so here it can still be accepted until its own, and that books someone for a job that's over.
-- **Are the 366 days counted from the school's date?** Here they're counted from the date in UTC, so
-  for part of each day the school can plan one day more, or one day less.
+- **Should an office that was offline during a withdrawal get `WITHDRAWN` on signing in?** Here it's
+  told only how the absence stands now, as after a `PASSED`: `POSTED`, without the old `FILLED`. So it
+  sees that the booking has ended, but not who gave it back.
 
 ## Rules that must always hold
 1. Only one person holds the offer for an absence at any moment. It's never taken from them
@@ -14,32 +12,44 @@
    declining. A late answer is told why it's refused, and takes nothing from the next holder.
 3. Nobody is offered work that they aren't qualified for.
 4. Nobody is booked into, or offered, two jobs that overlap.
-5. A confirmed booking is never lost or given to someone else, even if the server crashes.
+5. A booking ends only if the office cancels it, or its own substitute withdraws before the job
+   starts, and the office is always told. A crash never loses one that was confirmed.
 6. No absence is forgotten: it moves down the list until someone accepts, or the office is told that
    it's unfilled. The reason that the office is given is true.
 7. Each offer goes to the best-ranked person who could take it.
 8. An absence that's canceled or unfilled is never offered again.
 9. A substitute's replies and notices say nothing about a job that wasn't offered to them.
 10. No offer is made for a job that's over, or with a deadline after its job's end.
+11. No absence goes unfilled before its cutoff.
 
 ## Other rules
 - "Free" goes by hours. A substitute may work a morning and an afternoon, with no time between them,
   and may hold two offers that don't overlap.
 - The office sets each substitute's subjects and rank.
 - The list is ranked again for each offer, so someone who connects partway through is included.
-- Nobody is offered the same absence twice, even if they lost it by disconnecting.
+- Nobody is offered the same absence twice, even if they lost it by disconnecting or withdrawing.
 - When several absences need an offer, the one that was posted first chooses first.
 - An offer also passes on if its holder stops being qualified, or says they're away that day.
-- A booking stands if its substitute later loses the subject or is removed. Only the office can
-  cancel it, and until then they can't be away that day.
+- A booking stands if its substitute later loses the subject or is removed. Until it's canceled or
+  they withdraw, they can't be away that day.
+- `WITHDRAW` of a booking that the office has canceled gets `ERR not_booked`.
 - An answer is timed when its turn comes, and one at the very deadline is late. A connection's
   requests run one at a time, so on a slow disk an `ACCEPT` that was sent in time, behind another
   request, can be refused as expired.
 - An offer expires if the server's clock is set back by over a minute, to before it was made. After
   a smaller step back, it lasts until the clock reaches its deadline.
-- If a change of the clocks skips or repeats a job's end time, it's over from the later of the two
-  moments that the time could mean.
-- A deadline stays as it is if the server restarts with another zone.
+- If a change of the clocks skips or repeats a job's start, its end or a cutoff, that's the later of
+  the two moments that the time could mean. They're compared as moments, so where 02:00 to 03:00 is
+  skipped, 02:30 comes after 03:00.
+- A deadline stays as it is if the server restarts with another zone, so that offer can be accepted
+  until then even if its job is now over. Starts, ends and cutoffs go by the new zone. If a skipped
+  time then puts a cutoff after its job's end, the absence gets no offer between the two, and ends
+  at the cutoff.
+- The 366 days ahead count from the school's date, for both `POST` and `AWAY`.
+- A well-written posting gets the first of these that applies: `past`, `bad_until`, `too_far`,
+  `duplicate` and `too_many_open`.
+- An absence that has stood by still shows `STANDBY` on signing in while it waits for someone to
+  answer another offer, even after its cutoff.
 - A booking doesn't change when its job is over.
 - An absence that went unfilled under a version that had no zone always says `nobody is left`.
 - Someone who reconnects before the server has acted on their disconnection, as when its disk is
