@@ -32,9 +32,9 @@ spec fn shows_end(zone: Zone, moment: Moment, shift: Shift) -> Bool {
 
 pub fn check_is_upcoming(date: time.Date, now: Moment, zone: Zone) {
   if date < today(now, zone) { fail Refusal.past }
-  check_is_near(date, now)
+  check_is_near(date, now, zone)
 }
 
-pub fn check_is_near(date: time.Date, now: Moment) {
-  if time.days_between(time.date(now), date) > max_days_ahead { fail Refusal.too_far }
+pub fn check_is_near(date: time.Date, now: Moment, zone: Zone) {
+  if time.days_between(today(now, zone), date) > max_days_ahead { fail Refusal.too_far }
 }

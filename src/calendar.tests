@@ -11,10 +11,12 @@ test "a date can be planned for until it's over at the school" {
   expect check_is_upcoming(monday, midnight, zone) fails :past
 }
 
-test "a date can be up to 366 days ahead" {
-  (last_date, zone) = (time.Date { year: 2028, month: 3, day: 1 }, zone_named("Etc/GMT+12"))
-  check_is_upcoming(last_date, monday.start_of_day(), zone)
-  expect check_is_upcoming(last_date, monday.start_of_day() - 1ms, zone) fails :too_far
+test "a date can be up to 366 days ahead of the school's" {
+  (name, hours_behind) = each(("Etc/GMT+12", 12), ("America/Chicago", 6), ("Pacific/Auckland", -13))
+  (zone, midnight) = (zone_named(name), monday.start_of_day() + 1h * hours_behind)
+  last_date = time.Date { year: 2028, month: 3, day: 1 }
+  check_is_upcoming(last_date, midnight, zone)
+  expect check_is_upcoming(last_date, midnight - 1ms, zone) fails :too_far
 }
 
 test "a shift ends by the school's clock, and at the later moment if that's repeated or skipped" {

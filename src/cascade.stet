@@ -29,7 +29,7 @@ pub fn post(edit state: State, job: Job, now: Moment, zone: Zone) -> AbsenceId {
   }
 
   if now >= calendar.end_of(job.shift, zone) { fail Refusal.past }
-  calendar.check_is_near(job.shift.date, now)
+  calendar.check_is_near(job.shift.date, now, zone)
   if is_posted(state, job) { fail Refusal.duplicate }
   if state.open_count() >= max_open_absences { fail Refusal.too_many_open }
 
