@@ -994,6 +994,24 @@ test "whatever fails, an absence that was confirmed reaches an end" {
   })
 }
 
+// ## Giving a job back
+
+const smith_tuesday = "smith math 2027-03-02 08:00 15:00"
+
+// The data folder that was left by the last version that had no cutoffs or withdrawals.
+const old_booking: [(Str, [u8])] = embed "../test/old_booking/"
+
+test "a booking from before there were withdrawals still opens" {
+  settings = settings_with(["--zone", "America/Chicago"])
+  scenarios.run(main, autostart: false, settings: settings.map(it => it[..]), () => {
+    for (name, contents) in old_booking { write_file("data/{name}", contents) }
+    start([])
+    set_clock(chicago("2027-03-01 18:00:00"))
+    expect log_in("office") == ["OK office", "POSTED 1 {smith_tuesday}", "FILLED 1 ann"]
+    expect log_in("ann") == ["OK substitute ann", "BOOKED 1 {smith_tuesday}"]
+  })
+}
+
 // ## Privacy
 
 type AnyId = Int where 1 <= it <= 7

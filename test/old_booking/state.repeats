@@ -1,0 +1,1 @@
+…>cpQ£דEסQK§’®שג¸+ףyxהֶd9ז@4עׁ
