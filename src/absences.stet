@@ -53,8 +53,8 @@ pub fn Absence.taker(self) -> Name? {
   }
 }
 
-// Why an offer passed on from its holder.
-pub type PassReason = declined | expired | disconnected | unqualified | away
+// Why an absence passed on from someone. `withdrawn` ends a booking, and the others end an offer.
+pub type PassReason = declined | expired | disconnected | unqualified | away | withdrawn
 
 pub type Event =
   | posted

@@ -2,32 +2,50 @@
 import time
 import zone { LocalTime, Zone }
 import ./refusal { Refusal }
-import ./shifts { Shift }
+import ./shifts { Minute, Shift }
 
 const max_days_ahead = 366
 
 pub fn today(now: Moment, zone: Zone) -> time.Date { zone.to_local(now).date }
 
-// Returns the moment from which a shift is over. If a change of the clocks repeats or skips its end
-// time, that's the later of the two moments that it could mean.
-pub fn end_of(shift: Shift, zone: Zone) -> Moment {
-  // The rules and the code both call this, so a mistake here would get past the rules' proofs.
-  claim every moment: Moment {
-    if 0 < shift.date.year < 9999 and shows_end(zone, moment, shift) {
-      shows_end(zone, result, shift) and moment <= result
-    }
-  }
+// The rules and the code both call these, so a mistake here would get past the rules' proofs.
 
-  clock = time.TimeOfDay { hour: shift.end / 60, minute: shift.end % 60, second: 0, ms: 0 }
-  match zone.to_moment(LocalTime { date: shift.date, time: clock }) {
-    :unique(end) | :ambiguous(_, end) | :skipped(_, end) => end
+pub fn start_of(shift: Shift, zone: Zone) -> Moment {
+  claim is_last_to_show(result, shift.date, shift.start, zone)
+
+  moment_of(shift.date, shift.start, zone)
+}
+
+// Returns the moment from which a shift is over.
+pub fn end_of(shift: Shift, zone: Zone) -> Moment {
+  claim is_last_to_show(result, shift.date, shift.end, zone)
+
+  moment_of(shift.date, shift.end, zone)
+}
+
+// If a change of the clocks repeats or skips this time, it's the later of the two moments that it
+// could mean.
+fn moment_of(date: time.Date, minute: Minute, zone: Zone) -> Moment {
+  claim is_last_to_show(result, date, minute, zone)
+
+  clock = time.TimeOfDay { hour: minute / 60, minute: minute % 60, second: 0, ms: 0 }
+  match zone.to_moment(LocalTime { date, time: clock }) {
+    :unique(later) | :ambiguous(_, later) | :skipped(_, later) => later
   }
 }
 
-// Whether the zone's clocks show a shift's date and end time at this moment.
-spec fn shows_end(zone: Zone, moment: Moment, shift: Shift) -> Bool {
+// Whether this is the last moment at which the zone's clocks show a date and time, if they ever do.
+spec fn is_last_to_show(last: Moment, date: time.Date, minute: Minute, zone: Zone) -> Bool {
+  every moment: Moment {
+    if 0 < date.year < 9999 and shows(zone, moment, date, minute) {
+      shows(zone, last, date, minute) and moment <= last
+    }
+  }
+}
+
+spec fn shows(zone: Zone, moment: Moment, date: time.Date, minute: Minute) -> Bool {
   moment.micros() + 1_000_000 * zone.offset_at(moment).seconds
-    == shift.date.start_of_day().micros() + 60_000_000 * shift.end
+    == date.start_of_day().micros() + 60_000_000 * minute
 }
 
 pub fn check_is_upcoming(date: time.Date, now: Moment, zone: Zone) {

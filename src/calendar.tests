@@ -19,8 +19,8 @@ test "a date can be up to 366 days ahead of the school's" {
   expect check_is_upcoming(last_date, midnight - 1ms, zone) fails :too_far
 }
 
-test "a shift ends by the school's clock, and at the later moment if that's repeated or skipped" {
-  for (name, date, hour, minute, end) in [
+test "a time goes by the school's clock, and is the later moment if it's repeated or skipped" {
+  for (name, date, hour, minute, expected) in [
     ("America/Chicago", "2027-03-01", 15, 0, "2027-03-01T21:00:00Z"),
     ("America/Chicago", "2027-06-01", 15, 0, "2027-06-01T20:00:00Z"),
     ("America/Chicago", "2027-11-07", 1, 30, "2027-11-07T07:30:00Z"),  // This comes twice.
@@ -34,6 +34,12 @@ test "a shift ends by the school's clock, and at the later moment if that's repe
       end: hour * 60 + minute,
     }
 
-    expect end_of(shift, zone_named(name)) == time.parse(end)
+    expect end_of(shift, zone_named(name)) == time.parse(expected)
+
+    // Nothing can start in a day's last minute.
+    if shift.end < 23 * 60 + 59 {
+      next = Shift { date: shift.date, start: shift.end, end: shift.end + 1 }
+      expect start_of(next, zone_named(name)) == time.parse(expected)
+    }
   }
 }

@@ -116,6 +116,37 @@ table refusal_for(reason: PassReason) -> Refusal {
   :disconnected => :disconnected
   :unqualified  => :unqualified
   :away         => :away
+  :withdrawn    => :withdrawn
+}
+
+// ## Giving a job back
+
+pub fn withdraw(edit state: State, id: AbsenceId, name: Name, now: Moment, zone: Zone) {
+  // It succeeds exactly for whoever is booked, before the job starts, or for a repeat.
+  spec is_repeat = (old state).has_entry(id, :passed(name, :withdrawn))
+  spec is_theirs = old state.absences.row(id)?.status == :filled(name)
+  claim if is_repeat {
+    succeeds
+  } else if not is_theirs {
+    fails Refusal.not_booked
+  } else if has_started(old state, id, now, zone) {
+    fails Refusal.started
+  } else {
+    succeeds and state.absences.row(id)?.status == :waiting
+  }
+
+  claim if succeeds { state.has_entry(id, :passed(name, :withdrawn)) }
+
+  // It takes nothing from anyone else, and if it's refused or repeated it changes nothing.
+  claim if fails or is_repeat or is_anothers(old state, id, name) { identical(state, old state) }
+  claim changes_only(id, old state, state)
+
+  if state.pass_reason(id, name) == :withdrawn { return }
+
+  absence = state.absences.get(id) else fail Refusal.not_booked
+  if absence.status != :filled(name) { fail Refusal.not_booked }
+  if now >= calendar.start_of(absence.job.shift, zone) { fail Refusal.started }
+  state.record(id, :passed(name, :withdrawn))
 }
 
 // ## Moving down the list

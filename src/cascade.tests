@@ -40,6 +40,8 @@ type Model {
   seconds: Int,  // since the first day began at the school
 }
 
+fn ModelJob.start(self) -> Int { (24 * @day + @hours[0]) * 3600 }
+
 fn ModelJob.end(self) -> Int { (24 * @day + @hours[0] + @hours.size) * 3600 }
 
 fn clash(a: ModelJob, b: ModelJob) -> Bool {
@@ -81,6 +83,15 @@ fn Model.answer(edit self, index: Int, person: Int, is_yes: Bool) -> Text {
 
   if @why_offer_is_over(job, person) is some(reason) { return reason }
   if is_yes { @jobs[index].stage = :filled } else { @pass_on(index, person, "declined") }
+  "ok"
+}
+
+fn Model.withdraw(edit self, index: Int, person: Int) -> Text {
+  job = @jobs.get(index) else return "not_booked"
+  if job.passes.get(person) == "withdrawn" { return "ok" }
+  if job.stage is not :filled or job.person != person { return "not_booked" }
+  if @seconds >= job.start() { return "started" }
+  @pass_on(index, person, "withdrawn")
   "ok"
 }
 
@@ -187,7 +198,7 @@ fn take_random_step(edit state: State, edit model: Model) {
   holder = model.jobs.get(index)?.person
   person = if holder is some(found) and Sim.below(3) > 0 { found } else { Sim.below(3) }
   (id, name, day, now) = (AbsenceId(index + 1), Name(people[person]), Sim.below(2), model.now())
-  match Sim.below(22) {
+  match Sim.below(25) {
     0..=3 => post_in_both(edit state, edit model)
     4..=5 =>
       expect outcome(() => accept(edit state, id, name, now)) == model.answer(index, person, true)
@@ -208,6 +219,8 @@ fn take_random_step(edit state: State, edit model: Model) {
     13..=14 => model.seconds += 1 + Sim.below(2)
     // Jobs end on the hour, so this goes to just before the next.
     15..=16 => model.seconds = max(model.seconds, (model.seconds + 1).round_up(3600) - Sim.below(4))
+    17..=19 => expect outcome(() => withdraw(edit state, id, name, now, chicago))
+      == model.withdraw(index, person)
     else => advance_both(edit state, edit model)
   }
 }

@@ -52,6 +52,7 @@ pub fn apply_for_substitute(
   match request {
     :accept(id) => cascade.accept(edit state, id, name, now)
     :decline(id) => cascade.decline(edit state, id, name, now)
+    :withdraw(id) => cascade.withdraw(edit state, id, name, now, zone)
     :away(date) => roster.mark_away(edit state, name, date, now, zone)
     :free(date) => roster.mark_free(edit state, name, date)
   }

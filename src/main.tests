@@ -237,6 +237,8 @@ test "a malformed request is told why, and the connection stays open" {
       ("ACCEPT", "usage"),
       ("ACCEPT -1", "bad_id"),
       ("ACCEPT 1", "subs_only"),
+      ("WITHDRAW", "usage"),
+      ("WITHDRAW one", "bad_id"),
       ("ENROLL Ann 1 math", "bad_name"),
       ("ENROLL ann 1 math,art", "bad_name"),
       ("ENROLL ann 0 math", "bad_rank"),
@@ -998,10 +1000,65 @@ test "whatever fails, an absence that was confirmed reaches an end" {
 
 const smith_tuesday = "smith math 2027-03-02 08:00 15:00"
 
+// Ann, Bo and Cy teach math, and are ranked in that order. The office and these are signed in.
+fn on_monday_evening(connected: [Str], scene: fn()) {
+  in_chicago(() => {
+    _ = log_in("office")
+    for index, name in ["ann", "bo", "cy"] { _ = send("office", "ENROLL {name} {index + 1} math") }
+    for name in connected { _ = log_in(name) }
+    set_clock(chicago("2027-03-01 18:00:00"))
+    scene()
+  })
+}
+
+test "a job that's given back goes on down the list, and can't be given back once it starts" {
+  on_monday_evening(["ann", "bo", "cy"], () => {
+    _ = send("office", "POST {smith_tuesday}")
+    _ = send("ann", "DECLINE 1")
+    _ = send("bo", "ACCEPT 1")
+    expect receive("office").last() == "FILLED 1 bo"
+
+    set_clock(chicago("2027-03-02 06:00:00"))
+    for line in ["AWAY 2027-03-02", "DECLINE 1"] {
+      expect send("bo", line)
+        == ["ERR booked you're booked for that, and can give it back with WITHDRAW until it starts"]
+    }
+
+    expect send("bo", "WITHDRAW 1") == ["OK", "ENDED 1 withdrawn"]
+    expect receive("office") == ["WITHDRAWN 1 bo", "OFFERED 1 cy"]
+    expect receive("ann") == []
+    expect send("cy", "ACCEPT 1").has("OK")
+    expect send("bo", "AWAY 2027-03-02") == ["OK"]
+    for line in ["ACCEPT 1", "DECLINE 1"] { expect refusal("bo", line) == "withdrawn" }
+    expect receive("office") == ["FILLED 1 cy"]
+
+    set_clock(chicago("2027-03-02 08:00:00"))
+    expect refusal("cy", "WITHDRAW 1") == "started"
+    expect send("bo", "WITHDRAW 1") == ["OK"]
+    expect refusal("ann", "WITHDRAW 1") == "not_booked"
+    expect refusal("office", "WITHDRAW 1") == "subs_only"
+    expect log_in("head") == ["OK office", "POSTED 1 {smith_tuesday}", "FILLED 1 cy"]
+  })
+}
+
+test "someone who has withdrawn isn't told what became of the job" {
+  on_monday_evening(["ann", "bo"], () => {
+    _ = send("office", "POST {smith_tuesday}")
+    _ = send("ann", "ACCEPT 1\nWITHDRAW 1")
+    expect send("bo", "ACCEPT 1").has("OK")
+    _ = send("office", "CANCEL 1")
+    expect send("ann", "WITHDRAW 1") == ["OK"]
+    expect refusal("ann", "ACCEPT 1") == "withdrawn"
+    expect send("phone", "LOGIN {token_of("ann")}") == ["OK substitute ann", "ENDED 1 withdrawn"]
+    expect receive("bo") == ["CANCELED 1 {smith_tuesday}"]
+    expect refusal("bo", "WITHDRAW 1") == "not_booked"
+  })
+}
+
 // The data folder that was left by the last version that had no cutoffs or withdrawals.
 const old_booking: [(Str, [u8])] = embed "../test/old_booking/"
 
-test "a booking from before there were withdrawals still opens" {
+test "a booking from before there were withdrawals still opens, and can be withdrawn" {
   settings = settings_with(["--zone", "America/Chicago"])
   scenarios.run(main, autostart: false, settings: settings.map(it => it[..]), () => {
     for (name, contents) in old_booking { write_file("data/{name}", contents) }
@@ -1009,6 +1066,12 @@ test "a booking from before there were withdrawals still opens" {
     set_clock(chicago("2027-03-01 18:00:00"))
     expect log_in("office") == ["OK office", "POSTED 1 {smith_tuesday}", "FILLED 1 ann"]
     expect log_in("ann") == ["OK substitute ann", "BOOKED 1 {smith_tuesday}"]
+    _ = log_in("bo")
+
+    // She needn't be on the roster.
+    expect send("office", "REMOVE ann") == ["OK"]
+    expect send("ann", "WITHDRAW 1") == ["OK", "ENDED 1 withdrawn"]
+    expect receive("office") == ["WITHDRAWN 1 ann", "OFFERED 1 bo"]
   })
 }
 
@@ -1018,12 +1081,13 @@ type AnyId = Int where 1 <= it <= 7
 type HiddenId = Int where 4 <= it <= 7  // The first three absences are offered to Ann.
 type Day = Int where 1 <= it <= 2
 
-type Request = accept(AnyId) | decline(AnyId) | away(Day) | free(Day)
+type Request = accept(AnyId) | decline(AnyId) | withdraw(AnyId) | away(Day) | free(Day)
 
 fn Request.line(self) -> Text {
   match self {
     :accept(id) => "ACCEPT {id}"
     :decline(id) => "DECLINE {id}"
+    :withdraw(id) => "WITHDRAW {id}"
     :away(day) => "AWAY 2027-03-0{day}"
     :free(day) => "FREE 2027-03-0{day}"
   }

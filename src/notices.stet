@@ -113,6 +113,7 @@ fn office_line(id: AbsenceId, job: Job, event: Event) -> Text {
   match event {
     :posted => "POSTED {id} {job.text()}\n"
     :offered(offer) => "OFFERED {id} {offer.holder}\n"
+    :passed(name, :withdrawn) => "WITHDRAWN {id} {name}\n"
     :passed(name, reason) => "PASSED {id} {name} {reason.name}\n"
     :filled(name) => "FILLED {id} {name}\n"
     :nobody_left => "UNFILLED {id} nobody is left\n"

@@ -67,12 +67,17 @@ pub spec fn refusal_due(state: State, id: AbsenceId, name: Name, now: Moment) ->
   if state.has_entry(id, :passed(name, :disconnected)) { return :disconnected }
   if state.has_entry(id, :passed(name, :unqualified)) { return :unqualified }
   if state.has_entry(id, :passed(name, :away)) { return :away }
+  if state.has_entry(id, :passed(name, :withdrawn)) { return :withdrawn }
   :not_offered
 }
 
 // Whether an absence is on offer to someone else, or is booked to them.
 spec fn is_anothers(state: State, id: AbsenceId, name: Name) -> Bool {
   state.absences.row(id)?.taker() is some(taker) and taker != name
+}
+
+spec fn has_started(state: State, id: AbsenceId, now: Moment, zone: Zone) -> Bool {
+  state.absences.row(id) is some(absence) and now >= calendar.start_of(absence.job.shift, zone)
 }
 
 // ## Who is left
@@ -232,12 +237,12 @@ spec fn are_passes_fair(before: State, after: State, now: Moment) -> Bool {
   }
 }
 
-// Only a holder can decline, and they're said to have disconnected only if they have.
+// Nobody declines or withdraws but by asking, and they're called disconnected only if they are.
 spec fn blames_nobody_wrongly(before: State, after: State, online: Set<Name>) -> Bool {
   every key: EntryId {
     if before.history.row(key) is none
         and after.history.row(key)?.event is some(:passed(name, reason)) {
-      reason is not :declined and (reason is not :disconnected or not online.has(name))
+      reason is not :declined | :withdrawn and (reason is not :disconnected or not online.has(name))
     }
   }
 }

@@ -25,8 +25,11 @@ pub table Refusal | explanation: Str {
   declined        | "you declined that offer"
   disconnected    | "the offer passed on when you disconnected"
   unqualified     | "you're no longer listed as qualified for that subject"
-  booked          | "you're booked for that, and only the office can cancel it"
+  booked          | "you're booked for that, and can give it back with WITHDRAW until it starts"
   away            | "you said that you're away that day"
   missing         | "there's no such absence"
   canceled        | "the office canceled that job"
+  withdrawn       | "you gave that job back"
+  not_booked      | "you aren't booked for that job"
+  started         | "that job has started, so only the office can cancel it"
 }

@@ -11,6 +11,7 @@ pub type Request = office(OfficeRequest) | substitute(SubstituteRequest)
 pub type SubstituteRequest =
   | accept(AbsenceId)
   | decline(AbsenceId)
+  | withdraw(AbsenceId)
   | away(time.Date)
   | free(time.Date)
 
@@ -43,12 +44,11 @@ pub fn parse(line: [u8]) -> Request {
     ["CANCEL", id] => :office(:cancel(parse_id(id)))
     ["ACCEPT", id] => :substitute(:accept(parse_id(id)))
     ["DECLINE", id] => :substitute(:decline(parse_id(id)))
+    ["WITHDRAW", id] => :substitute(:withdraw(parse_id(id)))
     ["AWAY", date] => :substitute(:away(parse_date(date)))
     ["FREE", date] => :substitute(:free(parse_date(date)))
-    [
-      "ENROLL" | "REMOVE" | "ROSTER" | "POST" | "CANCEL" | "ACCEPT" | "DECLINE" | "AWAY" | "FREE",
-      ..,
-    ] => fail Refusal.usage
+    ["ENROLL" | "REMOVE" | "ROSTER" | "POST" | "CANCEL", ..] => fail Refusal.usage
+    ["ACCEPT" | "DECLINE" | "WITHDRAW" | "AWAY" | "FREE", ..] => fail Refusal.usage
     else => fail Refusal.unknown
   }
 }

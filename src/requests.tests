@@ -1,6 +1,14 @@
 test "any line is either parsed or refused" (words: List<Text>, tail: List<u8>) {
-  command =
-    each("", "LOGIN ", "ENROLL ", "POST ", "POST smith math 2027-03-01 ", "ACCEPT ", "AWAY ")
+  command = each(
+    "",
+    "LOGIN ",
+    "ENROLL ",
+    "POST ",
+    "POST smith math 2027-03-01 ",
+    "ACCEPT ",
+    "WITHDRAW ",
+    "AWAY ",
+  )
   line = concat([command, words.join(" "), tail])
   _ = parse(line) catch _ {}
   _ = parse_login(line) catch _ {}

@@ -18,7 +18,7 @@ pub fn enroll(edit state: State, name: Name, substitute: Substitute) {
   state.roster.put(name, substitute)
 }
 
-// Their bookings stand until the office cancels them.
+// Their bookings stand until the office cancels them, or they withdraw.
 pub fn remove(edit state: State, name: Name) {
   if not state.roster.has(name) { fail Refusal.not_enrolled }
   state.roster.remove(name)

@@ -96,7 +96,7 @@ pub spec fn State.has_entry(self, id: AbsenceId, event: Event) -> Bool {
   }
 }
 
-// Whether this absence's offer has passed on from someone.
+// Whether this absence has passed on from someone, who lost its offer or withdrew.
 pub spec fn State.has_lost(self, id: AbsenceId, name: Name) -> Bool {
   any key: EntryId {
     @history.row(key) is some(entry)
@@ -151,6 +151,7 @@ pub spec fn State.can_come_next(self, id: AbsenceId, event: Event) -> Bool {
   match event {
     :posted => false
     :offered(offer) => absence.status is :waiting and not @has_lost(id, offer.holder)
+    :passed(name, :withdrawn) => absence.status == :filled(name)
     :passed(name, _) | :filled(name) => absence.status is :offered(offer) and offer.holder == name
     :nobody_left | :job_over => absence.status is :waiting
     :canceled(taker) => absence.status is not :canceled(_) and taker == absence.taker()
@@ -193,7 +194,7 @@ pub fn State.taken_by(self, name: Name, date: time.Date) -> List<Absence> {
   @absences.all_with_key(it => it.taker, (name, date)).values()
 }
 
-// Returns why this absence's offer passed on from someone, if it did.
+// Returns why this absence passed on from someone, if it did.
 pub fn State.pass_reason(self, id: AbsenceId, name: Name) -> PassReason? {
   claim (result is not none) == @has_lost(id, name)
   claim every reason: PassReason { (result == reason) == @has_entry(id, :passed(name, reason)) }

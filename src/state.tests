@@ -52,11 +52,30 @@ test "only an offer's holder can be booked, and only in time" {
   expect broken_rule(state, 2, :filled("bo")) == rule
 }
 
+const lost_booking = "a booking stands unless it's canceled or withdrawn in time"
+
 test "a booked job can't be offered again" {
   var state = starting_state()
   state.record(AbsenceId(1), :filled("ann"))
   expect broken_rule(state, 1, :canceled("ann")) == ""
-  expect broken_rule(state, 1, offer_to("bo")) == "a booking stands unless it's canceled"
+  expect broken_rule(state, 1, offer_to("bo")) == lost_booking
+}
+
+test "only its own substitute can withdraw from a booking, and only before it starts" {
+  var state = starting_state()
+  state.record(AbsenceId(1), :filled("ann"))
+  expect broken_rule(state, 1, :passed("ann", :withdrawn), 8h - 1ms) == ""
+  expect broken_rule(state, 1, :passed("ann", :withdrawn), 8h) == lost_booking
+  expect broken_rule(state, 1, :passed("bo", :withdrawn)) == lost_booking
+  expect broken_rule(state, 1, :passed("ann", :declined)) == lost_booking
+}
+
+test "a booking can't be withdrawn without word to the office" {
+  var start = starting_state()
+  start.record(AbsenceId(1), :filled("ann"))
+  reopened = Absence { ..start.absence(AbsenceId(1)), status: :waiting }
+  expect rule_broken_by(start, 0s, (edit state) => state.absences.put(AbsenceId(1), reopened))
+    == lost_booking
 }
 
 test "an offer can't go to someone who's unqualified, away or taken" {
@@ -133,6 +152,10 @@ test "an offer can't pass on from someone who doesn't hold it" {
   expect broken_rule(state, 2, :passed("bo", :declined)) == unfair_pass
   expect broken_by_events(state, [:passed("ann", :declined), :passed("bo", :declined)])
     == unfair_pass
+}
+
+test "an offer can't be withdrawn from, since it isn't a booking" {
+  expect broken_rule(starting_state(), 1, :passed("ann", :withdrawn)) == unfair_pass
 }
 
 test "an offer is said to have expired exactly when it has" {

@@ -12,11 +12,13 @@ pub State is saved_state.Stored {
     kept_in_turn = tx.keeps_rule("only an offer's holder is booked, and only in time", in_turn)
     proved require kept_in_turn
 
+    zone = Given<Zone>.get()
     stands = after.absences.all_changes(
       before.absences,
-      (_, was, absence) => does_booking_stand(was, absence),
+      (id, was, absence) => after.does_booking_stand(id, was, absence, tx.now, zone),
     )
-    kept_stands = tx.keeps_rule("a booking stands unless it's canceled", stands)
+    kept_stands =
+      tx.keeps_rule("a booking stands unless it's canceled or withdrawn in time", stands)
     proved require kept_stands
 
     suitable = after.absences.all_changes(
@@ -27,7 +29,6 @@ pub State is saved_state.Stored {
       tx.keeps_rule("a job goes only to someone who's qualified and isn't away", suitable)
     proved require kept_suitable
 
-    zone = Given<Zone>.get()
     before_end = after.absences.all_changes(
       before.absences,
       (_, _, absence) => is_offered_before_end(absence, tx.now, zone),
@@ -113,9 +114,21 @@ fn is_booked_in_turn(before: Absence?, after: Absence?, now: Moment) -> Bool {
     and now < offer.expires
 }
 
-fn does_booking_stand(before: Absence?, after: Absence?) -> Bool {
-  some(:filled(name)) = before?.status else return true
+// A withdrawal has to be in the history, since that's how the office is told.
+fn State.does_booking_stand(
+  self,
+  id: AbsenceId,
+  before: Absence?,
+  after: Absence?,
+  now: Moment,
+  zone: Zone,
+) -> Bool {
+  was = before else return true
+  :filled(name) = was.status else return true
   after?.status == :canceled(name)
+    or (after?.status == :waiting
+      and @pass_reason(id, name) == :withdrawn
+      and now < calendar.start_of(was.job.shift, zone))
 }
 
 fn is_offered_before_end(changed: Absence?, now: Moment, zone: Zone) -> Bool {
@@ -149,11 +162,13 @@ fn State.is_first_offer(self, id: AbsenceId, changed: Absence?) -> Bool {
   @pass_reason(id, offer.holder) is none
 }
 
-// The saved data can't show that someone declined or disconnected, so cascade.stet proves those.
+// The saved data can't show who declined, withdrew or disconnected, so cascade.stet proves those.
 pub fn is_fair_pass(before: State, after: State, added: Entry?, now: Moment) -> Bool {
   entry = added else return true
   :passed(name, reason) = entry.event else return true
   absence = before.absences.get(entry.absence) else return false
+  if absence.status == :filled(name) { return reason is :withdrawn }
+
   :offered(offer) = absence.status else return false
   if offer.holder != name { return false }
 
@@ -163,6 +178,7 @@ pub fn is_fair_pass(before: State, after: State, added: Entry?, now: Moment) -> 
     :unqualified => is_in_time and not after.teaches(name, absence.job.subject)
     :away => is_in_time and after.days_away.has((name, absence.job.shift.date))
     :declined | :disconnected => is_in_time
+    :withdrawn => false
   }
 }
 
