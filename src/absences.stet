@@ -1,7 +1,7 @@
 // An absence, and the events that it goes through.
 import bytes { Bytes }
 import ./names { Name, Subject }
-import ./shifts { Shift }
+import ./shifts { Cutoff, Shift }
 
 pub type AbsenceId = distinct Int  // These count from 1.
 
@@ -32,7 +32,13 @@ pub spec fn Status.is_about(self, name: Name) -> Bool {
     or self == :canceled(name)
 }
 
-pub data Absence { job: Job, status: Status }
+// The cutoff is no part of the job, since substitutes aren't shown it.
+pub data Absence { job: Job, status: Status, cutoff: Cutoff? = none }
+
+// Returns it as the office posted it.
+pub fn Absence.posting(self) -> Text {
+  if @cutoff is some(cutoff) { "{@job.text()} {cutoff.text()}" } else { @job.text() }
+}
 
 pub fn Absence.is_open(self) -> Bool { @status is :waiting | :offered(_) }
 

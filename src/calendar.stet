@@ -2,7 +2,7 @@
 import time
 import zone { LocalTime, Zone }
 import ./refusal { Refusal }
-import ./shifts { Minute, Shift }
+import ./shifts { Cutoff, Minute, Shift }
 
 const max_days_ahead = 366
 
@@ -21,6 +21,12 @@ pub fn end_of(shift: Shift, zone: Zone) -> Moment {
   claim is_last_to_show(result, shift.date, shift.end, zone)
 
   moment_of(shift.date, shift.end, zone)
+}
+
+pub fn time_of(cutoff: Cutoff, zone: Zone) -> Moment {
+  claim is_last_to_show(result, cutoff.date, cutoff.minute, zone)
+
+  moment_of(cutoff.date, cutoff.minute, zone)
 }
 
 // If a change of the clocks repeats or skips this time, it's the later of the two moments that it

@@ -35,6 +35,8 @@ test "a time goes by the school's clock, and is the later moment if it's repeate
     }
 
     expect end_of(shift, zone_named(name)) == time.parse(expected)
+    expect time_of(Cutoff { date: shift.date, minute: shift.end }, zone_named(name))
+      == time.parse(expected)
 
     // Nothing can start in a day's last minute.
     if shift.end < 23 * 60 + 59 {

@@ -8,7 +8,7 @@ import ./calendar
 import ./names { Name }
 import ./refusal { Refusal }
 import ./roster
-import ./shifts { Shift }
+import ./shifts { Cutoff, Shift }
 import ./state { EntryId, State, has_happened, is_fair_pass }
 
 // Each waiting absence goes through the whole roster in `advance`, while other changes wait. With
@@ -16,24 +16,38 @@ import ./state { EntryId, State, has_happened, is_fair_pass }
 // booking that day, and a second if each has twenty.
 const max_open_absences = 250
 
+// A posting with a cutoff is refused sooner, to keep room for sick calls.
+const max_open_for_cutoff = 200
+
 // ## The office
 
-pub fn post(edit state: State, job: Job, now: Moment, zone: Zone) -> AbsenceId {
-  claim (fails Refusal.past) == is_over(job, now, zone)
+pub fn post(edit state: State, job: Job, cutoff: Cutoff?, now: Moment, zone: Zone) -> AbsenceId {
+  claim (fails Refusal.past)
+    == (is_over(job, now, zone) or (cutoff is not none and not is_before(now, cutoff, zone)))
+  claim (fails Refusal.bad_until)
+    == (not is_over(job, now, zone) and is_before(calendar.end_of(job.shift, zone), cutoff, zone))
   claim if fails { identical(state, old state) }
   claim if succeeds {
     old state.absences.row(result) is none
-      and state.absences.row(result) == Absence { job, status: :waiting }
+      and state.absences.row(result) == Absence { job, status: :waiting, cutoff }
       and state.has_entry(result, :posted)
       and changes_only(result, old state, state)
   }
 
-  if now >= calendar.end_of(job.shift, zone) { fail Refusal.past }
+  end = calendar.end_of(job.shift, zone)
+  if now >= end { fail Refusal.past }
+  if cutoff.map(it => calendar.time_of(it, zone)) is some(until) {
+    if now >= until { fail Refusal.past }
+    if until > end { fail Refusal.bad_until }
+  }
+
   calendar.check_is_near(job.shift.date, now, zone)
   if is_posted(state, job) { fail Refusal.duplicate }
-  if state.open_count() >= max_open_absences { fail Refusal.too_many_open }
 
-  state.add_absence(job)
+  max_open = if cutoff is none { max_open_absences } else { max_open_for_cutoff }
+  if state.open_count() >= max_open { fail Refusal.too_many_open }
+
+  state.add_absence(job, cutoff)
 }
 
 // Whether the teacher already has an absence in these hours. Refusing another keeps two people in

@@ -181,7 +181,7 @@ fn post_in_both(edit state: State, edit model: Model) {
   shift = Shift { date: date_of(day), start: start * 60, end: (start + length) * 60 }
   job = Job { teacher: teachers[teacher], subject: subjects[subject], shift }
   hours = List.filled_by(length, hour => start + hour)
-  expect outcome(() => { _ = post(edit state, job, model.now(), chicago) })
+  expect outcome(() => { _ = post(edit state, job, none, model.now(), chicago) })
     == model.post(ModelJob { teacher, subject, day, hours })
 }
 

@@ -12,7 +12,7 @@ spec fn only_ends_lapsed_offers(
       or (has_lapsed_offer(before, id, online, now)
         and before.absences.row(id) is some(was)
         and was.status is :offered(offer)
-        and after.absences.row(id) == Absence { job: was.job, status: :waiting }
+        and after.absences.row(id) == Absence { ..was, status: :waiting }
         and after.has_lost(id, offer.holder))
   }
 }
@@ -25,6 +25,7 @@ spec fn only_settles_waiting(before: State, after: State) -> Bool {
         and was.status is :waiting
         and after.absences.row(id) is some(absence)
         and absence.job == was.job
+        and absence.cutoff == was.cutoff
         and absence.status is :offered(_) | :nobody_left | :job_over)
   }
 }

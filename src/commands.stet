@@ -29,7 +29,8 @@ fn run_for_office(request: OfficeRequest, zone: Zone) -> Text {
     :remove(name) => save((state, _) => roster.remove(edit state, name))
     :list_roster => return list_roster(database.state(), Presence.online())
     :cancel(id) => save((state, _) => cascade.cancel(edit state, id))
-    :post(job) => return "OK {save((state, now) => cascade.post(edit state, job, now, zone))}"
+    :post(job, cutoff) =>
+      return "OK {save((state, now) => cascade.post(edit state, job, cutoff, now, zone))}"
   }
 
   "OK"

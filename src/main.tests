@@ -1075,6 +1075,50 @@ test "a booking from before there were withdrawals still opens, and can be withd
   })
 }
 
+// ## Cutoffs
+
+const until_seven = "UNTIL 2027-03-02 07:00"
+
+test "the office is shown a cutoff, and a substitute isn't" {
+  on_monday_evening(["ann"], () => {
+    posted = "POSTED 1 {smith_tuesday} {until_seven}"
+    expect send("office", "POST {smith_tuesday} {until_seven}") == ["OK 1", posted, "OFFERED 1 ann"]
+    expect send("ann", "ACCEPT 1") == ["OFFER 1 {smith_tuesday}", "OK", "BOOKED 1 {smith_tuesday}"]
+    restart(["office", "ann"])
+    expect log_in("office") == ["OK office", posted, "FILLED 1 ann"]
+    expect log_in("ann") == ["OK substitute ann", "BOOKED 1 {smith_tuesday}"]
+  })
+}
+
+test "a cutoff has to be well written, still to come, and no later than its job's end" {
+  on_monday_evening([], () => {
+    for (cutoff, reason) in [
+      ("UNTIL 2027-03-01 18:00", "past"),
+      ("UNTIL 0000-01-01 00:00", "past"),
+      ("UNTIL 2027-03-02 15:01", "bad_until"),
+      ("UNTIL 9999-12-31 23:59", "bad_until"),
+      ("UNTIL 2027-02-30 07:00", "bad_date"),
+      ("UNTIL 2027-03-02 7:00", "bad_hours"),
+      ("UNTIL 2027-03-01 24:00", "bad_hours"),
+      ("UNTIL 07:00", "usage"),
+      ("BEFORE 2027-03-02 07:00", "usage"),
+    ] {
+      expect refusal("office", "POST {smith_tuesday} {cutoff}") == reason
+    }
+
+    expect refusal("office", "POST {smith} {until_seven}") == "past"
+    expect send("office", "POST {smith_tuesday} UNTIL 2027-03-02 15:00").first() == "OK 1"
+  })
+}
+
+test "late in the evening, the 366 days still count from the school's date" {
+  on_monday_evening([], () => {
+    set_clock(chicago("2027-03-02 23:00:00"))
+    expect send("office", "POST smith math 2028-03-02 08:00 15:00").first() == "OK 1"
+    expect refusal("office", "POST smith math 2028-03-03 08:00 15:00") == "too_far"
+  })
+}
+
 // ## Privacy
 
 type AnyId = Int where 1 <= it <= 7

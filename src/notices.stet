@@ -1,7 +1,7 @@
 // The lines that a client is sent without asking. They're read from the saved history, so everyone
 // hears of events in the same order, and only once they're on disk. A slow client delays nobody.
 import time
-import ./absences { AbsenceId, Event, Job }
+import ./absences { Absence, AbsenceId, Event, Job }
 import ./names { Name }
 import ./sign_in { Client }
 import ./state { Entry, EntryId, State }
@@ -50,7 +50,7 @@ pub fn Feed.take_news(edit self, state: State) -> Text {
 
   var lines = ""
   for (entry_id, entry) in @unsent(state, max_batch_size) {
-    lines.add(line_for(@client, entry.absence, state.absence(entry.absence).job, entry.event))
+    lines.add(line_for(@client, entry.absence, state.absence(entry.absence), entry.event))
     @last_sent = entry_id
   }
 
@@ -70,8 +70,8 @@ pub fn catch_up<E>(state: State, client: Client, first_date: time.Date, send: fn
     absence = state.absence(id)
     match client {
       :office => {
-        send(office_line(id, absence.job, :posted))
-        if absence.status.cause() is some(event) { send(office_line(id, absence.job, event)) }
+        send(office_line(id, absence, :posted))
+        if absence.status.cause() is some(event) { send(office_line(id, absence, event)) }
       }
       :substitute(name) => if last_word(state, id, name) is some(event) {
         send(substitute_line(id, absence.job, event))
@@ -102,16 +102,16 @@ fn last_word(state: State, id: AbsenceId, name: Name) -> Event? {
   :passed(name, try state.pass_reason(id, name))
 }
 
-fn line_for(client: Client, id: AbsenceId, job: Job, event: Event) -> Text {
+fn line_for(client: Client, id: AbsenceId, absence: Absence, event: Event) -> Text {
   match client {
-    :office => office_line(id, job, event)
-    :substitute(_) => substitute_line(id, job, event)
+    :office => office_line(id, absence, event)
+    :substitute(_) => substitute_line(id, absence.job, event)
   }
 }
 
-fn office_line(id: AbsenceId, job: Job, event: Event) -> Text {
+fn office_line(id: AbsenceId, absence: Absence, event: Event) -> Text {
   match event {
-    :posted => "POSTED {id} {job.text()}\n"
+    :posted => "POSTED {id} {absence.posting()}\n"
     :offered(offer) => "OFFERED {id} {offer.holder}\n"
     :passed(name, :withdrawn) => "WITHDRAWN {id} {name}\n"
     :passed(name, reason) => "PASSED {id} {name} {reason.name}\n"

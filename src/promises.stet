@@ -164,6 +164,11 @@ spec fn is_over(job: Job, now: Moment, zone: Zone) -> Bool {
   now >= calendar.end_of(job.shift, zone)
 }
 
+// Whether there's a cutoff, and it hasn't come by this moment.
+spec fn is_before(moment: Moment, cutoff: Cutoff?, zone: Zone) -> Bool {
+  cutoff is some(until) and moment < calendar.time_of(until, zone)
+}
+
 // Whether each absence that a change gave up on was given a true reason.
 spec fn gives_up_rightly(
   before: State,

@@ -16,6 +16,7 @@ pub table Refusal | explanation: Str {
   bad_date        | "a date is written as 2027-03-01"
   bad_hours       | "hours are written as 08:00 15:30, and the end comes after the start"
   past            | "that date or time has passed"
+  bad_until       | "a cutoff can't be after the job's end"
   too_far         | "that date is more than a year away"
   duplicate       | "that teacher already has an absence in those hours"
   too_many_open   | "too many absences are being filled, so try again when some have ended"

@@ -3,7 +3,7 @@ import time
 import ./absences { AbsenceId, Job }
 import ./names { Name, Subject }
 import ./refusal { Refusal }
-import ./shifts { Minute, Shift }
+import ./shifts { Cutoff, Minute, Shift }
 import ./state { Rank, Substitute }
 
 pub type Request = office(OfficeRequest) | substitute(SubstituteRequest)
@@ -19,7 +19,7 @@ pub type OfficeRequest =
   | enroll(name: Name, substitute: Substitute)
   | remove(Name)
   | list_roster
-  | post(Job)
+  | post(job: Job, cutoff: Cutoff?)
   | cancel(AbsenceId)
 
 // Returns the token from a connection's first line.
@@ -37,9 +37,11 @@ pub fn parse(line: [u8]) -> Request {
     }
     ["REMOVE", name] => :office(:remove(parse_name(name)))
     ["ROSTER"] => :office(:list_roster)
-    ["POST", teacher, subject, date, start, end] => {
-      shift = parse_shift(date, start, end)
-      :office(:post(Job { teacher: parse_name(teacher), subject: parse_subject(subject), shift }))
+    ["POST", teacher, subject, date, start, end] =>
+      :office(:post(parse_job(teacher, subject, date, start, end), none))
+    ["POST", teacher, subject, date, start, end, "UNTIL", until_date, until_time] => {
+      job = parse_job(teacher, subject, date, start, end)
+      :office(:post(job, Cutoff { date: parse_date(until_date), minute: parse_minute(until_time) }))
     }
     ["CANCEL", id] => :office(:cancel(parse_id(id)))
     ["ACCEPT", id] => :substitute(:accept(parse_id(id)))
@@ -67,6 +69,11 @@ fn parse_rank(word: Str) -> Rank {
 fn parse_id(word: Str) -> AbsenceId { AbsenceId(word.parse_digits(10) else fail Refusal.bad_id) }
 
 fn parse_date(word: Str) -> time.Date { time.Date.parse(word) else fail Refusal.bad_date }
+
+fn parse_job(teacher: Str, subject: Str, date: Str, start: Str, end: Str) -> Job {
+  shift = parse_shift(date, start, end)
+  Job { teacher: parse_name(teacher), subject: parse_subject(subject), shift }
+}
 
 fn parse_shift(date: Str, from: Str, until: Str) -> Shift {
   (start, end) = (parse_minute(from), parse_minute(until))

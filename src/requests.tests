@@ -5,6 +5,7 @@ test "any line is either parsed or refused" (words: List<Text>, tail: List<u8>) 
     "ENROLL ",
     "POST ",
     "POST smith math 2027-03-01 ",
+    "POST smith math 2027-03-01 08:00 15:00 UNTIL ",
     "ACCEPT ",
     "WITHDRAW ",
     "AWAY ",
@@ -14,7 +15,8 @@ test "any line is either parsed or refused" (words: List<Text>, tail: List<u8>) 
   _ = parse_login(line) catch _ {}
 }
 
-test "a job reads back as it's written" (shift: Shift) {
+test "a job reads back as it's written" (shift: Shift, cutoff: Cutoff) {
   job = Job { teacher: "o.neil-2", subject: "special_ed", shift }
-  expect parse("POST {job.text()}") == :office(:post(job))
+  expect parse("POST {job.text()}") == :office(:post(job, none))
+  expect parse("POST {job.text()} {cutoff.text()}") == :office(:post(job, cutoff))
 }

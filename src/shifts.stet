@@ -1,4 +1,4 @@
-// The day and hours of a job, by the school's own calendar and clock.
+// The day and hours of a job, and its cutoff, by the school's own calendar and clock.
 must not panic
 
 import time
@@ -26,3 +26,8 @@ pub fn Shift.overlaps(self, other: Shift) -> Bool {
 
   @date == other.date and @start < other.end and other.start < @end
 }
+
+// The time before which an absence mustn't be given up on.
+pub data Cutoff { date: time.Date, minute: Minute }
+
+pub fn Cutoff.text(self) -> Text { "UNTIL {@date} {clock_time(@minute)}" }

@@ -9,7 +9,7 @@ import server/store
 import ./absences { Absence, AbsenceId, Event, Job, PassReason }
 import ./calendar
 import ./names { Name, Subject }
-import ./shifts { Shift }
+import ./shifts { Cutoff, Shift }
 
 // The lowest rank is asked first.
 pub type Rank = Int where 1 <= it <= 9999
@@ -204,11 +204,11 @@ pub fn State.pass_reason(self, id: AbsenceId, name: Name) -> PassReason? {
   reason
 }
 
-pub fn State.add_absence(edit self, job: Job) -> AbsenceId {
+pub fn State.add_absence(edit self, job: Job, cutoff: Cutoff?) -> AbsenceId {
   claim if (old self).agrees_with_history() { @agrees_with_history() }
 
   id = AbsenceId(@absences.size() + 1)
-  @absences.insert(id, Absence { job, status: :waiting })
+  @absences.insert(id, Absence { job, status: :waiting, cutoff })
   @history.insert(@history.size() + 1, Entry { absence: id, event: :posted })
   id
 }
@@ -227,6 +227,6 @@ pub fn State.record(edit self, id: AbsenceId, event: Event) {
         or (other == id and event is :passed(from, _) and from == name))
   }
 
-  @absences.put(id, Absence { job: @absence(id).job, status: event.status_after() })
+  @absences.put(id, Absence { ..@absence(id), status: event.status_after() })
   @history.insert(@history.size() + 1, Entry { absence: id, event })
 }

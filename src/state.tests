@@ -20,11 +20,8 @@ fn starting_state() -> State {
 
   state.days_away.put(("di", monday), DayAway {})
   for (teacher, start, end) in [("smith", 480, 720), ("jones", 719, 900)] {
-    _ = state.add_absence(Job {
-      teacher,
-      subject: "math",
-      shift: Shift { date: monday, start, end },
-    })
+    job = Job { teacher, subject: "math", shift: Shift { date: monday, start, end } }
+    _ = state.add_absence(job, none)
   }
 
   state.record(AbsenceId(1), offer_to("ann"))
@@ -223,6 +220,18 @@ test "an absence can't be removed, or turned into another job" {
 
   other = Absence { job: Job { ..start.absence(id).job, subject: "art" }, status: :waiting }
   expect rule_broken_by(start, 0s, (edit state) => state.absences.put(id, other)) == rule
+}
+
+test "an absence's cutoff can't be moved or dropped" {
+  var start = starting_state()
+  id = start.add_absence(start.absence(AbsenceId(2)).job, Cutoff { date: monday, minute: 420 })
+  other = Absence {
+    ..start.absence(id),
+    cutoff: if each(true, false) { Cutoff { date: monday, minute: 419 } } else { none },
+  }
+
+  expect rule_broken_by(start, 0s, (edit state) => state.absences.put(id, other))
+    == "a cutoff never changes"
 }
 
 test "an entry in the history can't be removed or replaced" {

@@ -81,6 +81,13 @@ pub State is saved_state.Stored {
     kept_job = tx.keeps_rule("an absence is never removed, and its job never changes", same_job)
     proved require kept_job
 
+    same_cutoff = after.absences.all_changes(
+      before.absences,
+      (_, was, absence) => was is none or was?.cutoff == absence?.cutoff,
+    )
+    kept_cutoff = tx.keeps_rule("a cutoff never changes", same_cutoff)
+    proved require kept_cutoff
+
     history_stands = after.history.all_old_rows(before.history, _ => false)
     kept_history = tx.keeps_rule("the history is never rewritten", history_stands)
     proved require kept_history
