@@ -17,7 +17,8 @@ pub fn Offer.is_in_time(self, now: Moment) -> Bool { @made <= now < @expires }
 
 // There's room for one offer, so two people can't hold an absence at once.
 pub type Status =
-  | waiting  // It needs an offer, and may have to wait for someone to answer another one.
+  | waiting      // It needs an offer, and may have to wait for someone to answer another one.
+  | standing_by  // It needs one too, but nobody was left. It stays so until it's offered or ends.
   | offered(Offer)
   | filled(Name)
   | nobody_left  // This and the next are the two ways to go unfilled.
@@ -40,7 +41,7 @@ pub fn Absence.posting(self) -> Text {
   if @cutoff is some(cutoff) { "{@job.text()} {cutoff.text()}" } else { @job.text() }
 }
 
-pub fn Absence.is_open(self) -> Bool { @status is :waiting | :offered(_) }
+pub fn Absence.is_open(self) -> Bool { @status is :waiting | :standing_by | :offered(_) }
 
 // Whether it's being filled, or has been.
 pub fn Absence.is_active(self) -> Bool { @is_open() or @status is :filled(_) }
@@ -55,7 +56,7 @@ pub fn Absence.taker(self) -> Name? {
   match @status {
     :offered(offer) => offer.holder
     :filled(name) => name
-    :waiting | :nobody_left | :job_over | :canceled(_) => none
+    :waiting | :standing_by | :nobody_left | :job_over | :canceled(_) => none
   }
 }
 
@@ -64,6 +65,7 @@ pub type PassReason = declined | expired | disconnected | unqualified | away | w
 
 pub type Event =
   | posted
+  | standing_by
   | offered(Offer)
   | passed(Name, PassReason)
   | filled(Name)
@@ -83,6 +85,7 @@ pub spec fn Event.is_about(self, name: Name) -> Bool {
 pub fn Event.status_after(self) -> Status {
   match self {
     :posted | :passed(_, _) => :waiting
+    :standing_by => :standing_by
     :offered(offer) => :offered(offer)
     :filled(name) => :filled(name)
     :nobody_left => :nobody_left
@@ -97,6 +100,7 @@ pub fn Status.cause(self) -> Event? {
 
   match self {
     :waiting => none
+    :standing_by => :standing_by
     :offered(offer) => :offered(offer)
     :filled(name) => :filled(name)
     :nobody_left => :nobody_left
@@ -111,6 +115,6 @@ pub fn Event.substitute(self) -> Name? {
     :offered(offer) => offer.holder
     :passed(name, _) | :filled(name) => name
     :canceled(taker) => taker
-    :posted | :nobody_left | :job_over => none
+    :posted | :standing_by | :nobody_left | :job_over => none
   }
 }

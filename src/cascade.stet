@@ -179,7 +179,8 @@ pub fn advance(
   // It books nobody and cancels nothing.
   claim every id: AbsenceId {
     state.absences.row(id) == (old state).absences.row(id)
-      or state.absences.row(id)?.status is some(:waiting | :offered(_) | :nobody_left | :job_over)
+      or state.absences.row(id)?.status
+        is some(:waiting | :standing_by | :offered(_) | :nobody_left | :job_over)
   }
 
   // Nobody loses an offer that they could still accept.
@@ -203,11 +204,12 @@ pub fn advance(
   }
 
   // Each offer goes to the best-ranked person who could take it, and the office hears that nobody
-  // is left only when that's so.
+  // is left only when that's so. Before an absence's cutoff, it stands by instead.
   claim offers_rightly(old state, state, online, now, zone, offer_time)
   claim gives_up_rightly(old state, state, online, now, zone)
 
-  // No absence is stuck. Each that's open has an offer that can be accepted, or has to wait.
+  // No absence is stuck. Each that's open has an offer that can be accepted, has to wait, or is
+  // standing by because nobody can take it.
   claim every id: AbsenceId { waits_rightly(state, id, online, now, zone) }
   claim if now < now + offer_time {
     every id: AbsenceId { not has_lapsed_offer(state, id, online, now) }
@@ -293,8 +295,8 @@ fn make_offers(
   claim only_settles_waiting(old state, state)
   claim adds_no_pass(old state, state) and are_entries_true(old state, state)
   claim every id: AbsenceId {
-    if ids.has(id) and old state.absences.row(id)?.status == :waiting {
-      is_right_outcome(state, id, online, now, zone, offer_time)
+    if ids.has(id) and needs_offer(old state, id) {
+      is_right_outcome(state, id, stands_by(old state, id), online, now, zone, offer_time)
     } else {
       state.absences.row(id) == old state.absences.row(id)
     }
@@ -307,8 +309,8 @@ fn make_offers(
 
     // Each absence that's done stays rightly decided, since later offers only add to what's held.
     invariant every other: AbsenceId {
-      if ids[..done].has(other) and old state.absences.row(other)?.status == :waiting {
-        is_right_outcome(state, other, online, now, zone, offer_time)
+      if ids[..done].has(other) and needs_offer(old state, other) {
+        is_right_outcome(state, other, stands_by(old state, other), online, now, zone, offer_time)
       } else {
         state.absences.row(other) == old state.absences.row(other)
       }
@@ -332,23 +334,24 @@ fn offer_to_next(
   proved require lists_all_online(state, ranked, online) and roster.is_in_order(state, ranked)
   claim stays_sound(old state, state)
   claim only_settles_waiting(old state, state) and changes_only(id, old state, state)
-  claim if old state.absences.row(id)?.status == :waiting {
-    is_right_outcome(state, id, online, now, zone, offer_time)
+  claim if needs_offer(old state, id) {
+    is_right_outcome(state, id, stands_by(old state, id), online, now, zone, offer_time)
   } else {
     identical(state, old state)
   }
 
   absence = state.absence(id)
-  if absence.status is not :waiting { return }
+  if absence.status is not :waiting | :standing_by { return }
 
   end = calendar.end_of(absence.job.shift, zone)
-  if now >= end { return state.record(id, :job_over) }
-
-  match choose(state, id, absence.job, ranked) {
+  keeps_looking = absence.cutoff is some(cutoff) and now < calendar.time_of(cutoff, zone)
+  choice: Choice = if now >= end { :give_up } else { choose(state, id, absence.job, ranked) }
+  match choice {
     :ask(holder) =>
       state.record(id, :offered(Offer { holder, made: now, expires: min(now + offer_time, end) }))
     :wait => {}
-    :give_up => state.record(id, :nobody_left)
+    :give_up if keeps_looking => if absence.status is :waiting { state.record(id, :standing_by) }
+    :give_up => state.record(id, if now >= end { :job_over } else { :nobody_left })
   }
 
   proof settling_keeps_people_eligible(old state, state)

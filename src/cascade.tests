@@ -28,7 +28,10 @@ data ModelJob {
   subject: Int,
   day: Int,
   hours: List<Int>,  // each hour that it takes up
+  cutoff: Int? = none,
   stage: Stage = :waiting,
+  standbys: Int = 0,              // how often the office has been told that it's standing by
+  is_standby_told: Bool = false,  // since its last offer
   person: Int? = none,
   deadline: Int = 0,
   passes: Map<Int, Text> = Map(),  // why it passed on from each person
@@ -50,6 +53,11 @@ fn clash(a: ModelJob, b: ModelJob) -> Bool {
 
 fn Model.post(edit self, job: ModelJob) -> Text {
   if @seconds >= job.end() { return "past" }
+  if job.cutoff is some(cutoff) {
+    if cutoff <= @seconds { return "past" }
+    if cutoff > job.end() { return "bad_until" }
+  }
+
   is_repeat = @jobs.any(
     other => other.teacher == job.teacher
       and clash(other, job)
@@ -142,10 +150,18 @@ fn Model.advance(edit self) {
 
     left = [0, 1, 2].filter(person => @could_take(person, job))
     free = left.filter(person => not @has_clash(person, job, :offered))
-    if left.is_empty() { @jobs[index].stage = :nobody_left }
+    if left.is_empty() {
+      if job.cutoff is some(cutoff) and @seconds < cutoff {
+        if not job.is_standby_told { @jobs[index].standbys += 1 }
+        @jobs[index].is_standby_told = true
+      } else {
+        @jobs[index].stage = :nobody_left
+      }
+    }
+
     if free.min_by(person => (@people[person].rank, person)) is some(person) {
       deadline = min(@seconds + offer_seconds, job.end())
-      @jobs[index] = ModelJob { ..job, stage: :offered, person, deadline }
+      @jobs[index] = ModelJob { ..job, stage: :offered, person, deadline, is_standby_told: false }
     }
   }
 }
@@ -181,8 +197,10 @@ fn post_in_both(edit state: State, edit model: Model) {
   shift = Shift { date: date_of(day), start: start * 60, end: (start + length) * 60 }
   job = Job { teacher: teachers[teacher], subject: subjects[subject], shift }
   hours = List.filled_by(length, hour => start + hour)
-  expect outcome(() => { _ = post(edit state, job, none, model.now(), chicago) })
-    == model.post(ModelJob { teacher, subject, day, hours })
+  until: Int? = if Sim.below(2) == 0 { 24 * Sim.below(day + 1) + 6 + Sim.below(10) } else { none }
+  cutoff = until.map(hour => Cutoff { date: date_of(hour / 24), minute: hour % 24 * 60 })
+  expect outcome(() => { _ = post(edit state, job, cutoff, model.now(), chicago) })
+    == model.post(ModelJob { teacher, subject, day, hours, cutoff: until.map(hour => hour * 3600) })
 }
 
 fn advance_both(edit state: State, edit model: Model) {
@@ -227,9 +245,16 @@ fn take_random_step(edit state: State, edit model: Model) {
 
 fn expect_agreement(state: State, model: Model) {
   expect state.absences.size() == model.jobs.size
+  entries = state.history.all().values()
   for index, job in model.jobs {
-    found: (Stage, Name?) = match state.absence(AbsenceId(index + 1)).status {
-      :waiting => (:waiting, none)
+    id = AbsenceId(index + 1)
+    status = state.absence(id).status
+    expect (status is :standing_by) == (job.stage is :waiting and job.is_standby_told)
+    expect entries.count(entry => entry.absence == id and entry.event is :standing_by)
+      == job.standbys
+
+    found: (Stage, Name?) = match status {
+      :waiting | :standing_by => (:waiting, none)
       :offered(offer) => {
         expect offer.expires == moment_at(job.deadline)
         (:offered, offer.holder)
@@ -257,7 +282,11 @@ test "the cascade agrees with a plain model, and every absence reaches an end" {
       expect_agreement(state, model)
     }
 
-    // If nobody answers, each round uses up at least one of the offers that are left.
+    // Once the cutoffs have come, if nobody answers, each round uses up at least one offer.
+    for job in model.jobs {
+      if job.cutoff is some(cutoff) { model.seconds = max(model.seconds, cutoff) }
+    }
+
     for _ in 0..=people.size * state.open_count() {
       model.seconds += offer_seconds
       advance_both(edit state, edit model)

@@ -22,11 +22,11 @@ spec fn only_settles_waiting(before: State, after: State) -> Bool {
   has_same_people(before, after) and has_same_losses(before, after) and every id: AbsenceId {
     after.absences.row(id) == before.absences.row(id)
       or (before.absences.row(id) is some(was)
-        and was.status is :waiting
+        and was.status is :waiting | :standing_by
         and after.absences.row(id) is some(absence)
         and absence.job == was.job
         and absence.cutoff == was.cutoff
-        and absence.status is :offered(_) | :nobody_left | :job_over)
+        and absence.status is :standing_by | :offered(_) | :nobody_left | :job_over)
   }
 }
 
@@ -38,7 +38,8 @@ spec fn adds_no_pass(before: State, after: State) -> Bool {
   every key: EntryId {
     after.history.row(key) == before.history.row(key)
       or (before.history.row(key) is none
-        and after.history.row(key)?.event is some(:offered(_) | :nobody_left | :job_over))
+        and after.history.row(key)?.event
+          is some(:standing_by | :offered(_) | :nobody_left | :job_over))
   }
 }
 
@@ -48,10 +49,15 @@ spec fn lists_all_online(state: State, ranked: [Name], online: Set<Name>) -> Boo
   }
 }
 
+spec fn needs_offer(state: State, id: AbsenceId) -> Bool {
+  state.absences.row(id)?.status is some(:waiting | :standing_by)
+}
+
 // Whether an absence that needed an offer has been dealt with as README.md says.
 spec fn is_right_outcome(
   state: State,
   id: AbsenceId,
+  stood_by: Bool,
   online: Set<Name>,
   now: Moment,
   zone: Zone,
@@ -59,12 +65,17 @@ spec fn is_right_outcome(
 ) -> Bool {
   opaque
   absence = state.absences.row(id) else return false
+  if should_stand_by(state, id, absence, online, now, zone) {
+    return absence.status is :standing_by
+  }
+
   if is_over(absence.job, now, zone) { return absence.status is :job_over }
   match absence.status {
     :offered(offer) => offer.made == now
       and offer.expires == min(now + offer_time, calendar.end_of(absence.job.shift, zone))
       and is_first_in_line(state, id, absence.job, online, offer.holder)
-    :waiting => has_to_wait(state, id, absence.job, online)
+    :waiting => not stood_by and has_to_wait(state, id, absence.job, online)
+    :standing_by => stood_by and has_to_wait(state, id, absence.job, online)
     :nobody_left => is_nobody_left(state, id, absence.job, online)
     :job_over | :filled(_) | :canceled(_) => false
   }
@@ -91,10 +102,10 @@ proof fn outcomes_stay_right(
   offer_time: Duration,
 ) {
   require only_settles_waiting(before, after)
-  claim every id: AbsenceId {
+  claim every id: AbsenceId, stood_by: Bool {
     if after.absences.row(id) == before.absences.row(id)
-        and is_right_outcome(before, id, online, now, zone, offer_time) {
-      is_right_outcome(after, id, online, now, zone, offer_time)
+        and is_right_outcome(before, id, stood_by, online, now, zone, offer_time) {
+      is_right_outcome(after, id, stood_by, online, now, zone, offer_time)
     }
   }
 }

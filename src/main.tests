@@ -1079,6 +1079,16 @@ test "a booking from before there were withdrawals still opens, and can be withd
 
 const until_seven = "UNTIL 2027-03-02 07:00"
 
+// Returns what the office gets within about a second of this time, and expects nothing before it.
+fn heard_by_office_at(date_and_time: Str) -> List<Text> {
+  moment = chicago(date_and_time)
+  set_clock(moment - 3s)
+  wait(2700ms)
+  expect receive("office") == []
+  wait(moment + 1s - Clock.now())
+  receive("office")
+}
+
 test "the office is shown a cutoff, and a substitute isn't" {
   on_monday_evening(["ann"], () => {
     posted = "POSTED 1 {smith_tuesday} {until_seven}"
@@ -1107,7 +1117,9 @@ test "a cutoff has to be well written, still to come, and no later than its job'
     }
 
     expect refusal("office", "POST {smith} {until_seven}") == "past"
-    expect send("office", "POST {smith_tuesday} UNTIL 2027-03-02 15:00").first() == "OK 1"
+    expect send("office", "POST {smith_tuesday} UNTIL 2027-03-02 15:00")
+      == ["OK 1", "POSTED 1 {smith_tuesday} UNTIL 2027-03-02 15:00", "STANDBY 1"]
+    expect heard_by_office_at("2027-03-02 15:00:00") == ["UNFILLED 1 the job is over"]
   })
 }
 
@@ -1116,6 +1128,104 @@ test "late in the evening, the 366 days still count from the school's date" {
     set_clock(chicago("2027-03-02 23:00:00"))
     expect send("office", "POST smith math 2028-03-02 08:00 15:00").first() == "OK 1"
     expect refusal("office", "POST smith math 2028-03-03 08:00 15:00") == "too_far"
+  })
+}
+
+// ## Standing by
+
+const jones_tuesday = "jones math 2027-03-02 08:00 15:00"
+
+fn post_to_stand_by(id: Int, job: Str) {
+  expect send("office", "POST {job} {until_seven}")
+    == ["OK {id}", "POSTED {id} {job} {until_seven}", "STANDBY {id}"]
+}
+
+test "an absence stands by until someone who hasn't been asked signs in" {
+  on_monday_evening([], () => {
+    post_to_stand_by(1, smith_tuesday)
+    expect refusal("office", "POST {smith_tuesday}") == "duplicate"
+
+    set_clock(chicago("2027-03-01 19:00:00"))
+    offer = write_bytes("bo", "LOGIN {token_of("bo")}\n", 1s).bytes()
+    expect offer.starts_with("OK substitute bo\nOFFER 1 {smith_tuesday} 2027-03-02T01:02:00.")
+    _ = send("bo", "DECLINE 1")
+    expect receive("office") == ["OFFERED 1 bo", "PASSED 1 bo declined", "STANDBY 1"]
+
+    close("bo")
+    set_clock(chicago("2027-03-01 20:00:00"))
+    expect log_in("bo") == ["OK substitute bo", "ENDED 1 declined"]
+    expect heard_by_office_at("2027-03-02 06:00:00") == []
+    _ = log_in("ann")
+    expect send("ann", "ACCEPT 1").has("OK")
+    expect receive("office") == ["OFFERED 1 ann", "FILLED 1 ann"]
+    expect heard_by_office_at("2027-03-02 07:00:00") == []
+  })
+}
+
+test "from its cutoff on, an absence is like any other" {
+  on_monday_evening([], () => {
+    post_to_stand_by(1, smith_tuesday)
+    post_to_stand_by(2, "lee art 2027-03-02 08:00 15:00")
+    set_clock(chicago("2027-03-02 06:59:00"))
+    for name in ["ann", "bo"] { _ = log_in(name) }
+    expect receive("office") == ["OFFERED 1 ann"]
+    expect heard_by_office_at("2027-03-02 07:00:00") == ["UNFILLED 2 nobody is left"]
+    expect heard_by_office_at("2027-03-02 07:01:00") == ["PASSED 1 ann expired", "OFFERED 1 bo"]
+    _ = send("bo", "DECLINE 1")
+    expect receive("office") == ["PASSED 1 bo declined", "UNFILLED 1 nobody is left"]
+  })
+}
+
+test "someone who becomes free is offered the oldest absence that's standing by" {
+  on_monday_evening(["ann"], () => {
+    _ = send("ann", "AWAY 2027-03-02")
+    post_to_stand_by(1, smith_tuesday)
+    post_to_stand_by(2, jones_tuesday)
+    expect send("ann", "FREE 2027-03-02") == ["OK", "OFFER 1 {smith_tuesday}"]
+    expect send("ann", "ACCEPT 1").has("OK")
+    expect receive("office") == ["OFFERED 1 ann", "FILLED 1 ann"]
+
+    _ = send("office", "CANCEL 1")
+    expect receive("ann") == ["CANCELED 1 {smith_tuesday}", "OFFER 2 {jones_tuesday}"]
+    for id in [1, 2, 99] { expect refusal("ann", "WITHDRAW {id}") == "not_booked" }
+    expect send("ann", "ACCEPT 2").has("OK")
+  })
+}
+
+test "an absence that's standing by can be canceled, or go to someone who's then enrolled" {
+  on_monday_evening(["di"], () => {
+    post_to_stand_by(1, smith_tuesday)
+    post_to_stand_by(2, jones_tuesday)
+    expect send("office", "CANCEL 1") == ["OK", "CANCELED 1"]
+    expect send("office", "ENROLL di 4 math") == ["OK", "OFFERED 2 di"]
+  })
+}
+
+test "a job that's given back keeps its cutoff, and stands by through a crash" {
+  on_monday_evening(["ann", "bo"], () => {
+    _ = send("office", "POST {smith_tuesday} {until_seven}")
+    _ = send("ann", "ACCEPT 1")
+    close("bo")
+    expect receive("office") == ["FILLED 1 ann"]
+    set_clock(chicago("2027-03-01 20:00:00"))
+    _ = send("ann", "WITHDRAW 1")
+    expect receive("office") == ["WITHDRAWN 1 ann", "STANDBY 1"]
+
+    power_loss()
+    for name in ["office", "ann"] { close(name) }
+    start([])
+    expect log_in("office") == ["OK office", "POSTED 1 {smith_tuesday} {until_seven}", "STANDBY 1"]
+    expect log_in("ann") == ["OK substitute ann", "ENDED 1 withdrawn"]
+    wait(1m)
+    for name in ["office", "ann"] { expect receive(name) == [] }
+
+    set_clock(chicago("2027-03-01 21:00:00"))
+    _ = log_in("bo")
+    _ = send("bo", "ACCEPT 1")
+    expect receive("office") == ["OFFERED 1 bo", "FILLED 1 bo"]
+    set_clock(chicago("2027-03-02 07:59:59"))
+    expect send("bo", "WITHDRAW 1") == ["OK", "ENDED 1 withdrawn"]
+    expect receive("office") == ["WITHDRAWN 1 bo", "UNFILLED 1 nobody is left"]
   })
 }
 

@@ -112,6 +112,7 @@ fn line_for(client: Client, id: AbsenceId, absence: Absence, event: Event) -> Te
 fn office_line(id: AbsenceId, absence: Absence, event: Event) -> Text {
   match event {
     :posted => "POSTED {id} {absence.posting()}\n"
+    :standing_by => "STANDBY {id}\n"
     :offered(offer) => "OFFERED {id} {offer.holder}\n"
     :passed(name, :withdrawn) => "WITHDRAWN {id} {name}\n"
     :passed(name, reason) => "PASSED {id} {name} {reason.name}\n"
@@ -128,7 +129,7 @@ fn substitute_line(id: AbsenceId, job: Job, event: Event) -> Text {
     :passed(_, reason) => "ENDED {id} {reason.name}\n"
     :filled(_) => "BOOKED {id} {job.text()}\n"
     :canceled(_) => "CANCELED {id} {job.text()}\n"
-    :posted | :nobody_left | :job_over =>
+    :posted | :standing_by | :nobody_left | :job_over =>
       panic("a substitute is only sent the events that are about them")
   }
 }

@@ -169,7 +169,25 @@ spec fn is_before(moment: Moment, cutoff: Cutoff?, zone: Zone) -> Bool {
   cutoff is some(until) and moment < calendar.time_of(until, zone)
 }
 
-// Whether each absence that a change gave up on was given a true reason.
+spec fn stands_by(state: State, id: AbsenceId) -> Bool {
+  state.absences.row(id)?.status == :standing_by
+}
+
+// Whether nobody can take an absence, but it's too soon to give up. A job can be over before its
+// cutoff only after a change of zone.
+spec fn should_stand_by(
+  state: State,
+  id: AbsenceId,
+  absence: Absence,
+  online: Set<Name>,
+  now: Moment,
+  zone: Zone,
+) -> Bool {
+  is_before(now, absence.cutoff, zone)
+    and (is_nobody_left(state, id, absence.job, online) or is_over(absence.job, now, zone))
+}
+
+// Whether each absence that a change gave up on, or left standing by, was given a true reason.
 spec fn gives_up_rightly(
   before: State,
   after: State,
@@ -183,13 +201,15 @@ spec fn gives_up_rightly(
         :nobody_left =>
           is_nobody_left(after, id, absence.job, online) and not is_over(absence.job, now, zone)
         :job_over => is_over(absence.job, now, zone)
+        :standing_by => should_stand_by(after, id, absence, online, now, zone)
         :waiting | :offered(_) | :filled(_) | :canceled(_) => true
       }
     }
   }
 }
 
-// Whether an absence isn't held up, unless it's by other offers and its job isn't over.
+// Whether an absence isn't held up, unless it's by other offers and its job isn't over, or it's
+// rightly standing by.
 spec fn waits_rightly(
   state: State,
   id: AbsenceId,
@@ -197,8 +217,9 @@ spec fn waits_rightly(
   now: Moment,
   zone: Zone,
 ) -> Bool {
-  if state.absences.row(id) is some(absence) and absence.status is :waiting {
-    has_to_wait(state, id, absence.job, online) and not is_over(absence.job, now, zone)
+  if state.absences.row(id) is some(absence) and absence.status is :waiting | :standing_by {
+    (has_to_wait(state, id, absence.job, online) and not is_over(absence.job, now, zone))
+      or (stands_by(state, id) and should_stand_by(state, id, absence, online, now, zone))
   } else {
     true
   }

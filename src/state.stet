@@ -150,10 +150,11 @@ pub spec fn State.can_come_next(self, id: AbsenceId, event: Event) -> Bool {
   absence = @absences.row(id) else return false
   match event {
     :posted => false
-    :offered(offer) => absence.status is :waiting and not @has_lost(id, offer.holder)
+    :standing_by => absence.status is :waiting
+    :offered(offer) => absence.status is :waiting | :standing_by and not @has_lost(id, offer.holder)
     :passed(name, :withdrawn) => absence.status == :filled(name)
     :passed(name, _) | :filled(name) => absence.status is :offered(offer) and offer.holder == name
-    :nobody_left | :job_over => absence.status is :waiting
+    :nobody_left | :job_over => absence.status is :waiting | :standing_by
     :canceled(taker) => absence.status is not :canceled(_) and taker == absence.taker()
   }
 }
@@ -167,7 +168,7 @@ pub fn State.absence(self, id: AbsenceId) -> Absence {
 
 pub fn State.open_ids(self) -> List<AbsenceId> {
   claim every id: AbsenceId {
-    result.has(id) == (@absences.row(id)?.status is some(:waiting | :offered(_)))
+    result.has(id) == (@absences.row(id)?.status is some(:waiting | :standing_by | :offered(_)))
   }
 
   @absences.all_by(it => it.open).keys()

@@ -196,6 +196,18 @@ test "an unfilled absence's reason never changes" {
   expect broken_rule(state, 2, second, elapsed) == "an absence that has ended is never reopened"
 }
 
+const ignored_cutoff = "an absence stands by only before its cutoff, and isn't unfilled until then"
+
+test "an absence stands by only before its cutoff, and goes unfilled only from then on" {
+  var state = starting_state()
+  _ = state.add_absence(state.absence(AbsenceId(2)).job, Cutoff { date: monday, minute: 420 })
+  expect broken_rule(state, 3, :standing_by, 7h - 1ms) == ""
+  expect broken_rule(state, 3, :standing_by, 7h) == ignored_cutoff
+  expect broken_rule(state, 2, :standing_by) == ignored_cutoff
+  expect broken_rule(state, 3, :nobody_left, 7h - 1ms) == ignored_cutoff
+  expect broken_rule(state, 3, :nobody_left, 7h) == ""
+}
+
 // ## The past
 
 test "an absence that's canceled or unfilled can't be reopened" {
@@ -253,6 +265,7 @@ test "the history can't tell of something that didn't happen, or tell of it twic
     (1, :canceled("ann")),
     (2, :nobody_left),
     (2, :job_over),
+    (2, :standing_by),
     (3, :posted),
   )
   entry = Entry { absence: AbsenceId(id), event }

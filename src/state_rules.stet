@@ -45,6 +45,16 @@ pub State is saved_state.Stored {
       tx.keeps_rule("an unfilled absence is called over exactly when it is", true_reason)
     proved require kept_reason
 
+    not_early = after.absences.all_changes(
+      before.absences,
+      (_, _, absence) => heeds_cutoff(absence, tx.now, zone),
+    )
+    kept_not_early = tx.keeps_rule(
+      "an absence stands by only before its cutoff, and isn't unfilled until then",
+      not_early,
+    )
+    proved require kept_not_early
+
     holder_told = after.absences.all_changes(
       before.absences,
       (id, was, absence) => after.is_holder_told(id, was, absence),
@@ -151,6 +161,16 @@ fn is_ending_true(changed: Absence?, now: Moment, zone: Zone) -> Bool {
   match absence.status {
     :nobody_left => now < calendar.end_of(absence.job.shift, zone)
     :job_over => now >= calendar.end_of(absence.job.shift, zone)
+    :waiting | :standing_by | :offered(_) | :filled(_) | :canceled(_) => true
+  }
+}
+
+fn heeds_cutoff(changed: Absence?, now: Moment, zone: Zone) -> Bool {
+  absence = changed else return true
+  is_early = absence.cutoff is some(cutoff) and now < calendar.time_of(cutoff, zone)
+  match absence.status {
+    :standing_by => is_early
+    :nobody_left | :job_over => not is_early
     :waiting | :offered(_) | :filled(_) | :canceled(_) => true
   }
 }
@@ -197,7 +217,7 @@ pub fn has_happened(before: State, after: State, added: Entry?) -> Bool {
   match entry.event {
     :posted => was is none
     :passed(_, _) => was != status
-    :offered(_) | :filled(_) | :nobody_left | :job_over | :canceled(_) =>
+    :standing_by | :offered(_) | :filled(_) | :nobody_left | :job_over | :canceled(_) =>
       was != status and entry.event.status_after() == status
   }
 }
