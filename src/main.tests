@@ -1075,6 +1075,43 @@ test "a booking from before there were withdrawals still opens, and can be withd
   })
 }
 
+test "when withdrawals race a cancellation, the booking ends once, and everyone is told the same" {
+  on_monday_evening(["ann", "bo"], () => {
+    _ = send("office", "POST {smith_tuesday}")
+    _ = send("ann", "ACCEPT 1")
+    _ = send("phone", "LOGIN {token_of("ann")}")
+    (from_ann, from_phone, from_office) = simulate(
+      only: [],
+      () => tasks.all(
+        () => send("ann", "WITHDRAW 1") + receive("ann"),
+        () => send("phone", "WITHDRAW 1") + receive("phone"),
+        () => send("office", "CANCEL 1") + receive("office"),
+      ),
+    )
+    has_withdrawn = from_ann.has("OK")
+    expect from_phone.has("OK") == has_withdrawn
+    expect from_office.count(line => line == "WITHDRAWN 1 ann") == if has_withdrawn { 1 } else { 0 }
+    expect last_notice(from_office, 1) == "CANCELED 1"
+    expect last_notice(from_ann, 1)
+      == if has_withdrawn { "ENDED 1 withdrawn" } else { "CANCELED 1 {smith_tuesday}" }
+  })
+}
+
+test "whatever fails, a confirmed withdrawal is kept, and both sides are told the same" {
+  on_monday_evening(["ann"], () => {
+    _ = send("office", "POST {smith_tuesday} {until_seven}")
+    _ = send("ann", "ACCEPT 1")
+    heard = simulate(() => send("ann", "WITHDRAW 1"))
+    was_confirmed = heard.has("OK") or heard.has("ENDED 1 withdrawn")
+
+    wait(40s)
+    told =
+      [log_in("head"), send("phone", "LOGIN {token_of("ann")}")].map(lines => last_notice(lines, 1))
+    expect told == ["STANDBY 1", "ENDED 1 withdrawn"]
+      or (told == ["FILLED 1 ann", "BOOKED 1 {smith_tuesday}"] and not was_confirmed)
+  })
+}
+
 // ## Cutoffs
 
 const until_seven = "UNTIL 2027-03-02 07:00"
@@ -1229,6 +1266,74 @@ test "a job that's given back keeps its cutoff, and stands by through a crash" {
   })
 }
 
+test "a cutoff that comes while the server is down still leaves people time to reconnect" {
+  on_monday_evening([], () => {
+    post_to_stand_by(1, smith_tuesday)
+    post_to_stand_by(2, "lee art 2027-03-02 08:00 15:00")
+    set_clock(chicago("2027-03-02 06:59:00"))
+    restart(["office"], after: 2m)
+    for name in ["office", "bo", "ann"] { _ = log_in(name) }
+    wait(27s)
+    expect receive("office") == []
+    wait(3s)
+    expect receive("office") == ["OFFERED 1 ann", "UNFILLED 2 nobody is left"]
+  })
+}
+
+test "an absence isn't unfilled before its cutoff, even if a new zone puts that after its end" {
+  with_server(() => {
+    gather(["ann"])
+    close("ann")
+    job = "math 2027-03-14 01:00 03:00 UNTIL 2027-03-14 02:30"
+    wait(1s)
+    expect send("office", "POST smith {job}").last() == "STANDBY 1"
+
+    // Chicago skips from 02:00 to 03:00, so there the cutoff comes half an hour after the end.
+    start(settings_with(["--zone", "America/Chicago"]))
+    close("office")
+    _ = log_in("office")
+    expect refusal("office", "POST jones {job}") == "bad_until"
+    wait(40s)
+    set_clock(chicago("2027-03-14 02:00:00"))
+    expect log_in("ann") == ["OK substitute ann"]
+    expect heard_by_office_at("2027-03-14 02:30:00") == ["UNFILLED 1 the job is over"]
+  })
+}
+
+test "cutoffs leave room for sick calls, and a withdrawal may go past the limit" {
+  on_monday_evening(["ann", "bo"], () => {
+    hours = "2027-03-02 08:00 15:00"
+    _ = send("office", "POST {smith_tuesday}")
+    _ = send("ann", "ACCEPT 1")
+    _ = receive("office")
+    for id in 2..=201 { post_to_stand_by(id, "teacher-{id} art {hours}") }
+    expect refusal("office", "POST lee art {hours} {until_seven}") == "too_many_open"
+    for id in 202..=251 {
+      expect send("office", "POST teacher-{id} math {hours}").first() == "OK {id}"
+    }
+
+    expect refusal("office", "POST lee math {hours}") == "too_many_open"
+    expect receive("bo") == ["OFFER 202 teacher-202 math {hours}"]
+    expect send("ann", "WITHDRAW 1")
+      == ["OK", "ENDED 1 withdrawn", "OFFER 203 teacher-203 math {hours}"]
+    expect send("bo", "DECLINE 202") == ["OK", "ENDED 202 declined", "OFFER 1 {smith_tuesday}"]
+  })
+}
+
+test "whatever fails, an absence that was confirmed stands by until its cutoff, and then ends" {
+  on_monday_evening([], () => {
+    posting = "{smith_tuesday} {until_seven}"
+    was_confirmed = simulate(() => send("office", "POST {posting}")).has("OK 1")
+    wait(40s)
+    close("office")
+    standing = log_in("office")
+    if was_confirmed or standing != ["OK office"] {
+      expect standing == ["OK office", "POSTED 1 {posting}", "STANDBY 1"]
+      expect heard_by_office_at("2027-03-02 07:00:00") == ["UNFILLED 1 nobody is left"]
+    }
+  })
+}
+
 // ## Privacy
 
 type AnyId = Int where 1 <= it <= 7
@@ -1289,7 +1394,10 @@ fn heard_by_ann(rounds: [(Secret, AnnStep)], has_secrets: Bool) -> List<Text> {
       heard += receive("ann")
     }
 
-    for id in 1..=7 { heard += send("ann", "DECLINE {id}\nACCEPT {id}") }
+    for id in 1..=7 {
+      heard += send("ann", "DECLINE {id}\nACCEPT {id}\nWITHDRAW {id}")
+    }
+
     heard += send("tablet", "LOGIN {token_of("ann")}")
   })
 
@@ -1310,7 +1418,7 @@ type Person = ann | bo
 type Teacher = smith | jones
 
 type Happening =
-  | posts(Teacher, Day)
+  | posts(Teacher, Day, has_cutoff: Bool)
   | cancels(AnyId)
   | enrolls(Person, teaches_math: Bool)
   | sends(Person, Request)
@@ -1326,8 +1434,10 @@ fn live_through(happenings: [Happening]) -> List<Text> {
   for job in [smith, jones, "lee math 2027-03-02 08:00 12:00"] { _ = send("office", "POST {job}") }
   for happening in happenings {
     match happening {
-      :posts(teacher, day) =>
-        _ = send("office", "POST {teacher.name} math 2027-03-0{day} 16:00 17:00")
+      :posts(teacher, day, has_cutoff) => {
+        cutoff = if has_cutoff { "UNTIL 2027-03-01 15:00" } else { "" }  // as the first job ends
+        _ = send("office", "POST {teacher.name} math 2027-03-0{day} 16:00 17:00 {cutoff}")
+      }
       :cancels(id) => _ = send("office", "CANCEL {id}")
       :enrolls(person, teaches_math) =>
         _ = send("office", "ENROLL {person.name} 1 {if teaches_math { "math" } else { "art" }}")
@@ -1392,7 +1502,7 @@ test "the office is told the same on signing in as if it had been connected all 
     told = send("laptop", "LOGIN {token_of("head")}")
     for id in 1..=7 {
       latest = last_notice(followed, id)
-      expected = if latest.starts_with("PASSED") {
+      expected = if latest.starts_with("PASSED") or latest.starts_with("WITHDRAWN") {
         followed.first_where(line => line.starts_with("POSTED {id} "))  // It's waiting again.
       } else {
         latest
