@@ -15,6 +15,7 @@ DATE = time.strftime("%Y-%m-%d", time.gmtime(time.time() + 86400))
 HOURS = f"{DATE} 08:00 15:00"
 MAX_SUBSTITUTES = 500
 MAX_OPEN_ABSENCES = 250
+MAX_OPEN_FOR_CUTOFF = 200
 NAMES = [f"sub-{i:03}" for i in range(MAX_SUBSTITUTES)]
 
 
@@ -137,5 +138,40 @@ def the_largest_roster_fills_the_most_absences():
             assert endings == expected
 
 
+def everyone_withdraws_while_the_most_absences_stand_by():
+    with server("standby", "1h"):
+        office = Client("office")
+        for name in NAMES:
+            assert office.ask(f"ENROLL {name} 1 math") == "OK"
+        substitutes = [Client(name) for name in NAMES]
+        book_at_once(office, substitutes[:MAX_OPEN_ABSENCES], 1)
+        book_at_once(office, substitutes[MAX_OPEN_ABSENCES:], MAX_OPEN_ABSENCES + 1)
+
+        posting = f"math {HOURS} UNTIL {DATE} 07:00"
+        ids = range(MAX_SUBSTITUTES + 1, MAX_SUBSTITUTES + 1 + MAX_OPEN_FOR_CUTOFF)
+        for id in ids:
+            assert office.ask(f"POST teacher-{id} {posting}") == f"OK {id}"
+        assert office.ask(f"POST one-more {posting}").startswith("ERR too_many_open")
+
+        for id, substitute in enumerate(substitutes, 1):
+            substitute.send(f"WITHDRAW {id}")
+        offered = set()
+        for id, substitute in enumerate(substitutes, 1):
+            assert substitute.reply() == "OK"
+            assert substitute.notice().startswith(f"BOOKED {id} ")
+            assert substitute.notice() == f"ENDED {id} withdrawn"
+            word, next_id, *_ = substitute.notice().split()
+            assert word == "OFFER" and int(next_id) != id
+            offered.add(next_id)
+        assert len(offered) == MAX_SUBSTITUTES
+
+        expected = {f"STANDBY {id}" for id in ids}
+        expected |= {f"WITHDRAWN {id} {name}" for id, name in enumerate(NAMES, 1)}
+        while expected:
+            if (line := office.notice()).startswith(("STANDBY", "WITHDRAWN")):
+                expected.remove(line)
+
+
 a_late_acceptance_is_refused_and_a_booking_survives_a_kill()
 the_largest_roster_fills_the_most_absences()
+everyone_withdraws_while_the_most_absences_stand_by()
