@@ -208,6 +208,20 @@ pub fn advance(
   claim offers_rightly(old state, state, online, now, zone, offer_time)
   claim gives_up_rightly(old state, state, online, now, zone)
 
+  // Whoever is connected, nothing that's open ends before its cutoff.
+  claim every id: AbsenceId {
+    if (old state).absences.row(id) is some(was)
+        and was.is_open()
+        and is_before(now, was.cutoff, zone) {
+      state.absences.row(id)?.status is some(:waiting | :standing_by | :offered(_))
+    }
+  }
+
+  // The office isn't told again that an absence is standing by, unless it's been offered since.
+  claim every id: AbsenceId {
+    if stands_by(old state, id) { state.absences.row(id)?.status != :waiting }
+  }
+
   // No absence is stuck. Each that's open has an offer that can be accepted, has to wait, or is
   // standing by because nobody can take it.
   claim every id: AbsenceId { waits_rightly(state, id, online, now, zone) }

@@ -12,32 +12,32 @@ import ./requests { OfficeRequest, SubstituteRequest }
 import ./roster
 import ./sign_in { Client }
 import ./state { database, State }
+import ./absences { AbsenceId }
 
 pub fn run(client: Client, line: [u8]) -> Text {
-  zone = Given<Zone>.get()
   match (client, requests.parse(line)) {
-    (:office, :office(request)) => run_for_office(request, zone)
-    (:substitute(name), :substitute(request)) => run_for_substitute(name, request, zone)
+    (:office, :office(request)) => run_for_office(request)
+    (:substitute(name), :substitute(request)) => run_for_substitute(name, request)
     (:office, :substitute(_)) => fail Refusal.subs_only
     (:substitute(_), :office(_)) => fail Refusal.office_only
   }
 }
 
-fn run_for_office(request: OfficeRequest, zone: Zone) -> Text {
+fn run_for_office(request: OfficeRequest) -> Text {
   match request {
-    :enroll(name, substitute) => save((state, _) => roster.enroll(edit state, name, substitute))
-    :remove(name) => save((state, _) => roster.remove(edit state, name))
+    :enroll(name, substitute) => save((state, _, _) => roster.enroll(edit state, name, substitute))
+    :remove(name) => save((state, _, _) => roster.remove(edit state, name))
     :list_roster => return list_roster(database.state(), Presence.online())
-    :cancel(id) => save((state, _) => cascade.cancel(edit state, id))
+    :cancel(id) => save((state, _, _) => cascade.cancel(edit state, id))
     :post(job, cutoff) =>
-      return "OK {save((state, now) => cascade.post(edit state, job, cutoff, now, zone))}"
+      return "OK {save((state, now, zone) => cascade.post(edit state, job, cutoff, now, zone))}"
   }
 
   "OK"
 }
 
-fn run_for_substitute(name: Name, request: SubstituteRequest, zone: Zone) -> Text {
-  save((state, now) => apply_for_substitute(edit state, name, request, now, zone))
+fn run_for_substitute(name: Name, request: SubstituteRequest) -> Text {
+  save((state, now, zone) => apply_for_substitute(edit state, name, request, now, zone))
   "OK"
 }
 
@@ -50,6 +50,14 @@ pub fn apply_for_substitute(
   now: Moment,
   zone: Zone,
 ) {
+  // Nothing that a substitute sends ends a booking, except withdrawing from their own.
+  claim every id: AbsenceId {
+    if old state.absences.row(id)?.status is some(:filled(booked)) {
+      state.absences.row(id) == old state.absences.row(id)
+        or (booked == name and request == :withdraw(id))
+    }
+  }
+
   match request {
     :accept(id) => cascade.accept(edit state, id, name, now)
     :decline(id) => cascade.decline(edit state, id, name, now)
@@ -71,13 +79,14 @@ fn list_roster(state: State, online: Set<Name>) -> Text {
   reply
 }
 
-// Runs `apply` on a draft of the State, with the time of the change, and waits until its edits are
-// on disk. If it fails, they're discarded.
-fn save<T: Copy + Owned>(apply: pure fn(edit State, Moment) -> T fails Refusal uses nothing) -> T
-    fails Refusal {
+// Runs `apply` on a draft of the State, with the time and the zone that the store's rules go by,
+// and waits until its edits are on disk. If it fails, they're discarded.
+fn save<T: Copy + Owned>(
+  apply: pure fn(edit State, Moment, Zone) -> T fails Refusal uses nothing,
+) -> T fails Refusal {
   value = database.change(
     rules.no_caller(),
-    (state, tx) => apply(edit state, tx.now),
+    (state, tx) => apply(edit state, tx.now, Given<Zone>.get()),
   ) catch error.Error(e) {
     Log.line("can't save a change: {e}")
     fail if e.had_no_effect() { Refusal.try_later } else { Refusal.unconfirmed }
