@@ -1,9 +1,13 @@
 # Notes
 
 ## Open questions
-- **Should an office that was offline during a withdrawal get `WITHDRAWN` on signing in?** Here it's
-  told only how the absence stands now, as after a `PASSED`: `POSTED`, without the old `FILLED`. So it
-  sees that the booking has ended, but not who gave it back.
+- **What should `HOURS` do if the new hours overlap another booking or offer of the job's
+  substitute?** The ticket has it succeed, but that breaks rule 4. Here it gets `ERR clash`, so the
+  office chooses which job gives way. If the other is only an offer, that could pass on instead.
+- **What should `HOURS` do if the new end is before the deadline of the job's offer?** The ticket
+  keeps the deadline, but then the job could be accepted once it's over, against rule 10. Here it
+  gets `ERR offer_open` until the offer is answered or passes on, which with a long `--offer-time`
+  can take hours. The deadline could be brought forward instead, if deadlines may move.
 
 ## Rules that must always hold
 1. Only one person holds the offer for an absence at any moment. It's never taken from them
@@ -21,6 +25,9 @@
 9. A substitute's replies and notices say nothing about a job that wasn't offered to them.
 10. No offer is made for a job that's over, or with a deadline after its job's end.
 11. No absence goes unfilled before its cutoff.
+12. A change of hours never ends a booking.
+13. Whoever is booked for a job, or holds its offer, is told its new hours.
+14. Only the office can change a job, and only its hours.
 
 ## Other rules
 - "Free" goes by hours. A substitute may work a morning and an afternoon, with no time between them,
@@ -48,6 +55,12 @@
 - The 366 days ahead count from the school's date, for both `POST` and `AWAY`.
 - A well-written posting gets the first of these that applies: `past`, `bad_until`, `too_far`,
   `duplicate` and `too_many_open`.
+- Signing in tells the office how each absence stands, with no `WITHDRAWN`. So one that was offline
+  sees that a booking has ended, but not who gave it back.
+- A job's hours can be changed even if its substitute has since lost the subject or been removed.
+- A job that has begun can be given back again if its start is moved to a time that's still to come.
+- An `ACCEPT` that crosses with a change of hours books the job for its new hours.
+- A notice that's slow to reach a connection gives the hours that the job had when it happened.
 - An absence that has stood by still shows `STANDBY` on signing in while it waits for someone to
   answer another offer, even after its cutoff.
 - A booking doesn't change when its job is over.
