@@ -1334,6 +1334,31 @@ test "whatever fails, an absence that was confirmed stands by until its cutoff, 
   })
 }
 
+// ## Changing the hours
+
+fn smith_for(hours: Str) -> Text { "smith math 2027-03-02 {hours}" }
+
+// The data folder that was left by the last version in which hours couldn't change.
+const old_standby: [(Str, [u8])] = embed "../test/old_standby/"
+
+test "data from before hours could change still opens" {
+  settings = settings_with(["--zone", "America/Chicago"])
+  scenarios.run(main, autostart: false, settings: settings.map(it => it[..]), () => {
+    for (name, contents) in old_standby { write_file("data/{name}", contents) }
+    start([])
+    set_clock(chicago("2027-03-01 18:00:00"))
+    expect log_in("office") == [
+      "OK office",
+      "POSTED 1 {smith_for("08:00 12:00")}",
+      "FILLED 1 bo",
+      "POSTED 2 wu art 2027-03-02 08:00 12:00 {until_seven}",
+      "STANDBY 2",
+    ]
+    expect log_in("ann") == ["OK substitute ann", "ENDED 1 withdrawn"]
+    expect log_in("bo") == ["OK substitute bo", "BOOKED 1 {smith_for("08:00 12:00")}"]
+  })
+}
+
 // ## Privacy
 
 type AnyId = Int where 1 <= it <= 7

@@ -1,0 +1,2 @@
+
+2106441983 3287 15 2 2159

@@ -1,0 +1,1 @@
+RÒ>?ƒ”|ΟΖ©xΕ§έ‹5›{­βΕΙ°xΑCχι‹Ώ³w
