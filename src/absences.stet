@@ -72,6 +72,7 @@ pub type Event =
   | nobody_left
   | job_over
   | canceled(taker: Name?)
+  | hours_changed(from: Shift, to: Shift, taker: Name?)
 
 pub Event is Bytes { nobody_left as "unfilled" }
 
@@ -80,9 +81,11 @@ pub spec fn Event.is_about(self, name: Name) -> Bool {
     or (self is :passed(from, _) and from == name)
     or self == :filled(name)
     or self == :canceled(name)
+    or (self is :hours_changed(_, _, taker) and taker == name)
 }
 
-pub fn Event.status_after(self) -> Status {
+// Returns none if it leaves the status as it was.
+pub fn Event.status_after(self) -> Status? {
   match self {
     :posted | :passed(_, _) => :waiting
     :standing_by => :standing_by
@@ -91,6 +94,7 @@ pub fn Event.status_after(self) -> Status {
     :nobody_left => :nobody_left
     :job_over => :job_over
     :canceled(taker) => :canceled(taker)
+    :hours_changed(_, _, _) => none
   }
 }
 
@@ -114,7 +118,7 @@ pub fn Event.substitute(self) -> Name? {
   match self {
     :offered(offer) => offer.holder
     :passed(name, _) | :filled(name) => name
-    :canceled(taker) => taker
+    :canceled(taker) | :hours_changed(_, _, taker) => taker
     :posted | :standing_by | :nobody_left | :job_over => none
   }
 }

@@ -8,7 +8,7 @@ import ./calendar
 import ./names { Name }
 import ./refusal { Refusal }
 import ./roster
-import ./shifts { Cutoff, Shift }
+import ./shifts { Cutoff, Hours, Shift }
 import ./state { EntryId, State, has_happened, is_fair_pass }
 
 // Each waiting absence goes through the whole roster in `advance`, while other changes wait. With
@@ -42,7 +42,7 @@ pub fn post(edit state: State, job: Job, cutoff: Cutoff?, now: Moment, zone: Zon
   }
 
   calendar.check_is_near(job.shift.date, now, zone)
-  if is_posted(state, job) { fail Refusal.duplicate }
+  if is_posted(state, job, except: none) { fail Refusal.duplicate }
 
   max_open = if cutoff is none { max_open_absences } else { max_open_for_cutoff }
   if state.open_count() >= max_open { fail Refusal.too_many_open }
@@ -52,9 +52,29 @@ pub fn post(edit state: State, job: Job, cutoff: Cutoff?, now: Moment, zone: Zon
 
 // Whether the teacher already has an absence in these hours. Refusing another keeps two people in
 // the office, or one who retries, from calling in two substitutes for one class.
-fn is_posted(state: State, job: Job) -> Bool {
-  same_day = state.absences.all_with_key(it => it.teacher, (job.shift.date, job.teacher)).values()
-  same_day.any(other => other.is_active() and other.job.shift.overlaps(job.shift))
+fn is_posted(state: State, job: Job, except: AbsenceId?) -> Bool {
+  same_day = state.absences.all_with_key(it => it.teacher, (job.shift.date, job.teacher)).to_list()
+  same_day.any(
+    ((id, other)) => id != except and other.is_active() and other.job.shift.overlaps(job.shift)
+  )
+}
+
+pub fn change_hours(edit state: State, id: AbsenceId, hours: Hours, now: Moment, zone: Zone) {
+  absence = state.absences.get(id) else fail Refusal.missing
+  if not absence.is_active() { fail Refusal.ended }
+
+  was = absence.job.shift
+  shift = hours.on(was.date)
+  end = calendar.end_of(shift, zone)
+  if now >= calendar.end_of(was, zone) or now >= end { fail Refusal.past }
+  if absence.cutoff is some(cutoff) and calendar.time_of(cutoff, zone) > end {
+    fail Refusal.bad_until
+  }
+
+  if is_posted(state, Job { ..absence.job, shift }, except: id) { fail Refusal.duplicate }
+  if shift == was { return }
+
+  state.record(id, :hours_changed(was, shift, absence.taker()))
 }
 
 pub fn cancel(edit state: State, id: AbsenceId) {

@@ -28,6 +28,8 @@ fn run_for_office(request: OfficeRequest) -> Text {
     :enroll(name, substitute) => save((state, _, _) => roster.enroll(edit state, name, substitute))
     :remove(name) => save((state, _, _) => roster.remove(edit state, name))
     :list_roster => return list_roster(database.state(), Presence.online())
+    :change_hours(id, hours) =>
+      save((state, now, zone) => cascade.change_hours(edit state, id, hours, now, zone))
     :cancel(id) => save((state, _, _) => cascade.cancel(edit state, id))
     :post(job, cutoff) =>
       return "OK {save((state, now, zone) => cascade.post(edit state, job, cutoff, now, zone))}"

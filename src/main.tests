@@ -204,7 +204,14 @@ test "a substitute is online until their last connection ends, and may have 16" 
 test "a substitute can't act for the office" {
   with_server(() => {
     _ = log_in("ann")
-    for line in ["ENROLL ann 1 math", "REMOVE bo", "ROSTER", "POST {smith}", "CANCEL 1"] {
+    for line in [
+      "ENROLL ann 1 math",
+      "REMOVE bo",
+      "ROSTER",
+      "POST {smith}",
+      "HOURS 1 08:00 13:00",
+      "CANCEL 1",
+    ] {
       expect refusal("ann", line) == "office_only"
     }
   })
@@ -1338,10 +1345,157 @@ test "whatever fails, an absence that was confirmed stands by until its cutoff, 
 
 fn smith_for(hours: Str) -> Text { "smith math 2027-03-02 {hours}" }
 
+fn jones_for(hours: Str) -> Text { "jones math 2027-03-02 {hours}" }
+
+// Posts an absence that Ann is first in line for, and has her accept it.
+fn book_ann(id: Int, posting: Str) {
+  expect send("office", "POST {posting}").last() == "OFFERED {id} ann"
+  expect send("ann", "ACCEPT {id}").has("OK")
+  expect receive("office") == ["FILLED {id} ann"]
+}
+
+test "a booking stands when its hours change, and takes up the new ones" {
+  on_monday_evening(["ann", "bo"], () => {
+    book_ann(1, smith_for("08:00 12:00"))
+    changed = "CHANGED 1 {smith_for("08:00 15:00")}"
+    expect send("office", "HOURS 1 08:00 15:00") == ["OK", changed]
+    expect receive("ann") == [changed]
+    expect send("office", "HOURS 1 08:00 15:00") == ["OK"]
+    for name in ["ann", "bo"] { expect receive(name) == [] }
+    expect send("office", "POST {jones_for("13:00 15:00")}").last() == "OFFERED 2 bo"
+  })
+}
+
+test "an offer stands when its hours change, and keeps its deadline" {
+  on_monday_evening(["ann", "bo"], () => {
+    _ = send("office", "POST {smith_tuesday}")
+    _ = send("ann", "DECLINE 1")
+    deadline = time.format_ms(receive_deadline("bo"))
+    expect deadline.starts_with("2027-03-02T00:02:0")
+    expect receive("office") == ["PASSED 1 ann declined", "OFFERED 1 bo"]
+
+    set_clock(chicago("2027-03-01 18:01:00"))
+    job = smith_for("09:00 14:00")
+    expect send("office", "HOURS 1 09:00 14:00") == ["OK", "CHANGED 1 {job}"]
+    expect receive("bo") == ["CHANGED 1 {job}"]
+    expect receive("ann") == []
+    expect write_bytes("phone", "LOGIN {token_of("bo")}\n", 1s).bytes()
+      == "OK substitute bo\nOFFER 1 {job} {deadline}\n"
+    expect send("bo", "ACCEPT 1") == ["OK", "BOOKED 1 {job}"]
+  })
+}
+
+test "hours that are freed go to another job" {
+  on_monday_evening(["ann", "bo"], () => {
+    close("bo")
+    book_ann(1, smith_tuesday)
+    (morning, afternoon) = (smith_for("08:00 12:00"), jones_for("12:00 15:00"))
+    post_to_stand_by(2, afternoon)
+    expect send("office", "HOURS 1 08:00 12:00") == ["OK", "CHANGED 1 {morning}", "OFFERED 2 ann"]
+    expect send("ann", "ACCEPT 2").has("OK")
+    expect send("phone", "LOGIN {token_of("ann")}")
+      == ["OK substitute ann", "BOOKED 2 {afternoon}", "BOOKED 1 {morning}"]
+  })
+}
+
+test "new hours survive a crash, are shown on signing in, and set the time to withdraw" {
+  on_monday_evening(["ann", "bo"], () => {
+    book_ann(1, smith_for("08:00 12:00"))
+    close("ann")
+    expect send("office", "HOURS 1 10:00 15:00").first() == "OK"
+    power_loss()
+    for name in ["office", "bo"] { close(name) }
+
+    start([])
+    job = smith_for("10:00 15:00")
+    expect log_in("office") == ["OK office", "POSTED 1 {job}", "FILLED 1 ann"]
+    expect log_in("ann") == ["OK substitute ann", "BOOKED 1 {job}"]
+    expect log_in("bo") == ["OK substitute bo"]
+    set_clock(chicago("2027-03-02 09:00:00"))
+    expect send("ann", "WITHDRAW 1") == ["OK", "ENDED 1 withdrawn"]
+    expect receive("bo") == ["OFFER 1 {job}"]
+  })
+}
+
+test "a change of hours that's refused is told why" {
+  on_monday_evening(["ann", "bo"], () => {
+    expect refusal("ann", "HOURS 1 08:00 13:00") == "office_only"
+    for name in ["ann", "bo"] { close(name) }
+    for id, hours in ["08:00 12:00", "13:00 15:00"] {
+      expect send("office", "POST {smith_for(hours)} UNTIL 2027-03-02 10:00").last()
+        == "STANDBY {id + 1}"
+    }
+
+    expect send("office", "POST {jones_tuesday}").last() == "UNFILLED 3 nobody is left"
+    for (arguments, reason) in [
+      ("1 08:00", "usage"),
+      ("one 08:00 13:00", "bad_id"),
+      ("1 12:00 08:00", "bad_hours"),
+      ("99 08:00 24:00", "bad_hours"),
+      ("99 08:00 13:00", "missing"),
+      ("3 08:00 13:00", "ended"),
+      ("1 08:00 09:59", "bad_until"),
+      ("2 08:00 09:59", "bad_until"),
+      ("1 08:00 13:01", "duplicate"),
+    ] {
+      expect refusal("office", "HOURS {arguments}") == reason
+    }
+
+    expect send("office", "HOURS 1 08:00 13:00") == ["OK", "CHANGED 1 {smith_for("08:00 13:00")}"]
+    expect send("office", "CANCEL 2") == ["OK", "CANCELED 2"]
+    expect refusal("office", "HOURS 2 13:00 15:00") == "ended"
+    for hours in ["08:00 15:00", "08:00 10:00"] {
+      expect send("office", "HOURS 1 {hours}") == ["OK", "CHANGED 1 {smith_for(hours)}"]
+    }
+  })
+}
+
+test "hours can change once a job has begun, but not if it's over by the old ones or the new" {
+  on_monday_evening(["ann", "bo"], () => {
+    book_ann(1, "{smith_for("08:00 12:00")} {until_seven}")
+    set_clock(chicago("2027-03-02 11:00:00"))
+    for hours in ["08:00 11:00", "05:00 06:00"] {
+      expect refusal("office", "HOURS 1 {hours}") == "past"
+    }
+
+    expect send("office", "HOURS 1 08:00 13:00") == ["OK", "CHANGED 1 {smith_for("08:00 13:00")}"]
+
+    set_clock(chicago("2027-03-02 13:00:00"))
+    for hours in ["08:00 15:00", "08:00 13:00"] {
+      expect refusal("office", "HOURS 1 {hours}") == "past"
+    }
+
+    expect send("phone", "LOGIN {token_of("ann")}")
+      == ["OK substitute ann", "BOOKED 1 {smith_for("08:00 13:00")}"]
+  })
+}
+
+test "a booking's hours can change after its substitute is removed, and she's told" {
+  on_monday_evening(["ann"], () => {
+    book_ann(1, smith_for("08:00 12:00"))
+    _ = send("office", each("REMOVE ann", "ENROLL ann 1 art"))
+    expect send("office", "HOURS 1 08:00 15:00") == ["OK", "CHANGED 1 {smith_tuesday}"]
+    expect receive("ann") == ["CHANGED 1 {smith_tuesday}"]
+  })
+}
+
+test "hours can change for an absence that's still standing by after its cutoff" {
+  on_monday_evening([], () => {
+    post_to_stand_by(1, smith_for("08:00 12:00"))
+    post_to_stand_by(2, jones_tuesday)
+    set_clock(chicago("2027-03-02 06:59:00"))
+    _ = log_in("ann")
+    expect receive("office") == ["OFFERED 1 ann"]
+    set_clock(chicago("2027-03-02 07:00:30"))
+    expect send("office", "HOURS 2 12:00 15:00")
+      == ["OK", "CHANGED 2 {jones_for("12:00 15:00")}", "OFFERED 2 ann"]
+  })
+}
+
 // The data folder that was left by the last version in which hours couldn't change.
 const old_standby: [(Str, [u8])] = embed "../test/old_standby/"
 
-test "data from before hours could change still opens" {
+test "data from before hours could change still opens, and its hours can change" {
   settings = settings_with(["--zone", "America/Chicago"])
   scenarios.run(main, autostart: false, settings: settings.map(it => it[..]), () => {
     for (name, contents) in old_standby { write_file("data/{name}", contents) }
@@ -1356,6 +1510,11 @@ test "data from before hours could change still opens" {
     ]
     expect log_in("ann") == ["OK substitute ann", "ENDED 1 withdrawn"]
     expect log_in("bo") == ["OK substitute bo", "BOOKED 1 {smith_for("08:00 12:00")}"]
+
+    expect send("office", "HOURS 1 08:00 15:00") == ["OK", "CHANGED 1 {smith_tuesday}"]
+    expect receive("bo") == ["CHANGED 1 {smith_tuesday}"]
+    expect receive("ann") == []
+    expect refusal("office", "HOURS 2 05:00 06:00") == "bad_until"
   })
 }
 

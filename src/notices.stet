@@ -120,6 +120,7 @@ fn office_line(id: AbsenceId, absence: Absence, event: Event) -> Text {
     :nobody_left => "UNFILLED {id} nobody is left\n"
     :job_over => "UNFILLED {id} the job is over\n"
     :canceled(_) => "CANCELED {id}\n"
+    :hours_changed(_, _, _) => "CHANGED {id} {absence.job.text()}\n"
   }
 }
 
@@ -129,6 +130,7 @@ fn substitute_line(id: AbsenceId, job: Job, event: Event) -> Text {
     :passed(_, reason) => "ENDED {id} {reason.name}\n"
     :filled(_) => "BOOKED {id} {job.text()}\n"
     :canceled(_) => "CANCELED {id} {job.text()}\n"
+    :hours_changed(_, _, _) => "CHANGED {id} {job.text()}\n"
     :posted | :standing_by | :nobody_left | :job_over =>
       panic("a substitute is only sent the events that are about them")
   }

@@ -29,6 +29,7 @@ pub table Refusal | explanation: Str {
   booked          | "you're booked for that, and can give it back with WITHDRAW until it starts"
   away            | "you said that you're away that day"
   missing         | "there's no such absence"
+  ended           | "that absence was canceled, or went unfilled"
   canceled        | "the office canceled that job"
   withdrawn       | "you gave that job back"
   not_booked      | "you aren't booked for that job"

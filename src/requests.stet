@@ -3,7 +3,7 @@ import time
 import ./absences { AbsenceId, Job }
 import ./names { Name, Subject }
 import ./refusal { Refusal }
-import ./shifts { Cutoff, Minute, Shift }
+import ./shifts { Cutoff, Hours, Minute }
 import ./state { Rank, Substitute }
 
 pub type Request = office(OfficeRequest) | substitute(SubstituteRequest)
@@ -20,6 +20,7 @@ pub type OfficeRequest =
   | remove(Name)
   | list_roster
   | post(job: Job, cutoff: Cutoff?)
+  | change_hours(AbsenceId, Hours)
   | cancel(AbsenceId)
 
 // Returns the token from a connection's first line.
@@ -43,13 +44,17 @@ pub fn parse(line: [u8]) -> Request {
       job = parse_job(teacher, subject, date, start, end)
       :office(:post(job, Cutoff { date: parse_date(until_date), minute: parse_minute(until_time) }))
     }
+    ["HOURS", id, start, end] => {
+      hours = parse_hours(start, end)
+      :office(:change_hours(parse_id(id), hours))
+    }
     ["CANCEL", id] => :office(:cancel(parse_id(id)))
     ["ACCEPT", id] => :substitute(:accept(parse_id(id)))
     ["DECLINE", id] => :substitute(:decline(parse_id(id)))
     ["WITHDRAW", id] => :substitute(:withdraw(parse_id(id)))
     ["AWAY", date] => :substitute(:away(parse_date(date)))
     ["FREE", date] => :substitute(:free(parse_date(date)))
-    ["ENROLL" | "REMOVE" | "ROSTER" | "POST" | "CANCEL", ..] => fail Refusal.usage
+    ["ENROLL" | "REMOVE" | "ROSTER" | "POST" | "HOURS" | "CANCEL", ..] => fail Refusal.usage
     ["ACCEPT" | "DECLINE" | "WITHDRAW" | "AWAY" | "FREE", ..] => fail Refusal.usage
     else => fail Refusal.unknown
   }
@@ -71,14 +76,14 @@ fn parse_id(word: Str) -> AbsenceId { AbsenceId(word.parse_digits(10) else fail 
 fn parse_date(word: Str) -> time.Date { time.Date.parse(word) else fail Refusal.bad_date }
 
 fn parse_job(teacher: Str, subject: Str, date: Str, start: Str, end: Str) -> Job {
-  shift = parse_shift(date, start, end)
+  shift = parse_hours(start, end).on(parse_date(date))
   Job { teacher: parse_name(teacher), subject: parse_subject(subject), shift }
 }
 
-fn parse_shift(date: Str, from: Str, until: Str) -> Shift {
+fn parse_hours(from: Str, until: Str) -> Hours {
   (start, end) = (parse_minute(from), parse_minute(until))
   if start >= end { fail Refusal.bad_hours }
-  Shift { date: parse_date(date), start, end }
+  Hours { start, end }
 }
 
 fn parse_minute(word: Str) -> Minute {

@@ -1,3 +1,5 @@
+import ./shifts { Shift }
+
 test "any line is either parsed or refused" (words: List<Text>, tail: List<u8>) {
   command = each(
     "",
@@ -6,6 +8,8 @@ test "any line is either parsed or refused" (words: List<Text>, tail: List<u8>) 
     "POST ",
     "POST smith math 2027-03-01 ",
     "POST smith math 2027-03-01 08:00 15:00 UNTIL ",
+    "HOURS ",
+    "HOURS 1 08:00 ",
     "ACCEPT ",
     "WITHDRAW ",
     "AWAY ",

@@ -27,6 +27,11 @@ pub fn Shift.overlaps(self, other: Shift) -> Bool {
   @date == other.date and @start < other.end and other.start < @end
 }
 
+// A shift's start and end, without its date.
+pub data Hours { start: Minute, end: Minute } where start < end
+
+pub fn Hours.on(self, date: time.Date) -> Shift { Shift { date, start: @start, end: @end } }
+
 // The time before which an absence mustn't be given up on.
 pub data Cutoff { date: time.Date, minute: Minute }
 

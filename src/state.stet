@@ -156,6 +156,7 @@ pub spec fn State.can_come_next(self, id: AbsenceId, event: Event) -> Bool {
     :passed(name, _) | :filled(name) => absence.status is :offered(offer) and offer.holder == name
     :nobody_left | :job_over => absence.status is :waiting | :standing_by
     :canceled(taker) => absence.status is not :canceled(_) and taker == absence.taker()
+    :hours_changed(from, _, taker) => from == absence.job.shift and taker == absence.taker()
   }
 }
 
@@ -228,6 +229,9 @@ pub fn State.record(edit self, id: AbsenceId, event: Event) {
         or (other == id and event is :passed(from, _) and from == name))
   }
 
-  @absences.put(id, Absence { ..@absence(id), status: event.status_after() })
+  var absence = @absence(id)
+  if event.status_after() is some(status) { absence.status = status }
+  if event is :hours_changed(_, shift, _) { absence.job.shift = shift }
+  @absences.put(id, absence)
   @history.insert(@history.size() + 1, Entry { absence: id, event })
 }

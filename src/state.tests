@@ -208,6 +208,34 @@ test "an absence stands by only before its cutoff, and goes unfilled only from t
   expect broken_rule(state, 3, :nobody_left, 7h) == ""
 }
 
+// ## Hours
+
+const morning = Shift { date: monday, start: 480, end: 720 }  // Absence 1 starts with these hours.
+const early = Shift { date: monday, start: 420, end: 600 }
+
+test "a change of hours can't end a booking or an offer, or follow an ending" {
+  var state = starting_state()
+  rule = "hours change only for an open or filled absence, which stays as it was"
+  if each(true, false) { state.record(AbsenceId(1), :filled("ann")) }
+  change: Event = :hours_changed(morning, early, "ann")
+  expect broken_by_events(state, [change]) == ""
+  expect broken_by_events(state, [change, :canceled("ann")]) == rule
+
+  state.record(AbsenceId(1), :canceled("ann"))
+  expect broken_rule(state, 1, :hours_changed(morning, early, none)) == rule
+}
+
+test "hours can't change without word to whoever has the job, even if they've had the same before" {
+  var start = starting_state()
+  (id, rule) = (AbsenceId(1), "hours change only with word to whoever has the job")
+  start.record(id, :hours_changed(morning, early, "ann"))
+  moved = start.absence(id)
+  start.record(id, :hours_changed(early, morning, "ann"))
+  expect rule_broken_by(start, 0s, (edit state) => state.absences.put(id, moved)) == rule
+  expect broken_rule(start, 1, :hours_changed(morning, early, none)) == rule
+  expect broken_rule(start, 1, :hours_changed(morning, early, "bo")) == rule
+}
+
 // ## The past
 
 test "an absence that's canceled or unfilled can't be reopened" {
@@ -227,10 +255,19 @@ test "an unfilled absence can be canceled, but a canceled one can't be unfilled"
 
 test "an absence can't be removed, or turned into another job" {
   (start, id) = (starting_state(), AbsenceId(2))
-  rule = "an absence is never removed, and its job never changes"
+  rule = "an absence is never removed, and only its job's hours change"
   expect rule_broken_by(start, 0s, (edit state) => state.absences.remove(id)) == rule
 
-  other = Absence { job: Job { ..start.absence(id).job, subject: "art" }, status: :waiting }
+  job = start.absence(id).job
+  other = Absence {
+    job: each(
+      Job { ..job, subject: "art" },
+      Job { ..job, teacher: "lee" },
+      Job { ..job, shift: Shift { ..job.shift, date: monday.with_day(2) } },
+    ),
+    status: :waiting,
+  }
+
   expect rule_broken_by(start, 0s, (edit state) => state.absences.put(id, other)) == rule
 }
 
@@ -266,6 +303,9 @@ test "the history can't tell of something that didn't happen, or tell of it twic
     (2, :nobody_left),
     (2, :job_over),
     (2, :standing_by),
+    (1, :hours_changed(morning, morning, "ann")),
+    (1, :hours_changed(morning, early, "ann")),
+    (1, :hours_changed(early, morning, "ann")),
     (3, :posted),
   )
   entry = Entry { absence: AbsenceId(id), event }

@@ -7,7 +7,7 @@ pub State is saved_state.Stored {
   fn rules(before: State, after: State, edit tx: saved_state.Tx) {
     in_turn = after.absences.all_changes(
       before.absences,
-      (_, was, absence) => is_booked_in_turn(was, absence, tx.now),
+      (_, was, absence) => keeps_status(was, absence) or is_booked_in_turn(was, absence, tx.now),
     )
     kept_in_turn = tx.keeps_rule("only an offer's holder is booked, and only in time", in_turn)
     proved require kept_in_turn
@@ -15,7 +15,8 @@ pub State is saved_state.Stored {
     zone = Given<Zone>.get()
     stands = after.absences.all_changes(
       before.absences,
-      (id, was, absence) => after.does_booking_stand(id, was, absence, tx.now, zone),
+      (id, was, absence) => keeps_status(was, absence)
+        or after.does_booking_stand(id, was, absence, tx.now, zone),
     )
     kept_stands =
       tx.keeps_rule("a booking stands unless it's canceled or withdrawn in time", stands)
@@ -23,7 +24,7 @@ pub State is saved_state.Stored {
 
     suitable = after.absences.all_changes(
       before.absences,
-      (_, _, absence) => after.is_taker_suitable(absence),
+      (_, was, absence) => keeps_status(was, absence) or after.is_taker_suitable(absence),
     )
     kept_suitable =
       tx.keeps_rule("a job goes only to someone who's qualified and isn't away", suitable)
@@ -47,7 +48,7 @@ pub State is saved_state.Stored {
 
     not_early = after.absences.all_changes(
       before.absences,
-      (_, _, absence) => heeds_cutoff(absence, tx.now, zone),
+      (_, was, absence) => keeps_status(was, absence) or heeds_cutoff(absence, tx.now, zone),
     )
     kept_not_early = tx.keeps_rule(
       "an absence stands by only before its cutoff, and isn't unfilled until then",
@@ -57,7 +58,7 @@ pub State is saved_state.Stored {
 
     holder_told = after.absences.all_changes(
       before.absences,
-      (id, was, absence) => after.is_holder_told(id, was, absence),
+      (id, was, absence) => keeps_status(was, absence) or after.is_holder_told(id, was, absence),
     )
     kept_told = tx.keeps_rule("an offer ends only with word to its holder", holder_told)
     proved require kept_told
@@ -86,10 +87,29 @@ pub State is saved_state.Stored {
 
     same_job = after.absences.all_changes(
       before.absences,
-      (_, was, absence) => was is none or was?.job == absence?.job,
+      (_, was, absence) => is_same_but_for_hours(was, absence),
     )
-    kept_job = tx.keeps_rule("an absence is never removed, and its job never changes", same_job)
+    kept_job =
+      tx.keeps_rule("an absence is never removed, and only its job's hours change", same_job)
     proved require kept_job
+
+    same_status = after.absences.all_changes(
+      before.absences,
+      (_, was, absence) => do_hours_change_alone(was, absence),
+    )
+    kept_status = tx.keeps_rule(
+      "hours change only for an open or filled absence, which stays as it was",
+      same_status,
+    )
+    proved require kept_status
+
+    hours_told = after.absences.all_changes(
+      before.absences,
+      (id, _, _) => are_new_hours_told(before, after, id),
+    )
+    kept_hours_told =
+      tx.keeps_rule("hours change only with word to whoever has the job", hours_told)
+    proved require kept_hours_told
 
     same_cutoff = after.absences.all_changes(
       before.absences,
@@ -121,6 +141,34 @@ pub State is saved_state.Stored {
 }
 
 // ## Each of these is about one row that a change has added, edited or removed.
+
+// The rules on how a status comes about don't apply again when only the hours change.
+fn keeps_status(before: Absence?, after: Absence?) -> Bool { before?.status == after?.status }
+
+fn is_same_but_for_hours(before: Absence?, after: Absence?) -> Bool {
+  was = before else return true
+  absence = after else return false
+  absence.job.teacher == was.job.teacher
+    and absence.job.subject == was.job.subject
+    and absence.job.shift.date == was.job.shift.date
+}
+
+fn do_hours_change_alone(before: Absence?, after: Absence?) -> Bool {
+  was = before else return true
+  absence = after else return true
+  absence.job.shift == was.job.shift or (was.is_active() and absence.status == was.status)
+}
+
+// The entry has to be a new one, since the hours may have gone the same way before.
+fn are_new_hours_told(before: State, after: State, id: AbsenceId) -> Bool {
+  was = before.absences.get(id) else return true
+  absence = after.absences.get(id) else return true
+  if absence.job.shift == was.job.shift { return true }
+
+  key = before.history.size() + 1
+  event: Event = :hours_changed(was.job.shift, absence.job.shift, was.taker())
+  not before.history.has(key) and after.history.get(key) == Entry { absence: id, event }
+}
 
 fn is_booked_in_turn(before: Absence?, after: Absence?, now: Moment) -> Bool {
   some(:filled(name)) = after?.status else return true
@@ -219,6 +267,10 @@ pub fn has_happened(before: State, after: State, added: Entry?) -> Bool {
     :passed(_, _) => was != status
     :standing_by | :offered(_) | :filled(_) | :nobody_left | :job_over | :canceled(_) =>
       was != status and entry.event.status_after() == status
+    :hours_changed(from, to, taker) => from != to
+      and before.absences.get(entry.absence)?.job.shift == from
+      and after.absences.get(entry.absence)?.job.shift == to
+      and after.absences.get(entry.absence)?.taker() == taker
   }
 }
 
