@@ -74,7 +74,18 @@ pub fn change_hours(edit state: State, id: AbsenceId, hours: Hours, now: Moment,
   if is_posted(state, Job { ..absence.job, shift }, except: id) { fail Refusal.duplicate }
   if shift == was { return }
 
-  state.record(id, :hours_changed(was, shift, absence.taker()))
+  // Its booking or offer has to stand, with the same deadline, so it's the change that gives way.
+  taker = absence.taker()
+  if taker is some(name) and has_other_job(state, name, shift, except: id) { fail Refusal.clash }
+  if absence.status is :offered(offer) and offer.expires > end { fail Refusal.offer_open }
+
+  state.record(id, :hours_changed(was, shift, taker))
+}
+
+// Whether someone has another booking or offer in these hours.
+fn has_other_job(state: State, name: Name, shift: Shift, except: AbsenceId) -> Bool {
+  same_day = state.absences.all_with_key(it => it.taker, (name, shift.date)).to_list()
+  same_day.any(((id, other)) => id != except and other.job.shift.overlaps(shift))
 }
 
 pub fn cancel(edit state: State, id: AbsenceId) {

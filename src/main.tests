@@ -1470,6 +1470,42 @@ test "hours can change once a job has begun, but not if it's over by the old one
   })
 }
 
+test "new hours can't overlap another job of the substitute's, whether each is booked or offered" {
+  on_monday_evening(["ann"], () => {
+    for job in [smith_for("08:00 12:00"), jones_for("13:00 15:00")] {
+      _ = send("office", "POST {job}")
+    }
+
+    for id in [1, 2] {
+      if each(true, false) { expect send("ann", "ACCEPT {id}").has("OK") }
+    }
+
+    for name in ["office", "ann"] { _ = receive(name) }
+    for line in ["HOURS 1 08:00 13:01", "HOURS 2 11:59 15:00"] {
+      expect refusal("office", line) == "clash"
+    }
+
+    expect receive("ann") == []
+    expect send("office", "HOURS 1 08:00 13:00") == ["OK", "CHANGED 1 {smith_for("08:00 13:00")}"]
+    _ = send("office", "CANCEL 2")
+    expect send("office", "HOURS 1 08:00 15:00") == ["OK", "CHANGED 1 {smith_tuesday}"]
+  })
+}
+
+test "a job can't be made to end before its offer's deadline" {
+  on_monday_evening(["ann"], () => {
+    set_clock(chicago("2027-03-02 11:59:00"))
+    _ = send("office", "POST {smith_for("08:00 12:01")}")
+    expect receive_deadline("ann") == chicago("2027-03-02 12:01:00")
+    expect refusal("office", "HOURS 1 08:00 12:00") == "offer_open"
+    expect send("office", "HOURS 1 09:00 12:01") == ["OK", "CHANGED 1 {smith_for("09:00 12:01")}"]
+
+    expect send("ann", "ACCEPT 1").has("OK")
+    expect send("office", "HOURS 1 08:00 12:00")
+      == ["FILLED 1 ann", "OK", "CHANGED 1 {smith_for("08:00 12:00")}"]
+  })
+}
+
 test "a booking's hours can change after its substitute is removed, and she's told" {
   on_monday_evening(["ann"], () => {
     book_ann(1, smith_for("08:00 12:00"))

@@ -30,6 +30,8 @@ pub table Refusal | explanation: Str {
   away            | "you said that you're away that day"
   missing         | "there's no such absence"
   ended           | "that absence was canceled, or went unfilled"
+  clash           | "its substitute has another booking or offer in those hours"
+  offer_open      | "its offer lasts past that end, so try again once it's answered or passed on"
   canceled        | "the office canceled that job"
   withdrawn       | "you gave that job back"
   not_booked      | "you aren't booked for that job"

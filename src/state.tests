@@ -236,6 +236,18 @@ test "hours can't change without word to whoever has the job, even if they've ha
   expect broken_rule(start, 1, :hours_changed(morning, early, "bo")) == rule
 }
 
+test "new hours can't overlap the substitute's other job, or end before the offer does" {
+  var state = starting_state()
+  before_deadline = Shift { date: monday, start: 0, end: 1 }
+  expect broken_rule(state, 1, :hours_changed(morning, before_deadline, "ann"))
+    == "an offer is made before its job's end, and runs out by then"
+
+  state.record(AbsenceId(1), :hours_changed(morning, early, "ann"))
+  state.record(AbsenceId(2), offer_to("ann"))
+  expect broken_rule(state, 1, :hours_changed(early, morning, "ann"))
+    == "nobody is given jobs that overlap"
+}
+
 // ## The past
 
 test "an absence that's canceled or unfilled can't be reopened" {
