@@ -1528,6 +1528,42 @@ test "hours can change for an absence that's still standing by after its cutoff"
   })
 }
 
+test "a slow reader gets each notice with the hours of its time, and none from after her turn" {
+  on_monday_evening(["ann", "bo"], () => {
+    _ = log_in("head")
+
+    // The replies fill their sockets.
+    for name in ["ann", "head"] {
+      _ = write_bytes_until(name, "?\n".repeat(5_000), 0s, _ => true)
+    }
+
+    wait(1s)
+    _ = send("office", "POST {smith_for("08:00 12:00")}")
+    for hours in ["08:00 13:00", "08:00 12:00"] { _ = send("office", "HOURS 1 {hours}") }
+    _ = send("office", "REMOVE ann")
+    expect send("office", "HOURS 1 09:00 15:00").has("OK")
+
+    notices_for = ["ann", "head"].map(
+      name => lines_of(write_bytes(name, "", 5s)).filter(line => not line.starts_with("ERR"))
+    )
+    changes: List<Text> = [
+      "CHANGED 1 {smith_for("08:00 13:00")}",
+      "CHANGED 1 {smith_for("08:00 12:00")}",
+    ]
+    expect notices_for[0]
+      == ["OFFER 1 {smith_for("08:00 12:00")}", changes[0], changes[1], "ENDED 1 unqualified"]
+    expect notices_for[1] == [
+      "POSTED 1 {smith_for("08:00 12:00")}",
+      "OFFERED 1 ann",
+      changes[0],
+      changes[1],
+      "PASSED 1 ann unqualified",
+      "OFFERED 1 bo",
+      "CHANGED 1 {smith_for("09:00 15:00")}",
+    ]
+  })
+}
+
 // The data folder that was left by the last version in which hours couldn't change.
 const old_standby: [(Str, [u8])] = embed "../test/old_standby/"
 

@@ -18,7 +18,7 @@ pub fn Feed.new(state: State, client: Client) -> Feed {
 // Whether a substitute may be sent this notice: it's in the history, it's about them, and it's for
 // a job that was offered to them.
 spec fn may_hear(state: State, name: Name, id: AbsenceId, job: Job, event: Event) -> Bool {
-  state.absences.row(id)?.job == job
+  state.has_had_job(id, job)
     and event.is_about(name)
     and (not state.agrees_with_history()
       or (state.has_entry(id, event) and state.was_offered(id, name)))
@@ -50,7 +50,9 @@ pub fn Feed.take_news(edit self, state: State) -> Text {
 
   var lines = ""
   for (entry_id, entry) in @unsent(state, max_batch_size) {
-    lines.add(line_for(@client, entry.absence, state.absence(entry.absence), entry.event))
+    // The hours may have changed since, even after the job passed on from this client.
+    absence = state.absence_as_of(entry.absence, entry_id)
+    lines.add(line_for(@client, entry.absence, absence, entry.event))
     @last_sent = entry_id
   }
 

@@ -42,12 +42,17 @@ pub AbsenceIndexes is store.Indexes<AbsenceId, Absence> {
 pub type EntryId = Int
 pub data Entry { absence: AbsenceId, event: Event }
 
-pub data EntryIndexes { substitute: store.Index<Name>, pass: store.Index<(AbsenceId, Name)> }
+pub data EntryIndexes {
+  substitute: store.Index<Name>,
+  pass: store.Index<(AbsenceId, Name)>,
+  hours_change: store.Index<AbsenceId>,
+}
 
 pub EntryIndexes is store.Indexes<EntryId, Entry> {
   fn add_keys(edit self, _id: EntryId, entry: Entry) {
     if entry.event.substitute() is some(name) { @substitute.add(name) }
     if entry.event is :passed(name, _) { @pass.add_unique((entry.absence, name)) }
+    if entry.event is :hours_changed(_, _, _) { @hours_change.add(entry.absence) }
   }
 }
 
@@ -116,6 +121,17 @@ pub spec fn State.was_offered(self, id: AbsenceId, name: Name) -> Bool {
   }
 }
 
+// Whether this is an absence's job, with the hours that it has or some that it has had.
+pub spec fn State.has_had_job(self, id: AbsenceId, job: Job) -> Bool {
+  absence = @absences.row(id) else return false
+  job == absence.job or any key: EntryId {
+    @history.row(key) is some(entry)
+      and entry.absence == id
+      and entry.event is :hours_changed(from, _, _)
+      and job == Job { ..absence.job, shift: from }
+  }
+}
+
 // Clients learn of events from the history, so it has to tell the same story as the absences.
 pub spec fn State.agrees_with_history(self) -> Bool {
   @is_each_status_told() and @is_each_loss_final() and @names_only_those_asked()
@@ -165,6 +181,20 @@ pub spec fn State.can_come_next(self, id: AbsenceId, event: Event) -> Bool {
 // Looks up an id that came from the State, and not from a client.
 pub fn State.absence(self, id: AbsenceId) -> Absence {
   @absences.get(id) else panic("an absence is never removed")
+}
+
+// Returns an absence with the hours that it had just after this entry was made.
+pub fn State.absence_as_of(self, id: AbsenceId, key: EntryId) -> Absence {
+  claim @has_had_job(id, result.job)
+
+  var absence = @absence(id)
+  later = @history.all_with_key(it => it.hours_change, id).after(key).limit(1).to_list()
+  if later.first() is some((_, entry)) {
+    :hours_changed(from, _, _) = entry.event else panic("only changes of hours are in this index")
+    absence.job.shift = from
+  }
+
+  absence
 }
 
 pub fn State.open_ids(self) -> List<AbsenceId> {
