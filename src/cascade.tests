@@ -34,7 +34,8 @@ data ModelJob {
   is_standby_told: Bool = false,  // since its last offer
   person: Int? = none,
   deadline: Int = 0,
-  passes: Map<Int, Text> = Map(),  // why it passed on from each person
+  passes: Map<Int, Text> = Map(),    // why it passed on from each person
+  told_of_changes: List<Int?> = [],  // who had the job at each change of its hours
 }
 
 type Model {
@@ -65,6 +66,27 @@ fn Model.post(edit self, job: ModelJob) -> Text {
   )
   if is_repeat { return "duplicate" }
   @jobs.push(job)
+  "ok"
+}
+
+fn Model.change_hours(edit self, index: Int, hours: List<Int>) -> Text {
+  job = @jobs.get(index) else return "missing"
+  if job.stage is :canceled | :nobody_left | :job_over { return "ended" }
+
+  var changed = ModelJob { ..job, hours }
+  if @seconds >= min(job.end(), changed.end()) { return "past" }
+  if job.cutoff is some(cutoff) and changed.end() < cutoff { return "bad_until" }
+
+  rivals = (@jobs[..index] + @jobs[index + 1..]).filter(
+    other => other.stage is :waiting | :offered | :filled and clash(other, changed)
+  )
+  if rivals.any(other => other.teacher == job.teacher) { return "duplicate" }
+  if hours == job.hours { return "ok" }
+  if job.person is not none and rivals.any(other => other.person == job.person) { return "clash" }
+  if job.stage is :offered and job.deadline > changed.end() { return "offer_open" }
+
+  changed.told_of_changes.push(job.person)
+  @jobs[index] = changed
   "ok"
 }
 
@@ -203,6 +225,13 @@ fn post_in_both(edit state: State, edit model: Model) {
     == model.post(ModelJob { teacher, subject, day, hours, cutoff: until.map(hour => hour * 3600) })
 }
 
+fn change_hours_in_both(edit state: State, edit model: Model, index: Int) {
+  (start, length) = (8 + Sim.below(5), 1 + Sim.below(3))
+  hours = Hours { start: start * 60, end: (start + length) * 60 }
+  expect outcome(() => change_hours(edit state, AbsenceId(index + 1), hours, model.now(), chicago))
+    == model.change_hours(index, List.filled_by(length, hour => start + hour))
+}
+
 fn advance_both(edit state: State, edit model: Model) {
   online =
     [0, 1, 2].filter(person => model.people[person].is_online).map(person => Name(people[person]))
@@ -216,7 +245,7 @@ fn take_random_step(edit state: State, edit model: Model) {
   holder = model.jobs.get(index)?.person
   person = if holder is some(found) and Sim.below(3) > 0 { found } else { Sim.below(3) }
   (id, name, day, now) = (AbsenceId(index + 1), Name(people[person]), Sim.below(2), model.now())
-  match Sim.below(25) {
+  match Sim.below(30) {
     0..=3 => post_in_both(edit state, edit model)
     4..=5 =>
       expect outcome(() => accept(edit state, id, name, now)) == model.answer(index, person, true)
@@ -239,6 +268,7 @@ fn take_random_step(edit state: State, edit model: Model) {
     15..=16 => model.seconds = max(model.seconds, (model.seconds + 1).round_up(3600) - Sim.below(4))
     17..=19 => expect outcome(() => withdraw(edit state, id, name, now, chicago))
       == model.withdraw(index, person)
+    20..=24 => change_hours_in_both(edit state, edit model, index)
     else => advance_both(edit state, edit model)
   }
 }
@@ -252,6 +282,14 @@ fn expect_agreement(state: State, model: Model) {
     expect (status is :standing_by) == (job.stage is :waiting and job.is_standby_told)
     expect entries.count(entry => entry.absence == id and entry.event is :standing_by)
       == job.standbys
+
+    shift = state.absence(id).job.shift
+    expect calendar.start_of(shift, chicago) == moment_at(job.start())
+    expect calendar.end_of(shift, chicago) == moment_at(job.end())
+    changes =
+      entries.filter(entry => entry.absence == id and entry.event is :hours_changed(_, _, _))
+    expect changes.map(entry => entry.event.substitute())
+      == job.told_of_changes.map(told => told.map(person => Name(people[person])))
 
     found: (Stage, Name?) = match status {
       :waiting | :standing_by => (:waiting, none)
@@ -277,7 +315,7 @@ test "the cascade agrees with a plain model, and every absence reaches an end" {
       enroll_in_both(edit state, edit model, person, 1 + Sim.below(2), [0, 1])
     }
 
-    for _ in 0..80 {
+    for _ in 0..96 {
       take_random_step(edit state, edit model)
       expect_agreement(state, model)
     }

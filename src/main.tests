@@ -1564,6 +1564,62 @@ test "a slow reader gets each notice with the hours of its time, and none from a
   })
 }
 
+test "when two changes race for the same free hour of a substitute's, one is refused" {
+  on_monday_evening(["ann"], () => {
+    book_ann(1, smith_for("08:00 11:00"))
+    book_ann(2, jones_for("12:00 15:00"))
+    _ = log_in("head")
+    (first, second) = simulate(
+      only: [],
+      () => tasks.all(
+        () => send("office", "HOURS 1 08:00 12:00"),
+        () => send("head", "HOURS 2 11:00 15:00"),
+      ),
+    )
+    expect first.has("OK") != second.has("OK")
+    expect (first + second).count(line => line.starts_with("ERR clash")) == 1
+    expect receive("ann") == [
+      if first.has("OK") {
+        "CHANGED 1 {smith_for("08:00 12:00")}"
+      } else {
+        "CHANGED 2 {jones_for("11:00 15:00")}"
+      },
+    ]
+  })
+}
+
+test "when an acceptance races a change of hours, she's booked, and is told the new ones" {
+  on_monday_evening(["ann"], () => {
+    _ = send("office", "POST {smith_for("08:00 12:00")}")
+    _ = receive("ann")
+    (from_ann, from_office) = simulate(
+      only: [],
+      () => tasks.all(
+        () => send("ann", "ACCEPT 1") + receive("ann"),
+        () => send("office", "HOURS 1 08:00 15:00"),
+      ),
+    )
+    expect from_ann.has("OK") and from_office.has("OK")
+    (notices, changed) = (from_ann.filter(line => line != "OK"), "CHANGED 1 {smith_tuesday}")
+    expect notices == ["BOOKED 1 {smith_for("08:00 12:00")}", changed]
+      or notices == [changed, "BOOKED 1 {smith_tuesday}"]
+  })
+}
+
+test "whatever fails, confirmed hours are kept, with the booking, and both sides are told the same" {
+  on_monday_evening(["ann"], () => {
+    book_ann(1, smith_for("08:00 12:00"))
+    heard = simulate(() => send("office", "HOURS 1 08:00 15:00") + receive("ann"))
+    was_confirmed = heard.has("OK") or heard.has("CHANGED 1 {smith_tuesday}")
+
+    told = send("phone", "LOGIN {token_of("ann")}")
+    is_changed = was_confirmed or told.has("BOOKED 1 {smith_tuesday}")
+    job = smith_for(if is_changed { "08:00 15:00" } else { "08:00 12:00" })
+    expect told == ["OK substitute ann", "BOOKED 1 {job}"]
+    expect log_in("head") == ["OK office", "POSTED 1 {job}", "FILLED 1 ann"]
+  })
+}
+
 // The data folder that was left by the last version in which hours couldn't change.
 const old_standby: [(Str, [u8])] = embed "../test/old_standby/"
 
@@ -1608,7 +1664,7 @@ fn Request.line(self) -> Text {
   }
 }
 
-type Secret = bo_sends(Request) | bo_reconnects | post(Day) | cancel(HiddenId)
+type Secret = bo_sends(Request) | bo_reconnects | post(Day) | cancel(HiddenId) | lengthen(HiddenId)
 type AnnStep = sends(Request) | signs_in_again | waits
 
 fn do_secretly(secret: Secret) {
@@ -1621,6 +1677,7 @@ fn do_secretly(secret: Secret) {
     }
     :post(day) => _ = send("office", "POST roy art 2027-03-0{day} 12:00 13:00")
     :cancel(id) => _ = send("office", "CANCEL {id}")
+    :lengthen(id) => _ = send("office", "HOURS {id} 09:00 14:00")
   }
 }
 
@@ -1676,6 +1733,7 @@ type Teacher = smith | jones
 type Happening =
   | posts(Teacher, Day, has_cutoff: Bool)
   | cancels(AnyId)
+  | changes_hours(AnyId, is_long: Bool)
   | enrolls(Person, teaches_math: Bool)
   | sends(Person, Request)
   | reconnects(Person)
@@ -1695,6 +1753,8 @@ fn live_through(happenings: [Happening]) -> List<Text> {
         _ = send("office", "POST {teacher.name} math 2027-03-0{day} 16:00 17:00 {cutoff}")
       }
       :cancels(id) => _ = send("office", "CANCEL {id}")
+      :changes_hours(id, is_long) =>
+        _ = send("office", "HOURS {id} {if is_long { "09:00 17:00" } else { "15:00 16:00" }}")
       :enrolls(person, teaches_math) =>
         _ = send("office", "ENROLL {person.name} 1 {if teaches_math { "math" } else { "art" }}")
       :sends(person, request) => _ = send(person.name, request.line())
@@ -1750,11 +1810,21 @@ test "what a substitute is told on signing in is what they find when they accept
   })
 }
 
+// Returns these lines without any CHANGED, and with its job put into the absence's POSTED instead.
+fn with_latest_hours(lines: [Text]) -> List<Text> {
+  lines.filter(line => not line.starts_with("CHANGED")).map(line => {
+    ["POSTED", id, ..] = line.words().list()[..] else return line
+    change = lines.last_where(other => other.starts_with("CHANGED {id} ")) else return line
+    posted = change.replace("CHANGED", "POSTED")
+    posted + line[posted.size..]  // Any cutoff is kept.
+  })
+}
+
 test "the office is told the same on signing in as if it had been connected all along" (
   happenings: [Happening; 8],
 ) {
   with_server(() => {
-    followed = live_through(happenings)
+    followed = with_latest_hours(live_through(happenings))
     told = send("laptop", "LOGIN {token_of("head")}")
     for id in 1..=7 {
       latest = last_notice(followed, id)
@@ -1765,6 +1835,8 @@ test "the office is told the same on signing in as if it had been connected all 
       }
 
       expect last_notice(told, id) == expected
+      expect told.filter(line => line.starts_with("POSTED {id} "))
+        == followed.filter(line => line.starts_with("POSTED {id} "))
     }
   })
 }
