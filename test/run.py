@@ -172,6 +172,44 @@ def everyone_withdraws_while_the_most_absences_stand_by():
                 expected.remove(line)
 
 
+def every_booking_is_shortened_while_the_most_absences_stand_by():
+    with server("hours", "1h"):
+        office = Client("office")
+        for name in NAMES:
+            assert office.ask(f"ENROLL {name} 1 math") == "OK"
+        substitutes = [Client(name) for name in NAMES]
+        book_at_once(office, substitutes[:MAX_OPEN_ABSENCES], 1)
+        book_at_once(office, substitutes[MAX_OPEN_ABSENCES:], MAX_OPEN_ABSENCES + 1)
+
+        clerks = [Client("office") for _ in range(25)]
+
+        def ask_at_once(requests):
+            turns = list(zip(requests, itertools.cycle(clerks)))
+            for request, clerk in turns:
+                clerk.send(request)
+            return [clerk.reply() for _, clerk in turns]
+
+        posting = f"math {DATE} 12:00 15:00 UNTIL {DATE} 07:00"
+        replies = ask_at_once(f"POST other-{i} {posting}" for i in range(MAX_OPEN_FOR_CUTOFF))
+        assert all(reply.startswith("OK ") for reply in replies)
+
+        ids = range(1, MAX_SUBSTITUTES + 1)
+        assert set(ask_at_once(f"HOURS {id} 08:00 12:00" for id in ids)) == {"OK"}
+        for id, substitute in zip(ids, substitutes):
+            assert substitute.notice() == f"BOOKED {id} teacher-{id} math {HOURS}"
+            assert substitute.notice() == f"CHANGED {id} teacher-{id} math {DATE} 08:00 12:00"
+
+        # The afternoons that were freed are offered, and just those can't be taken back.
+        holders = set()
+        while len(holders) < MAX_OPEN_FOR_CUTOFF:
+            words = office.notice().split()
+            if words[0] == "OFFERED" and int(words[1]) not in ids:
+                holders.add(words[2])
+        for name, reply in zip(NAMES, ask_at_once(f"HOURS {id} 08:00 15:00" for id in ids)):
+            assert reply.startswith("ERR clash" if name in holders else "OK")
+
+
 a_late_acceptance_is_refused_and_a_booking_survives_a_kill()
 the_largest_roster_fills_the_most_absences()
 everyone_withdraws_while_the_most_absences_stand_by()
+every_booking_is_shortened_while_the_most_absences_stand_by()
