@@ -53,6 +53,8 @@ pub fn post(edit state: State, job: Job, cutoff: Cutoff?, now: Moment, zone: Zon
 // Whether the teacher already has an absence in these hours. Refusing another keeps two people in
 // the office, or one who retries, from calling in two substitutes for one class.
 fn is_posted(state: State, job: Job, except: AbsenceId?) -> Bool {
+  claim result == is_duplicate(state, job, except)
+
   same_day = state.absences.all_with_key(it => it.teacher, (job.shift.date, job.teacher)).to_list()
   same_day.any(
     ((id, other)) => id != except and other.is_active() and other.job.shift.overlaps(job.shift)
@@ -60,6 +62,17 @@ fn is_posted(state: State, job: Job, except: AbsenceId?) -> Bool {
 }
 
 pub fn change_hours(edit state: State, id: AbsenceId, hours: Hours, now: Moment, zone: Zone) {
+  claim if hours_refusal_due(old state, id, hours, now, zone) is some(refusal) {
+    fails refusal
+  } else {
+    succeeds and has_hours(state, id, hours)
+  }
+
+  // It ends no booking or offer, and moves no deadline.
+  claim state.absences.row(id)?.status == old state.absences.row(id)?.status
+  claim changes_only(id, old state, state)
+  claim if fails or has_hours(old state, id, hours) { identical(state, old state) }
+
   absence = state.absences.get(id) else fail Refusal.missing
   if not absence.is_active() { fail Refusal.ended }
 
@@ -84,6 +97,8 @@ pub fn change_hours(edit state: State, id: AbsenceId, hours: Hours, now: Moment,
 
 // Whether someone has another booking or offer in these hours.
 fn has_other_job(state: State, name: Name, shift: Shift, except: AbsenceId) -> Bool {
+  claim result == would_clash(state, name, shift, except)
+
   same_day = state.absences.all_with_key(it => it.taker, (name, shift.date)).to_list()
   same_day.any(((id, other)) => id != except and other.job.shift.overlaps(shift))
 }
@@ -91,7 +106,7 @@ fn has_other_job(state: State, name: Name, shift: Shift, except: AbsenceId) -> B
 pub fn cancel(edit state: State, id: AbsenceId) {
   claim succeeds == (old state.absences.row(id) is not none)
   claim if succeeds { state.absences.row(id)?.status is some(:canceled(_)) }
-  claim changes_only(id, old state, state)
+  claim changes_only(id, old state, state) and state.has_same_jobs(old state)
 
   absence = state.absences.get(id) else fail Refusal.missing
   if absence.status is not :canceled(_) { state.record(id, :canceled(absence.taker())) }
@@ -207,7 +222,8 @@ pub fn advance(
 ) {
   claim stays_sound(old state, state)
 
-  // It books nobody and cancels nothing.
+  // It changes no job, books nobody and cancels nothing.
+  claim state.has_same_jobs(old state)
   claim every id: AbsenceId {
     state.absences.row(id) == (old state).absences.row(id)
       or state.absences.row(id)?.status
@@ -268,7 +284,7 @@ pub fn advance(
 // Takes the place of `advance` while people are reconnecting after a restart. It ends each offer
 // whose holder couldn't accept it even if they were connected, and does nothing else.
 pub fn end_dead_offers(edit state: State, now: Moment) {
-  claim stays_sound(old state, state)
+  claim stays_sound(old state, state) and state.has_same_jobs(old state)
   claim every id: AbsenceId {
     if (old state).absences.row(id)?.status is some(:offered(offer))
         and not may_answer(old state, id, offer.holder, now) {
@@ -379,6 +395,7 @@ fn offer_to_next(
   proved require lists_all_online(state, ranked, online) and roster.is_in_order(state, ranked)
   claim stays_sound(old state, state)
   claim only_settles_waiting(old state, state) and changes_only(id, old state, state)
+  claim adds_no_pass(old state, state) and are_entries_true(old state, state)
   claim if needs_offer(old state, id) {
     is_right_outcome(state, id, stands_by(old state, id), online, now, zone, offer_time)
   } else {

@@ -60,6 +60,8 @@ pub fn apply_for_substitute(
     }
   }
 
+  claim state.has_same_jobs(old state)
+
   match request {
     :accept(id) => cascade.accept(edit state, id, name, now)
     :decline(id) => cascade.decline(edit state, id, name, now)

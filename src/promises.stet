@@ -24,6 +24,54 @@ spec fn changes_only(id: AbsenceId, before: State, after: State) -> Bool {
   }
 }
 
+// ## Changing the hours
+
+// Returns why a job can't be given these hours, or none if it can.
+spec fn hours_refusal_due(
+  state: State,
+  id: AbsenceId,
+  hours: Hours,
+  now: Moment,
+  zone: Zone,
+) -> Refusal? {
+  absence = state.absences.row(id) else return :missing
+  if absence.status is :canceled(_) | :nobody_left | :job_over { return :ended }
+
+  shift = Shift { date: absence.job.shift.date, start: hours.start, end: hours.end }
+  (job, end) = (Job { ..absence.job, shift }, calendar.end_of(shift, zone))
+  if is_over(absence.job, now, zone) or is_over(job, now, zone) { return :past }
+  if is_before(end, absence.cutoff, zone) { return :bad_until }
+  if is_duplicate(state, job, id) { return :duplicate }
+  if has_hours(state, id, hours) { return none }
+  if absence.taker() is some(name) and would_clash(state, name, shift, id) { return :clash }
+  if absence.status is :offered(offer) and end < offer.expires { :offer_open } else { none }
+}
+
+spec fn has_hours(state: State, id: AbsenceId, hours: Hours) -> Bool {
+  state.absences.row(id)?.job.shift is some(shift)
+    and shift.start == hours.start
+    and shift.end == hours.end
+}
+
+spec fn is_duplicate(state: State, job: Job, except: AbsenceId?) -> Bool {
+  any id: AbsenceId {
+    id != except
+      and state.absences.row(id) is some(other)
+      and other.status is not :canceled(_) | :nobody_left | :job_over
+      and other.job.teacher == job.teacher
+      and other.job.shift.overlaps(job.shift)
+  }
+}
+
+spec fn would_clash(state: State, name: Name, shift: Shift, except: AbsenceId) -> Bool {
+  any id: AbsenceId {
+    id != except
+      and state.absences.row(id) is some(other)
+      and other.taker() == name
+      and other.job.shift.overlaps(shift)
+  }
+}
+
 // ## Answers
 
 // Whether someone holds an absence's offer, is in time, and can still do the job.

@@ -94,6 +94,10 @@ pub spec fn State.is_free(self, name: Name, shift: Shift) -> Bool {
   }
 }
 
+pub spec fn State.has_same_jobs(self, before: State) -> Bool {
+  every id: AbsenceId { @absences.row(id)?.job == before.absences.row(id)?.job }
+}
+
 // Whether the history tells of this event.
 pub spec fn State.has_entry(self, id: AbsenceId, event: Event) -> Bool {
   any key: EntryId {

@@ -65,7 +65,7 @@ pub State is saved_state.Stored {
 
     asked_once = after.absences.all_changes(
       before.absences,
-      (id, _, absence) => after.is_first_offer(id, absence),
+      (id, was, absence) => keeps_status(was, absence) or after.is_first_offer(id, absence),
     )
     kept_once = tx.keeps_rule("nobody is offered the same absence twice", asked_once)
     proved require kept_once
