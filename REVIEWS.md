@@ -47,3 +47,57 @@ worst is first.
    Signing in gave just `FILLED 1 bo`.
 10. **After a restart with another zone, a job that's over can be booked.** An offer made in Chicago
     for 08:00 to 09:00 was accepted at 09:37 in the new zone, New York.
+
+## 2027-01-06, second review, of c783734
+
+**One small bug found.** This looked where the review above didn't. All of it was tried on the built
+server, with its clock moved from outside where that was needed:
+
+- Starts, ends and cutoffs around both of a year's changes of the clocks, in 11 zones, compared with
+  Python's. Midnight, dates from the year 0 to 9999, and the clock set back or forward.
+- 634 days and 38,040 absences on the same 101 connections, and then a kill and a restart.
+- 500 people reconnecting at once to 10,800 bookings, which took 6 s of their 30. Then 25 kills with
+  that data, which lost no confirmed cancellation.
+- A disk that takes 2 s for each sync, with answers, hang-ups, reconnections and a shutdown.
+- Clients that stay idle, stop reading, flood the server or close their sending side.
+- SIGINT, SIGHUP and SIGQUIT, and badly written lists of tokens.
+
+A twelfth zone, America/Havana, was an hour off from Python's in the winter of 2026 to 2027, and not in
+the winters before and after. That's probably newer rules (2026f against 2025b), but wasn't confirmed.
+
+### Bugs
+
+1. **A small step back of the clock ends an offer early, if the server restarts.** It's rare, since
+   the restarted server's clock has to show a time from before the offer was made.
+   - **Input:** with `--zone America/Chicago` and `--offer-time 2m`, Ann (rank 1) and Bo (2) are
+     enrolled for math and connected. At 07:00:00 on 2027-03-02 the office posts
+     `smith math 2027-03-02 08:00 15:00`, and Ann is offered it until 07:02:00. Five seconds later the
+     server is stopped, by SIGTERM or a kill. Its clock is set back by 10 seconds, and it's started at
+     once. All three sign in, and Ann sends `ACCEPT 1`.
+   - **Right answer:** `OK` and `BOOKED`. NOTES.md says that after a step back of a minute or less, an
+     offer "lasts until the clock reaches its deadline". She does get `OK` after the same step with
+     no restart, and after the same restart with no step.
+   - **What it did:** with her two minutes barely begun, she got `ENDED 1 expired` and
+     `ERR expired your time to answer ran out`. The office got `PASSED 1 ann expired`, and the job was
+     offered to Bo. Steps of 20 and 59 seconds also ended her offer.
+
+### For the owner to decide
+
+These are in addition to the ten above, and the worst is first.
+
+1. **`ENROLL` with only a rank takes away every subject.** `ENROLL ann 3`, meant to change her rank,
+   gets `OK`. She loses the offer that she holds as `unqualified`, and is left with no subjects.
+2. **A mistyped name or subject gets no warning.** `ENROLL annn 1 math` gets `OK`, though no token has
+   that name. A posting for `maths` with a cutoff just stands by, though nobody is enrolled for it.
+3. **A booking that's over still keeps someone from a job.** Ann worked 08:00 to 12:00. At 12:30 the
+   office posts a job for 11:45 to 15:00, and is told `nobody is left`, though she's connected and free.
+4. **On a slow disk, signing in can show an offer that's already lost.** Ann hangs up, and is back
+   0.4 s later. She's shown `OFFER 1`, and the office has heard nothing, but her `ACCEPT` gets
+   `ERR disconnected`. The server had acted, and was still saving that. NOTES.md can be read as saying
+   that a slow disk keeps her offer, but that happened in only 12 of 24 runs.
+5. **A clock that's briefly far ahead ends open absences for good.** After 1.5 s in the wrong year,
+   next week's absence stayed unfilled with `the job is over`, and had to be posted again.
+6. **A token with a space in it is taken at startup, but can never sign in.** Nothing warns of it.
+7. **Overlaps go by the written hours, even where the clocks skip.** In Chicago on 2027-03-14, Ann was
+   booked for both 01:00 to 02:30 and 03:00 to 04:00, though by NOTES.md the first ends after the
+   second starts.
