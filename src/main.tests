@@ -1646,6 +1646,35 @@ test "data from before hours could change still opens, and its hours can change"
   })
 }
 
+// ## Someone's own absence
+
+// The data folder that was left by the last version that could offer someone their own absence, or
+// enroll them with no subject. Its offer was made at 15:56:51 UTC on 2027-01-06.
+const old_own_absence: [(Str, [u8])] = embed "../test/old_own_absence/"
+
+test "a saved offer or booking of one's own absence stands, as does someone with no subject" {
+  settings = settings_with(["--zone", "America/Chicago"])
+  scenarios.run(main, autostart: false, settings: settings.map(it => it[..]), () => {
+    for (name, contents) in old_own_absence { write_file("data/{name}", contents) }
+    set_clock(utc("2027-01-06 15:57:00"))
+    start([])
+    (booked, offered) = ("ann math 2027-03-02 08:00 15:00", "ann math 2027-03-03 08:00 15:00")
+    expect log_in("ann") == ["OK substitute ann", "BOOKED 1 {booked}", "OFFER 2 {offered}"]
+    for name in ["office", "bo"] { _ = log_in(name) }
+    wait(40s)
+    expect send("office", "ROSTER")
+      == ["OK 3", "ann 1 online math", "bo 2 online math", "cy 3 offline"]
+    expect send("office", "ENROLL di 4 art") == ["OK"]
+
+    shorter = "ann math 2027-03-03 08:00 12:00"
+    expect send("office", "HOURS 2 08:00 12:00") == ["OK", "CHANGED 2 {shorter}"]
+    expect send("ann", "ACCEPT 2") == ["CHANGED 2 {shorter}", "OK", "BOOKED 2 {shorter}"]
+    expect send("ann", "WITHDRAW 1") == ["OK", "ENDED 1 withdrawn"]
+    expect receive("office") == ["FILLED 2 ann", "WITHDRAWN 1 ann", "OFFERED 1 bo"]
+    expect send("office", "REMOVE cy") == ["OK"]
+  })
+}
+
 // ## Privacy
 
 type AnyId = Int where 1 <= it <= 7

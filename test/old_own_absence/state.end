@@ -1,0 +1,2 @@
+
+4071180856 3008 12 2 2203

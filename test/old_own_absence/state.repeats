@@ -1,0 +1,1 @@
+бт}▒ив^^а┐K ,ищ┘╞Ь~╫┐┴S#├÷EQЕ
