@@ -1648,6 +1648,42 @@ test "data from before hours could change still opens, and its hours can change"
 
 // ## Someone's own absence
 
+// Ann and then Bo teach math, and they and the office are signed in.
+fn on_tuesday_at_seven(scene: fn()) {
+  in_chicago(() => {
+    gather(["ann", "bo"])
+    set_clock(chicago("2027-03-02 07:00:00"))
+    scene()
+  })
+}
+
+const ann_tuesday = "ann math 2027-03-02 08:00 15:00"
+
+test "nobody is offered their own absence, even if nobody else is left" {
+  on_tuesday_at_seven(() => {
+    expect send("office", "POST {ann_tuesday}")
+      == ["OK 1", "POSTED 1 {ann_tuesday}", "OFFERED 1 bo"]
+    expect refusal("ann", "ACCEPT 1") == "not_offered"
+    close("bo")
+    expect receive("office") == ["PASSED 1 bo disconnected", "UNFILLED 1 nobody is left"]
+
+    posting = "{ann_tuesday} UNTIL 2027-03-02 07:30"
+    expect send("office", "POST {posting}") == ["OK 2", "POSTED 2 {posting}", "STANDBY 2"]
+    expect heard_by_office_at("2027-03-02 07:30:00") == ["UNFILLED 2 nobody is left"]
+    expect receive("ann") == []
+  })
+}
+
+test "an absence doesn't wait for its own teacher to answer another offer, or end that offer" {
+  on_tuesday_at_seven(() => {
+    close("bo")
+    expect send("office", "POST {smith_tuesday}").last() == "OFFERED 1 ann"
+    expect send("office", "POST {ann_tuesday}")
+      == ["OK 2", "POSTED 2 {ann_tuesday}", "UNFILLED 2 nobody is left"]
+    expect send("ann", "ACCEPT 1") == ["OFFER 1 {smith_tuesday}", "OK", "BOOKED 1 {smith_tuesday}"]
+  })
+}
+
 // The data folder that was left by the last version that could offer someone their own absence, or
 // enroll them with no subject. Its offer was made at 15:56:51 UTC on 2027-01-06.
 const old_own_absence: [(Str, [u8])] = embed "../test/old_own_absence/"
