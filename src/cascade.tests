@@ -8,7 +8,7 @@ import ./state { Substitute }
 
 // There are few of each, so that the steps often meet.
 const people: [Str] = ["ann", "bo", "cy"]
-const teachers: [Str] = ["smith", "jones", "lee", "wu"]
+const teachers: [Str] = ["smith", "jones", "lee", "wu", "ann"]
 const subjects: [Str] = ["math", "art"]
 const offer_seconds = 3
 
@@ -146,6 +146,7 @@ fn Model.has_clash(self, person: Int, job: ModelJob, stage: Stage) -> Bool {
 
 fn Model.could_take(self, person: Int, job: ModelJob) -> Bool {
   @people[person].is_online
+    and people[person] != teachers[job.teacher]
     and @people[person].subjects.has(job.subject)
     and not @people[person].days_away.has(job.day)
     and not job.passes.has(person)

@@ -130,10 +130,11 @@ spec fn has_started(state: State, id: AbsenceId, now: Moment, zone: Zone) -> Boo
 
 // ## Who is left
 
-// Whether someone could still be given an absence: they're qualified, aren't away, haven't had its
-// offer, and aren't booked for any of its hours.
+// Whether someone could still be given an absence: they aren't its teacher, are qualified, aren't
+// away, haven't had its offer, and aren't booked for any of its hours.
 spec fn is_eligible(state: State, id: AbsenceId, job: Job, name: Name) -> Bool {
-  is_suitable(state, name, job)
+  name != job.teacher
+    and is_suitable(state, name, job)
     and not state.has_lost(id, name)
     and not is_booked_during(state, name, job.shift)
 }

@@ -83,6 +83,13 @@ test "an offer can't go to someone who's unqualified, away or taken" {
   expect broken_rule(state, 2, offer_to("ann")) == "nobody is given jobs that overlap"
 }
 
+test "an offer can't go to the teacher who's absent" {
+  var state = starting_state()
+  _ = state.add_absence(Job { ..state.absence(AbsenceId(2)).job, teacher: "bo" }, none)
+  expect broken_rule(state, 3, offer_to("bo")) == "nobody is offered their own absence"
+  expect broken_rule(state, 2, offer_to("bo")) == ""
+}
+
 // ## Offers
 
 fn broken_by_events(before: State, events: [Event], elapsed: Duration = 0s) -> Text {

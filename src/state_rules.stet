@@ -30,6 +30,14 @@ pub State is saved_state.Stored {
       tx.keeps_rule("a job goes only to someone who's qualified and isn't away", suitable)
     proved require kept_suitable
 
+    // An offer that was saved before there was this rule stands, and can be accepted.
+    not_own = after.absences.all_changes(
+      before.absences,
+      (_, was, absence) => keeps_status(was, absence) or not is_offered_to_its_teacher(absence),
+    )
+    kept_not_own = tx.keeps_rule("nobody is offered their own absence", not_own)
+    proved require kept_not_own
+
     before_end = after.absences.all_changes(
       before.absences,
       (_, _, absence) => is_offered_before_end(absence, tx.now, zone),
@@ -194,6 +202,11 @@ fn State.does_booking_stand(
     or (after?.status == :waiting
       and @pass_reason(id, name) == :withdrawn
       and now < calendar.start_of(was.job.shift, zone))
+}
+
+fn is_offered_to_its_teacher(changed: Absence?) -> Bool {
+  absence = changed else return false
+  absence.status is :offered(offer) and offer.holder == absence.job.teacher
 }
 
 fn is_offered_before_end(changed: Absence?, now: Moment, zone: Zone) -> Bool {
