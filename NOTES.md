@@ -28,10 +28,13 @@
 12. A change of hours never ends a booking.
 13. Whoever is booked for a job, or holds its offer, is told its new hours.
 14. Only the office can change a job, and only its hours.
+15. Nobody is offered their own absence.
 
 ## Other rules
 - "Free" goes by hours. A substitute may work a morning and an afternoon, with no time between them,
   and may hold two offers that don't overlap.
+- An offer or a booking of someone's own absence that an earlier version saved stands, and the offer
+  can still be accepted.
 - The office sets each substitute's subjects and rank.
 - The list is ranked again for each offer, so someone who connects partway through is included.
 - Nobody is offered the same absence twice, even if they lost it by disconnecting or withdrawing.

@@ -460,6 +460,7 @@ fn standing(state: State, id: AbsenceId, job: Job, name: Name) -> Standing {
   claim if result is :deciding { holds_offer_during(state, name, job.shift) }
   claim if result is :free { state.is_free(name, job.shift) }
 
+  if name == job.teacher { return :out }
   if not roster.is_qualified(state, name, job.subject) { return :out }
   if roster.is_away(state, name, job.shift.date) { return :out }
   if state.pass_reason(id, name) is not none { return :out }
