@@ -546,7 +546,7 @@ test "someone who's removed from the roster loses their offers, and keeps their 
     for job in [smith, "lee math 2027-03-02 08:00 15:00"] { _ = send("office", "POST {job}") }
     _ = send("ann", "ACCEPT 1")
     expect send("office", "REMOVE ann")
-      == ["FILLED 1 ann", "OK", "PASSED 2 ann unqualified", "OFFERED 2 bo"]
+      == ["FILLED 1 ann", "OK 1", "1 {smith}", "PASSED 2 ann unqualified", "OFFERED 2 bo"]
     expect refusal("office", "REMOVE ann") == "not_enrolled"
     expect send("phone", "LOGIN {token_of("ann")}")
       == ["OK substitute ann", "BOOKED 1 {smith}", "ENDED 2 unqualified"]
@@ -1076,7 +1076,7 @@ test "a booking from before there were withdrawals still opens, and can be withd
     _ = log_in("bo")
 
     // She needn't be on the roster.
-    expect send("office", "REMOVE ann") == ["OK"]
+    expect send("office", "REMOVE ann") == ["OK 1", "1 {smith_tuesday}"]
     expect send("ann", "WITHDRAW 1") == ["OK", "ENDED 1 withdrawn"]
     expect receive("office") == ["WITHDRAWN 1 ann", "OFFERED 1 bo"]
   })
@@ -1708,6 +1708,46 @@ test "a saved offer or booking of one's own absence stands, as does someone with
     expect send("ann", "WITHDRAW 1") == ["OK", "ENDED 1 withdrawn"]
     expect receive("office") == ["FILLED 2 ann", "WITHDRAWN 1 ann", "OFFERED 1 bo"]
     expect send("office", "REMOVE cy") == ["OK"]
+  })
+}
+
+// ## Removing someone who's booked
+
+test "removing someone lists their bookings that aren't over, and those stand" {
+  on_tuesday_at_seven(() => {
+    (wednesday, morning) = ("jones math 2027-03-03 08:00 15:00", smith_for("08:00 12:00"))
+    afternoon = "lee math 2027-03-02 12:00 15:00"
+    book_ann(1, wednesday)
+    book_ann(2, morning)
+    book_ann(3, afternoon)
+    set_clock(chicago("2027-03-02 11:59:00"))
+    expect send("office", "POST jones math 2027-03-04 08:00 15:00").last() == "OFFERED 4 ann"
+    _ = receive("ann")
+
+    set_clock(chicago("2027-03-02 12:00:00"))
+    expect send("office", "REMOVE ann")
+      == ["OK 2", "3 {afternoon}", "1 {wednesday}", "PASSED 4 ann unqualified", "OFFERED 4 bo"]
+    expect receive("ann") == ["ENDED 4 unqualified"]
+    expect refusal("office", "REMOVE ann") == "not_enrolled"
+    expect send("office", "REMOVE bo")
+      == ["OK", "PASSED 4 bo unqualified", "UNFILLED 4 nobody is left"]
+    expect send("phone", "LOGIN {token_of("ann")}") == [
+      "OK substitute ann",
+      "BOOKED 3 {afternoon}",
+      "BOOKED 2 {morning}",
+      "BOOKED 1 {wednesday}",
+      "ENDED 4 unqualified",
+    ]
+  })
+}
+
+test "removing someone lists yesterday's booking, if a change of the clocks means it isn't over" {
+  with_flags(["--zone", "America/Nuuk"], () => {
+    gather(["ann"])
+    job = "smith math 2027-03-27 22:00 23:30"  // The clocks skip from 23:00 to midnight.
+    book_ann(1, job)
+    set_clock(utc("2027-03-28 01:29:00"))
+    expect send("office", "REMOVE ann") == ["OK 1", "1 {job}"]
   })
 }
 
