@@ -1751,6 +1751,47 @@ test "removing someone lists yesterday's booking, if a change of the clocks mean
   })
 }
 
+type Fate = offered | booked | lengthened | withdrawn | canceled | booked_by_bo
+type Hour = Int where 8 <= it <= 11
+
+// Whatever became of each job, the reply has to match what the office is shown as covered by her.
+test "removing someone lists just the classes that the office is counting on them for" (
+  jobs: [(Day, Hour, Fate); 6],
+  removed_at: (Day, Hour),
+) {
+  on_tuesday_at_seven(() => {
+    for index, (day, hour, fate) in jobs {
+      (id, begins) = (index + 1, "{hour.zero_pad(2)}:00")
+      ends = "{(hour + 1).zero_pad(2)}:00"
+      _ = send("office", "POST teacher-{id} math 2027-03-0{day + 1} {begins} {ends}")
+      if fate is not :offered | :booked_by_bo { _ = send("ann", "ACCEPT {id}") }
+      match fate {
+        :offered | :booked => {}
+        :lengthened => _ = send("office", "HOURS {id} {begins} 12:00")
+        :withdrawn => _ = send("ann", "WITHDRAW {id}")
+        :canceled => _ = send("office", "CANCEL {id}")
+        :booked_by_bo => _ = send("ann", "DECLINE {id}") + send("bo", "ACCEPT {id}")
+      }
+    }
+
+    now = "2027-03-0{removed_at.0 + 1} {removed_at.1.zero_pad(2)}:00"
+    shown = log_in("head")
+    covered = shown.filter_map(line => {
+      ["POSTED", id, _, _, date, begins, ends] = line.words().list()[..] else return none
+      if not shown.has("FILLED {id} ann") or "{date} {ends}" <= now { return none }
+      ("{date} {begins}", Text(line.trim_prefix("POSTED ")))
+    })
+
+    set_clock(chicago("{now}:00"))
+    wait(2s)
+    _ = receive("office")
+    reply =
+      send("office", "REMOVE ann").filter(line => line.starts_with("OK") or line[0].is_digit())
+    expect reply[0] == if covered.is_empty() { "OK" } else { "OK {covered.size}" }
+    expect reply[1..] == covered.sorted().map(((_, line)) => line)
+  })
+}
+
 // ## Privacy
 
 type AnyId = Int where 1 <= it <= 7
