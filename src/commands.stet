@@ -26,7 +26,7 @@ pub fn run(client: Client, line: [u8]) -> Text {
 fn run_for_office(request: OfficeRequest) -> Text {
   match request {
     :enroll(name, substitute) => save((state, _, _) => roster.enroll(edit state, name, substitute))
-    :remove(name) => save((state, _, _) => roster.remove(edit state, name))
+    :remove(name) => return remove(name)
     :list_roster => return list_roster(database.state(), Presence.online())
     :change_hours(id, hours) =>
       save((state, now, zone) => cascade.change_hours(edit state, id, hours, now, zone))
@@ -36,6 +36,20 @@ fn run_for_office(request: OfficeRequest) -> Text {
   }
 
   "OK"
+}
+
+// Their classes would still look covered, so the reply lists them.
+fn remove(name: Name) -> Text {
+  bookings = save((state, now, zone) => {
+    roster.remove(edit state, name)
+    roster.remaining_bookings(state, name, now, zone)
+  })
+
+  if bookings.is_empty() { return "OK" }
+
+  var reply = "OK {bookings.size}"
+  for (id, absence) in bookings { reply.add("\n{id} {absence.job.text()}") }
+  reply
 }
 
 fn run_for_substitute(name: Name, request: SubstituteRequest) -> Text {

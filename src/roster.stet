@@ -1,7 +1,7 @@
 // The substitutes: what each can teach, when they're away, and the order in which they're asked.
 import time
 import zone { Zone }
-import ./absences { AbsenceId }
+import ./absences { Absence, AbsenceId }
 import ./calendar
 import ./names { Name, Subject }
 import ./refusal { Refusal }
@@ -22,6 +22,44 @@ pub fn enroll(edit state: State, name: Name, substitute: Substitute) {
 pub fn remove(edit state: State, name: Name) {
   if not state.roster.has(name) { fail Refusal.not_enrolled }
   state.roster.remove(name)
+}
+
+// Returns someone's bookings whose jobs aren't over, by date and then start.
+pub fn remaining_bookings(
+  state: State,
+  name: Name,
+  now: Moment,
+  zone: Zone,
+) -> List<(AbsenceId, Absence)> {
+  claim every (id, absence) in result {
+    state.absences.row(id) == absence and is_still_booked(absence, name, now, zone)
+  }
+
+  claim every id: AbsenceId {
+    if state.absences.row(id) is some(absence) and is_still_booked(absence, name, now, zone) {
+      result.has((id, absence))
+    }
+  }
+
+  // This can't start from today, since a change of the clocks can make a job outlast its date.
+  var bookings = state.absences.all_by(it => it.taker).under(name).to_list()
+  prove every (id, absence) in bookings { absence.taker() == name }
+  prove every id: AbsenceId {
+    if state.absences.row(id) is some(absence) and absence.taker() == name {
+      bookings.has((id, absence))
+    }
+  }
+
+  bookings.retain(
+    ((_, absence)) => absence.status is :filled(_)
+      and now < calendar.end_of(absence.job.shift, zone)
+  )
+  bookings.sort_by(((_, absence)) => (absence.job.shift.date, absence.job.shift.start))
+  bookings
+}
+
+spec fn is_still_booked(absence: Absence, name: Name, now: Moment, zone: Zone) -> Bool {
+  absence.status == :filled(name) and now < calendar.end_of(absence.job.shift, zone)
 }
 
 // Returns everyone, in the order in which they're asked: by rank, and then by name.
