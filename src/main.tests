@@ -1792,6 +1792,52 @@ test "removing someone lists just the classes that the office is counting on the
   })
 }
 
+// ## Time to reconnect
+
+fn restart_at_five_past_seven() {
+  set_clock(chicago("2027-03-02 07:05:00"))
+  restart(["office", "ann", "bo"])
+  _ = log_in("office")
+}
+
+// Returns what the office gets at about 07:05:30, and expects nothing before then.
+fn heard_once_people_are_back() -> List<Text> {
+  wait(chicago("2027-03-02 07:05:29") - Clock.now())
+  expect receive("office") == []
+  wait(2s)
+  receive("office")
+}
+
+test "a job that's given back just after a restart waits for people to reconnect" {
+  on_tuesday_at_seven(() => {
+    book_ann(1, smith_tuesday)
+    restart_at_five_past_seven()
+    _ = log_in("ann")
+    expect send("ann", "WITHDRAW 1") == ["OK", "ENDED 1 withdrawn"]
+    expect receive("office") == ["WITHDRAWN 1 ann"]
+    wait(chicago("2027-03-02 07:05:10") - Clock.now())
+    _ = log_in("bo")
+    expect heard_once_people_are_back() == ["OFFERED 1 bo"]
+  })
+}
+
+test "a sick call just after a restart waits for people to reconnect" {
+  on_tuesday_at_seven(() => {
+    restart_at_five_past_seven()
+    expect send("office", "POST {smith_tuesday}") == ["OK 1", "POSTED 1 {smith_tuesday}"]
+    if each(true, false) {
+      for name in ["bo", "ann"] {
+        wait(4s)
+        _ = log_in(name)
+      }
+
+      expect heard_once_people_are_back() == ["OFFERED 1 ann"]
+    } else {
+      expect heard_once_people_are_back() == ["UNFILLED 1 nobody is left"]
+    }
+  })
+}
+
 // ## Privacy
 
 type AnyId = Int where 1 <= it <= 7
