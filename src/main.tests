@@ -1838,6 +1838,71 @@ test "a sick call just after a restart waits for people to reconnect" {
   })
 }
 
+type EarlyStep = posts(Teacher) | cancels(AnyId) | visits(Person, Request, stays: Bool)
+
+test "whatever happens around a restart, no search moves on for 30 seconds, and then it does" (
+  before: [Happening; 3],
+  ends_every_search: Bool,
+  empties_roster: Bool,
+  is_crash: Bool,
+  steps: [EarlyStep; 5],
+) {
+  with_server(() => {
+    _ = live_through(before)
+    if ends_every_search {
+      _ = send("ann", "ACCEPT 3")
+      shown = send("laptop", "LOGIN {token_of("head")}")
+      for id in 1..=7 {
+        if not last_notice(shown, id).starts_with("FILLED") { _ = send("office", "CANCEL {id}") }
+      }
+    }
+
+    if empties_roster {
+      for person in Person.all { _ = send("office", "REMOVE {person.name}") }
+
+      // Someone could still be enrolled for this.
+      expect send("office", "POST wu art 2027-03-03 08:00 15:00 UNTIL 2027-03-03 07:00").size == 3
+    }
+
+    if is_crash { power_loss() } else { send_sigterm() }
+    for name in ["office", "head", "ann", "bo"] { close(name) }
+    start([])
+    started = Clock.now()
+    for name in ["office", "head"] { _ = log_in(name) }
+    for index, step in steps {
+      match step {
+        :posts(teacher) => _ = send("office", "POST {teacher.name} math 2027-03-04 08:00 15:00")
+        :cancels(id) => _ = send("office", "CANCEL {id}")
+        :visits(person, request, stays) => {
+          _ = send("phone-{index}", "LOGIN {token_of(person.name)}\n{request.line()}")
+          if not stays { close("phone-{index}") }
+        }
+      }
+    }
+
+    _ = receive("office")
+    id = send("office", "POST roy music 2027-03-04 08:00 15:00")[0].trim_prefix("OK ")
+    wait(started + 29s - Clock.now())
+    expect not receive("head").any(
+      line => line.starts_with("UNFILLED")
+        or line.starts_with("OFFERED")
+        or line.starts_with("STANDBY")
+    )
+    wait(2s)
+    expect receive("head").has("UNFILLED {id} nobody is left")
+  })
+}
+
+test "there's no wait after a restart with nobody on the roster and nothing open" {
+  on_tuesday_at_seven(() => {
+    book_ann(1, smith_tuesday)
+    for name in ["ann", "bo"] { _ = send("office", "REMOVE {name}") }
+    restart_at_five_past_seven()
+    _ = send("office", "ENROLL bo 2 math")
+    expect send("office", "POST {jones_tuesday}").last() == "UNFILLED 2 nobody is left"
+  })
+}
+
 // ## Privacy
 
 type AnyId = Int where 1 <= it <= 7
