@@ -29,6 +29,7 @@
 13. Whoever is booked for a job, or holds its offer, is told its new hours.
 14. Only the office can change a job, and only its hours.
 15. Nobody is offered their own absence.
+16. No absence goes unfilled while people have time to reconnect after a restart.
 
 ## Other rules
 - "Free" goes by hours. A substitute may work a morning and an afternoon, with no time between them,
@@ -72,9 +73,11 @@
   slow or full, keeps their offers. A connection that ends with `ERR unconfirmed` is a disconnection.
 - Repeating an `ACCEPT` or a `CANCEL` that worked gets `OK`. Repeating a `POST` gets `ERR duplicate`,
   unless the first was canceled or went unfilled.
-- A shutdown doesn't count as a disconnection. If absences are open at startup, people have about 30
-  seconds to reconnect. Until then no offer is made, no absence is given up on, and nobody loses an
-  offer for being offline. Offers still end for the other reasons, and deadlines aren't extended.
+- A shutdown doesn't count as a disconnection. If anyone is on the roster or any absence is open at
+  startup, people have about 30 seconds to reconnect. Until then no offer is made, no absence is given
+  up on or begins to stand by, and nobody loses an offer for being offline. That goes for absences
+  that are posted or given back in that time too, and even if everyone is back sooner. Offers still
+  end for the other reasons, and deadlines aren't extended.
 - While the disk is full, offers still expire, but nothing can be accepted or passed on.
 - Ids count up from 1, so the id in an offer shows how many absences came before it.
 - Absences and their history are never deleted.

@@ -19,9 +19,10 @@ const something_changed = tasks.Notify.new()
 pub fn wake() { something_changed.wake_all() }
 
 pub fn run(offer_time: Duration) {
-  // Nobody is connected just after a restart, so every open absence would be given up on.
-  has_open_absences = database.state().open_count() > 0
-  resumes_at = Clock.monotonic() + if has_open_absences { time_to_reconnect } else { 0s }
+  // Nobody is connected just after a restart, so every absence would be given up on, whether it's
+  // open already or is about to be posted or given back.
+  is_in_use = database.state().roster.size() > 0 or database.state().open_count() > 0
+  resumes_at = Clock.monotonic() + if is_in_use { time_to_reconnect } else { 0s }
 
   // A shutdown ends every connection, and that mustn't count against their offers.
   while not tasks.is_canceled() and not listener.is_stopping() {

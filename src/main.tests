@@ -1074,6 +1074,7 @@ test "a booking from before there were withdrawals still opens, and can be withd
     expect log_in("office") == ["OK office", "POSTED 1 {smith_tuesday}", "FILLED 1 ann"]
     expect log_in("ann") == ["OK substitute ann", "BOOKED 1 {smith_tuesday}"]
     _ = log_in("bo")
+    wait(31s)
 
     // She needn't be on the roster.
     expect send("office", "REMOVE ann") == ["OK 1", "1 {smith_tuesday}"]
@@ -1411,6 +1412,7 @@ test "new hours survive a crash, are shown on signing in, and set the time to wi
     expect log_in("office") == ["OK office", "POSTED 1 {job}", "FILLED 1 ann"]
     expect log_in("ann") == ["OK substitute ann", "BOOKED 1 {job}"]
     expect log_in("bo") == ["OK substitute bo"]
+    wait(31s)
     set_clock(chicago("2027-03-02 09:00:00"))
     expect send("ann", "WITHDRAW 1") == ["OK", "ENDED 1 withdrawn"]
     expect receive("bo") == ["OFFER 1 {job}"]
