@@ -234,6 +234,21 @@ test "the roster is in order of rank and then name, and survives a power failure
   })
 }
 
+test "an enrollment with no subject is refused, and changes nothing" {
+  on_tuesday_at_seven(() => {
+    _ = send("office", "POST {smith_tuesday}")
+    expect receive("ann") == ["OFFER 1 {smith_tuesday}"]
+    for arguments in ["ann 3", "cy 3", "ann math", "Ann 0", "ann 3  "] {
+      expect refusal("office", "ENROLL {arguments}") == "usage"
+    }
+
+    for name in ["office", "ann", "bo"] { expect receive(name) == [] }
+    expect send("office", "ROSTER") == ["OK 2", "ann 1 online math", "bo 2 online math"]
+    expect send("office", "ENROLL ann 3 math") == ["OK"]
+    expect send("ann", "ACCEPT 1") == ["OK", "BOOKED 1 {smith_tuesday}"]
+  })
+}
+
 test "a malformed request is told why, and the connection stays open" {
   with_server(() => {
     _ = log_in("office")
