@@ -90,6 +90,12 @@ test "an offer can't go to the teacher who's absent" {
   expect broken_rule(state, 2, offer_to("bo")) == ""
 }
 
+test "nobody can be enrolled without a subject, or lose all of theirs" {
+  (name, idle) = (each("ann", "newcomer"), Substitute { rank: 3, subjects: Set() })
+  expect rule_broken_by(starting_state(), 0s, (edit state) => state.roster.put(name, idle))
+    == "nobody is enrolled without a subject"
+}
+
 // ## Offers
 
 fn broken_by_events(before: State, events: [Event], elapsed: Duration = 0s) -> Text {

@@ -126,6 +126,14 @@ pub State is saved_state.Stored {
     kept_cutoff = tx.keeps_rule("a cutoff never changes", same_cutoff)
     proved require kept_cutoff
 
+    // Someone who was saved with no subject before there was this rule stays on the roster.
+    has_subject = after.roster.all_changes(
+      before.roster,
+      (_, _, substitute) => substitute?.subjects.is_empty() != true,
+    )
+    kept_subject = tx.keeps_rule("nobody is enrolled without a subject", has_subject)
+    proved require kept_subject
+
     history_stands = after.history.all_old_rows(before.history, _ => false)
     kept_history = tx.keeps_rule("the history is never rewritten", history_stands)
     proved require kept_history
