@@ -36,7 +36,8 @@
   and may hold two offers that don't overlap.
 - An offer or a booking of someone's own absence that an earlier version saved stands, and the offer
   can still be accepted.
-- The office sets each substitute's subjects and rank.
+- The office sets each substitute's subjects and rank. Someone whom an earlier version saved with no
+  subject stays on the roster.
 - The list is ranked again for each offer, so someone who connects partway through is included.
 - Nobody is offered the same absence twice, even if they lost it by disconnecting or withdrawing.
 - When several absences need an offer, the one that was posted first chooses first.

@@ -222,7 +222,7 @@ test "a substitute can't act for the office" {
 test "the roster is in order of rank and then name, and survives a power failure" {
   with_server(() => {
     _ = log_in("office")
-    for entry in ["cy 9 art", "bo 2 math art", "ann 2 math", "cy 1"] {
+    for entry in ["cy 9 art", "bo 2 math art", "ann 2 math", "cy 1 music"] {
       expect send("office", "ENROLL {entry}") == ["OK"]
     }
 
@@ -230,7 +230,7 @@ test "the roster is in order of rank and then name, and survives a power failure
     start([])
     _ = log_in("head")
     expect send("head", "ROSTER")
-      == ["OK 3", "cy 1 offline", "ann 2 offline math", "bo 2 offline math art"]
+      == ["OK 3", "cy 1 offline music", "ann 2 offline math", "bo 2 offline math art"]
   })
 }
 

@@ -3,6 +3,7 @@ import time
 import ./absences { AbsenceId, Job }
 import ./names { Name, Subject }
 import ./refusal { Refusal }
+import ./roster { Enrollment }
 import ./shifts { Cutoff, Hours, Minute }
 import ./state { Rank, Substitute }
 
@@ -16,7 +17,7 @@ pub type SubstituteRequest =
   | free(time.Date)
 
 pub type OfficeRequest =
-  | enroll(name: Name, substitute: Substitute)
+  | enroll(name: Name, substitute: Enrollment)
   | remove(Name)
   | list_roster
   | post(job: Job, cutoff: Cutoff?)
@@ -32,7 +33,7 @@ pub fn parse_login(line: [u8]) -> Text {
 pub fn parse(line: [u8]) -> Request {
   words = words_of(line)
   match words[..] {
-    ["ENROLL", name, rank, ..] => {
+    ["ENROLL", name, rank, _, ..] => {
       subjects = Set.of(words[3..].map(word => parse_subject(word)))
       :office(:enroll(parse_name(name), Substitute { rank: parse_rank(rank), subjects }))
     }

@@ -9,8 +9,11 @@ import ./state { DayAway, State, Substitute }
 
 const max_substitutes = 500
 
+// A saved Substitute may have no subject, if an earlier version enrolled them.
+pub type Enrollment = Substitute where not it.subjects.is_empty()
+
 // Adds a substitute, or replaces their rank and subjects.
-pub fn enroll(edit state: State, name: Name, substitute: Substitute) {
+pub fn enroll(edit state: State, name: Name, substitute: Enrollment) {
   if state.roster.size() >= max_substitutes and not state.roster.has(name) {
     fail Refusal.roster_full
   }
