@@ -1920,6 +1920,63 @@ test "there's no wait after a restart with nobody on the roster and nothing open
   })
 }
 
+// ## A clock that's set back
+
+// Ann is offered a job. Five seconds later the server stops, and it starts again at this time of
+// day. Returns her deadline.
+fn offer_and_restart_at(time_of_day: Str) -> Moment {
+  _ = send("office", "POST {smith_tuesday}")
+  deadline = receive_deadline("ann")
+  expect 0s <= deadline - chicago("2027-03-02 07:02:00") <= 100ms
+  wait(chicago("2027-03-02 07:00:05") - Clock.now())
+  if each(true, false) { send_sigterm() } else { scenarios.kill() }
+  for name in ["office", "ann", "bo"] { close(name) }
+
+  set_clock(chicago("2027-03-02 {time_of_day}"))
+  start([])
+  for name in ["office", "bo"] { _ = log_in(name) }
+  deadline
+}
+
+test "an offer lasts until its deadline, after a restart with the clock a little behind" {
+  on_tuesday_at_seven(() => {
+    deadline = offer_and_restart_at(each("06:59:55", "06:59:06"))
+    expect write_bytes("ann", "LOGIN {token_of("ann")}\n", 1s).bytes()
+      == "OK substitute ann\nOFFER 1 {smith_tuesday} {time.format_ms(deadline)}\n"
+    if each(true, false) {
+      expect send("ann", "ACCEPT 1") == ["OK", "BOOKED 1 {smith_tuesday}"]
+    } else {
+      wait(deadline - 300ms - Clock.now())
+      expect receive("office") == []
+      wait(200ms)
+      expect receive("office") == ["PASSED 1 ann expired", "OFFERED 1 bo"]
+    }
+  })
+}
+
+test "an offer expires after a restart with the clock over a minute before it was made" {
+  on_tuesday_at_seven(() => {
+    _ = offer_and_restart_at("06:58:30")
+    expect log_in("ann") == ["OK substitute ann", "ENDED 1 expired"]
+    expect refusal("ann", "ACCEPT 1") == "expired"
+    wait(chicago("2027-03-02 06:58:59") - Clock.now())
+    expect receive("bo") == []
+    wait(2s)
+    expect receive("bo") == ["OFFER 1 {smith_tuesday}"]
+  })
+}
+
+test "an offer that's made between two small steps back of the clock outlasts the second" {
+  on_tuesday_at_seven(() => {
+    _ = send("office", "ENROLL cy 3 art")  // The store notes the time of each change.
+    move_clock(-50s)
+    _ = send("office", "POST {smith_tuesday}")
+    move_clock(-20s)
+    wait(2s)
+    expect send("ann", "ACCEPT 1") == ["OFFER 1 {smith_tuesday}", "OK", "BOOKED 1 {smith_tuesday}"]
+  })
+}
+
 // ## Privacy
 
 type AnyId = Int where 1 <= it <= 7
