@@ -1977,6 +1977,40 @@ test "an offer that's made between two small steps back of the clock outlasts th
   })
 }
 
+type Seconds = Int where 0 <= it <= 110
+
+test "a clock that's set back ends an offer early just if it's over a minute before it was made" (
+  earlier_step: Seconds,
+  held_for: Seconds,
+  behind_offer: Seconds,
+  restarts: Bool,
+  answers_at_once: Bool,
+) {
+  on_tuesday_at_seven(() => {
+    _ = send("office", "ENROLL cy 3 art")
+    move_clock(-1s * earlier_step)
+    _ = send("office", "POST {smith_tuesday}")
+    offered_at = Clock.now()
+    deadline = receive_deadline("ann")
+    wait(1s * held_for)
+
+    if restarts { send_sigterm() }
+    set_clock(offered_at - 1s * behind_offer)
+    if restarts {
+      close("ann")
+      start([])
+      _ = log_in("ann")
+    }
+
+    if behind_offer > 60 {
+      expect send("ann", "ACCEPT 1").has("ERR expired your time to answer ran out")
+    } else {
+      if not answers_at_once { wait(deadline - 100ms - Clock.now()) }
+      expect send("ann", "ACCEPT 1") == ["OK", "BOOKED 1 {smith_tuesday}"]
+    }
+  })
+}
+
 // ## Privacy
 
 type AnyId = Int where 1 <= it <= 7

@@ -8,11 +8,16 @@ spec fn is_suitable(state: State, name: Name, job: Job) -> Bool {
     and state.days_away.row((name, job.shift.date)) is none
 }
 
+// Whether the clock hasn't reached an offer's deadline, and isn't over a minute before it was made.
+spec fn is_current(offer: Offer, now: Moment) -> Bool {
+  now < offer.expires and not (offer.made - now > 1m)
+}
+
 // Whether an absence is on offer to someone who's connected, and could still accept it.
 spec fn has_good_offer(state: State, id: AbsenceId, online: Set<Name>, now: Moment) -> Bool {
   state.absences.row(id) is some(absence)
     and absence.status is :offered(offer)
-    and offer.made <= now < offer.expires
+    and is_current(offer, now)
     and online.has(offer.holder)
     and is_suitable(state, offer.holder, absence.job)
 }
@@ -79,7 +84,7 @@ spec fn may_answer(state: State, id: AbsenceId, name: Name, now: Moment) -> Bool
   state.absences.row(id) is some(absence)
     and absence.status is :offered(offer)
     and offer.holder == name
-    and offer.made <= now < offer.expires
+    and is_current(offer, now)
     and is_suitable(state, name, absence.job)
 }
 
@@ -101,7 +106,7 @@ pub spec fn refusal_due(state: State, id: AbsenceId, name: Name, now: Moment) ->
   if absence.status.is_about(name) {
     return match absence.status {
       :filled(_) => :booked
-      :offered(offer) if not (offer.made <= now < offer.expires) => :expired
+      :offered(offer) if not is_current(offer, now) => :expired
       :offered(_) if state.roster.row(name)?.subjects.has(absence.job.subject) != true =>
         :unqualified
       :offered(_) if state.days_away.row((name, absence.job.shift.date)) is not none => :away

@@ -170,7 +170,8 @@ test "an offer can't be withdrawn from, since it isn't a booking" {
 
 test "an offer is said to have expired exactly when it has" {
   (state, reason) = (starting_state(), each(PassReason.expired, :declined, :disconnected))
-  (elapsed, is_over) = each((-1ms, true), (0s, false), (2m - 1ms, false), (2m, true))
+  (elapsed, is_over) =
+    each((-1m - 1ms, true), (-1m, false), (-1ms, false), (0s, false), (2m - 1ms, false), (2m, true))
   expect broken_rule(state, 1, :passed("ann", reason), elapsed)
     == if is_over == (reason is :expired) { "" } else { unfair_pass }
 }

@@ -268,7 +268,7 @@ pub fn is_fair_pass(before: State, after: State, added: Entry?, now: Moment) -> 
   :offered(offer) = absence.status else return false
   if offer.holder != name { return false }
 
-  is_in_time = offer.made <= now < offer.expires
+  is_in_time = offer.made - now <= 1m and now < offer.expires
   match reason {
     :expired => not is_in_time
     :unqualified => is_in_time and not after.teaches(name, absence.job.subject)
