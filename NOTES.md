@@ -30,6 +30,7 @@
 14. Only the office can change a job, and only its hours.
 15. Nobody is offered their own absence.
 16. No absence goes unfilled while people have time to reconnect after a restart.
+17. Setting the clock back by a minute or less never ends an offer.
 
 ## Other rules
 - "Free" goes by hours. A substitute may work a morning and an afternoon, with no time between them,
@@ -48,8 +49,11 @@
 - An answer is timed when its turn comes, and one at the very deadline is late. A connection's
   requests run one at a time, so on a slow disk an `ACCEPT` that was sent in time, behind another
   request, can be refused as expired.
-- An offer expires if the server's clock is set back by over a minute, to before it was made. After
-  a smaller step back, it lasts until the clock reaches its deadline.
+- A clock that's set back expires an offer only if it shows more than a minute before the offer was
+  made, with or without a restart. Otherwise the offer lasts until the clock reaches its deadline.
+  Steps back since the offer was made add up, and earlier ones don't count.
+- While the server runs, its time stands still through a step back of up to a minute. So an offer
+  that's made just after one can last up to a minute longer than the offer time.
 - If a change of the clocks skips or repeats a job's start, its end or a cutoff, that's the later of
   the two moments that the time could mean. They're compared as moments, so where 02:00 to 03:00 is
   skipped, 02:30 comes after 03:00.

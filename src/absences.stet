@@ -11,9 +11,9 @@ pub fn Job.text(self) -> Text { "{@teacher} {@subject} {@shift.text()}" }
 
 pub data Offer { holder: Name, made: Moment, expires: Moment }
 
-// An offer also ends if the clock is set back to before it was made, so that it can't hold up the
-// list for hours.
-pub fn Offer.is_in_time(self, now: Moment) -> Bool { @made <= now < @expires }
+// An offer also ends if the clock is set back to over a minute before it was made, so that it can't
+// hold up the list for hours.
+pub fn Offer.is_in_time(self, now: Moment) -> Bool { @made - 1m <= now < @expires }
 
 // There's room for one offer, so two people can't hold an absence at once.
 pub type Status =

@@ -211,15 +211,13 @@ pub fn withdraw(edit state: State, id: AbsenceId, name: Name, now: Moment, zone:
 
 // ## Moving down the list
 
+// `now` is the store's time, which stands still through a small step back of the clock. An offer is
+// dated by the clock itself, or a step from before it was made would count against it.
+pub data Timing { clock: Moment, offer_time: Duration }
+
 // Ends each offer that can no longer be accepted, and then finds the next holder for each absence
 // that has none, oldest first.
-pub fn advance(
-  edit state: State,
-  online: Set<Name>,
-  now: Moment,
-  zone: Zone,
-  offer_time: Duration,
-) {
+pub fn advance(edit state: State, online: Set<Name>, now: Moment, zone: Zone, timing: Timing) {
   claim stays_sound(old state, state)
 
   // It changes no job, books nobody and cancels nothing.
@@ -252,7 +250,7 @@ pub fn advance(
 
   // Each offer goes to the best-ranked person who could take it, and the office hears that nobody
   // is left only when that's so. Before an absence's cutoff, it stands by instead.
-  claim offers_rightly(old state, state, online, now, zone, offer_time)
+  claim offers_rightly(old state, state, online, now, zone, timing)
   claim gives_up_rightly(old state, state, online, now, zone)
 
   // Whoever is connected, nothing that's open ends before its cutoff.
@@ -272,13 +270,13 @@ pub fn advance(
   // No absence is stuck. Each that's open has an offer that can be accepted, has to wait, or is
   // standing by because nobody can take it.
   claim every id: AbsenceId { waits_rightly(state, id, online, now, zone) }
-  claim if now < now + offer_time {
+  claim if now < now + timing.offer_time {
     every id: AbsenceId { not has_lapsed_offer(state, id, online, now) }
   }
 
   open_ids = state.open_ids()
   end_lapsed_offers(edit state, open_ids, online, now)
-  make_offers(edit state, open_ids, online, now, zone, offer_time)
+  make_offers(edit state, open_ids, online, now, zone, timing)
 }
 
 // Takes the place of `advance` while people are reconnecting after a restart. It ends each offer
@@ -350,14 +348,14 @@ fn make_offers(
   online: Set<Name>,
   now: Moment,
   zone: Zone,
-  offer_time: Duration,
+  timing: Timing,
 ) {
   claim stays_sound(old state, state)
   claim only_settles_waiting(old state, state)
   claim adds_no_pass(old state, state) and are_entries_true(old state, state)
   claim every id: AbsenceId {
     if ids.has(id) and needs_offer(old state, id) {
-      is_right_outcome(state, id, stands_by(old state, id), online, now, zone, offer_time)
+      is_right_outcome(state, id, stands_by(old state, id), online, now, zone, timing)
     } else {
       state.absences.row(id) == old state.absences.row(id)
     }
@@ -371,15 +369,15 @@ fn make_offers(
     // Each absence that's done stays rightly decided, since later offers only add to what's held.
     invariant every other: AbsenceId {
       if ids[..done].has(other) and needs_offer(old state, other) {
-        is_right_outcome(state, other, stands_by(old state, other), online, now, zone, offer_time)
+        is_right_outcome(state, other, stands_by(old state, other), online, now, zone, timing)
       } else {
         state.absences.row(other) == old state.absences.row(other)
       }
     }
 
     spec before = state
-    offer_to_next(edit state, id, ranked, proof_only(online), now, zone, offer_time)
-    proof outcomes_stay_right(before, state, online, now, zone, offer_time)
+    offer_to_next(edit state, id, ranked, proof_only(online), now, zone, timing)
+    proof outcomes_stay_right(before, state, online, now, zone, timing)
   }
 }
 
@@ -390,14 +388,14 @@ fn offer_to_next(
   online: ProofOnly<Set<Name>>,
   now: Moment,
   zone: Zone,
-  offer_time: Duration,
+  timing: Timing,
 ) {
   proved require lists_all_online(state, ranked, online) and roster.is_in_order(state, ranked)
   claim stays_sound(old state, state)
   claim only_settles_waiting(old state, state) and changes_only(id, old state, state)
   claim adds_no_pass(old state, state) and are_entries_true(old state, state)
   claim if needs_offer(old state, id) {
-    is_right_outcome(state, id, stands_by(old state, id), online, now, zone, offer_time)
+    is_right_outcome(state, id, stands_by(old state, id), online, now, zone, timing)
   } else {
     identical(state, old state)
   }
@@ -409,8 +407,10 @@ fn offer_to_next(
   keeps_looking = absence.cutoff is some(cutoff) and now < calendar.time_of(cutoff, zone)
   choice: Choice = if now >= end { :give_up } else { choose(state, id, absence.job, ranked) }
   match choice {
-    :ask(holder) =>
-      state.record(id, :offered(Offer { holder, made: now, expires: min(now + offer_time, end) }))
+    :ask(holder) => {
+      (made, expires) = (min(now, timing.clock), min(now + timing.offer_time, end))
+      state.record(id, :offered(Offer { holder, made, expires }))
+    }
     :wait => {}
     :give_up if keeps_looking => if absence.status is :waiting { state.record(id, :standing_by) }
     :give_up => state.record(id, if now >= end { :job_over } else { :nobody_left })

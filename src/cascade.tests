@@ -236,7 +236,8 @@ fn change_hours_in_both(edit state: State, edit model: Model, index: Int) {
 fn advance_both(edit state: State, edit model: Model) {
   online =
     [0, 1, 2].filter(person => model.people[person].is_online).map(person => Name(people[person]))
-  advance(edit state, Set.of(online), model.now(), chicago, 1s * offer_seconds)
+  timing = Timing { clock: model.now(), offer_time: 1s * offer_seconds }
+  advance(edit state, Set.of(online), model.now(), chicago, timing)
   model.advance()
 }
 

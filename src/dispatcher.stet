@@ -42,7 +42,8 @@ fn step(offer_time: Duration, is_holding: Bool) -> Duration {
     if is_holding {
       cascade.end_dead_offers(edit state, tx.now)
     } else {
-      cascade.advance(edit state, online, tx.now, Given<Zone>.get(), offer_time)
+      timing = cascade.Timing { clock: Clock.now(), offer_time }
+      cascade.advance(edit state, online, tx.now, Given<Zone>.get(), timing)
     }
 
     expiry = cascade.next_expiry(state) else return max_pause

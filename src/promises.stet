@@ -200,7 +200,7 @@ spec fn offers_rightly(
   online: Set<Name>,
   now: Moment,
   zone: Zone,
-  offer_time: Duration,
+  timing: Timing,
 ) -> Bool {
   every id: AbsenceId {
     if after.absences.row(id) is some(absence)
@@ -208,8 +208,8 @@ spec fn offers_rightly(
         and before.absences.row(id) != absence {
       is_first_in_line(after, id, absence.job, online, offer.holder)
         and not is_over(absence.job, now, zone)
-        and offer.made == now
-        and offer.expires == min(now + offer_time, calendar.end_of(absence.job.shift, zone))
+        and offer.made == min(now, timing.clock)
+        and offer.expires == min(now + timing.offer_time, calendar.end_of(absence.job.shift, zone))
     }
   }
 }
