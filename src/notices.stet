@@ -15,13 +15,36 @@ pub fn Feed.new(state: State, client: Client) -> Feed {
   Feed { client, last_sent: state.history.size() }
 }
 
-// Whether a substitute may be sent this notice: it's in the history, it's about them, and it's for
-// a job that was offered to them.
+// Whether a substitute may be sent this notice: it's in the history, it's about them, it's for a
+// job that was offered to them, and it has no hours that were set after the job passed on from
+// them.
 spec fn may_hear(state: State, name: Name, id: AbsenceId, job: Job, event: Event) -> Bool {
-  state.has_had_job(id, job)
-    and event.is_about(name)
+  event.is_about(name)
+    and (is_told_as_it_stands(state, name, id, job, event)
+      or is_told_as_it_was(state, name, id, job, event))
     and (not state.agrees_with_history()
       or (state.has_entry(id, event) and state.was_offered(id, name)))
+}
+
+// A job's present hours are only for someone who hasn't lost it. The notice of a pass shows none.
+spec fn is_told_as_it_stands(
+  state: State,
+  name: Name,
+  id: AbsenceId,
+  job: Job,
+  event: Event,
+) -> Bool {
+  state.absences.row(id)?.job == job
+    and (not state.agrees_with_history() or event is :passed(_, _) or not state.has_lost(id, name))
+}
+
+// The job is as it was at the event, and it hadn't passed on from them before then.
+spec fn is_told_as_it_was(state: State, name: Name, id: AbsenceId, job: Job, event: Event) -> Bool {
+  any key: EntryId {
+    state.history.row(key) == Entry { absence: id, event }
+      and state.had_job_at(id, key, job)
+      and (not state.agrees_with_history() or not state.had_lost_before(id, name, key))
+  }
 }
 
 fn Feed.unsent(self, state: State, limit: Int) -> List<(EntryId, Entry)> {
@@ -127,6 +150,8 @@ fn office_line(id: AbsenceId, absence: Absence, event: Event) -> Text {
 }
 
 fn substitute_line(id: AbsenceId, job: Job, event: Event) -> Text {
+  claim if event is :passed(_, reason) { result == "ENDED {id} {reason.name}\n" }
+
   match event {
     :offered(offer) => "OFFER {id} {job.text()} {time.format_ms(offer.expires)}\n"
     :passed(_, reason) => "ENDED {id} {reason.name}\n"

@@ -125,20 +125,45 @@ pub spec fn State.was_offered(self, id: AbsenceId, name: Name) -> Bool {
   }
 }
 
-// Whether this is an absence's job, with the hours that it has or some that it has had.
-pub spec fn State.has_had_job(self, id: AbsenceId, job: Job) -> Bool {
+// Whether this is an absence's job, with the hours that it had just after an entry was made. Those
+// are the ones that its next change replaced, or else the ones that it still has.
+pub spec fn State.had_job_at(self, id: AbsenceId, key: EntryId, job: Job) -> Bool {
   absence = @absences.row(id) else return false
-  job == absence.job or any key: EntryId {
-    @history.row(key) is some(entry)
+  (job == absence.job and every later: EntryId { not (key < later and @changes_hours(id, later)) })
+    or any next: EntryId {
+      key < next
+        and @history.row(next) is some(entry)
+        and entry.absence == id
+        and entry.event is :hours_changed(from, _, _)
+        and job == Job { ..absence.job, shift: from }
+        and every between: EntryId { not (key < between < next and @changes_hours(id, between)) }
+    }
+}
+
+spec fn State.changes_hours(self, id: AbsenceId, key: EntryId) -> Bool {
+  @history.row(key) is some(entry)
+    and entry.absence == id
+    and entry.event is :hours_changed(_, _, _)
+}
+
+// Whether this absence had already passed on from someone when an entry was made.
+pub spec fn State.had_lost_before(self, id: AbsenceId, name: Name, key: EntryId) -> Bool {
+  any earlier: EntryId {
+    earlier < key
+      and @history.row(earlier) is some(entry)
       and entry.absence == id
-      and entry.event is :hours_changed(from, _, _)
-      and job == Job { ..absence.job, shift: from }
+      and entry.event is :passed(from, _)
+      and from == name
   }
 }
 
 // Clients learn of events from the history, so it has to tell the same story as the absences.
 pub spec fn State.agrees_with_history(self) -> Bool {
-  @is_each_status_told() and @is_each_loss_final() and @names_only_those_asked()
+  @is_each_status_told()
+    and @is_each_loss_final()
+    and @names_only_those_asked()
+    and @is_history_in_order()
+    and @names_nobody_after_their_turn()
 }
 
 spec fn State.is_each_status_told(self) -> Bool {
@@ -159,6 +184,21 @@ spec fn State.names_only_those_asked(self) -> Bool {
   every key: EntryId, name: Name {
     if @history.row(key) is some(entry) and entry.event.is_about(name) {
       @was_offered(entry.absence, name)
+    }
+  }
+}
+
+// The next entry will come after all of these.
+spec fn State.is_history_in_order(self) -> Bool {
+  every key: EntryId {
+    if @history.row(key) is not none { key <= @history.size() }
+  }
+}
+
+spec fn State.names_nobody_after_their_turn(self) -> Bool {
+  every key: EntryId, name: Name {
+    if @history.row(key) is some(entry) and entry.event.is_about(name) {
+      not @had_lost_before(entry.absence, name, key)
     }
   }
 }
@@ -189,12 +229,22 @@ pub fn State.absence(self, id: AbsenceId) -> Absence {
 
 // Returns an absence with the hours that it had just after this entry was made.
 pub fn State.absence_as_of(self, id: AbsenceId, key: EntryId) -> Absence {
-  claim @has_had_job(id, result.job)
+  claim @had_job_at(id, key, result.job)
 
   var absence = @absence(id)
-  later = @history.all_with_key(it => it.hours_change, id).after(key).limit(1).to_list()
-  if later.first() is some((_, entry)) {
-    :hours_changed(from, _, _) = entry.event else panic("only changes of hours are in this index")
+  var later = @history.all_with_key(it => it.hours_change, id).after(key)
+  spec changes = later.rows_left()
+  prove every other: EntryId {
+    if key < other and @changes_hours(id, other) { changes.get(other) is not none }
+  }
+
+  if later.next() is some(next) {
+    prove every other: EntryId {
+      if changes.get(other) is not none { next.key() <= other }
+    }
+
+    :hours_changed(from, _, _) =
+      next.value().event else panic("only changes of hours are in this index")
     absence.job.shift = from
   }
 
@@ -261,6 +311,19 @@ pub fn State.record(edit self, id: AbsenceId, event: Event) {
     @has_lost(other, name)
       == ((old self).has_lost(other, name)
         or (other == id and event is :passed(from, _) and from == name))
+  }
+
+  // The new entry goes with the hours that the job now has, and each earlier one keeps its own.
+  claim if (old self).agrees_with_history() {
+    @absences.row(id) is some(changed) and @had_job_at(id, @history.size(), changed.job)
+  }
+
+  claim every other: AbsenceId, key: EntryId, job: Job {
+    if (old self).agrees_with_history()
+        and (old self).history.row(key) is not none
+        and (old self).had_job_at(other, key, job) {
+      @had_job_at(other, key, job)
+    }
   }
 
   var absence = @absence(id)
