@@ -1,13 +1,7 @@
 # Notes
 
 ## Open questions
-- **What should `HOURS` do if the new hours overlap another booking or offer of the job's
-  substitute?** The ticket has it succeed, but that breaks rule 4. Here it gets `ERR clash`, so the
-  office chooses which job gives way. If the other is only an offer, that could pass on instead.
-- **What should `HOURS` do if the new end is before the deadline of the job's offer?** The ticket
-  keeps the deadline, but then the job could be accepted once it's over, against rule 10. Here it
-  gets `ERR offer_open` until the offer is answered or passes on, which with a long `--offer-time`
-  can take hours. The deadline could be brought forward instead, if deadlines may move.
+None.
 
 ## Rules that must always hold
 1. Only one person holds the offer for an absence at any moment. It's never taken from them
@@ -23,7 +17,8 @@
 7. Each offer goes to the best-ranked person who could take it.
 8. An absence that's canceled or unfilled is never offered again.
 9. A substitute's replies and notices say nothing about a job that wasn't offered to them.
-10. No offer is made for a job that's over, or with a deadline after its job's end.
+10. No offer is made for a job that's over, or with a deadline after its job's end. A deadline never
+    moves.
 11. No absence goes unfilled before its cutoff.
 12. A change of hours never ends a booking.
 13. Whoever is booked for a job, or holds its offer, is told its new hours.
@@ -45,6 +40,7 @@
 - An offer also passes on if its holder stops being qualified, or says they're away that day.
 - A booking stands if its substitute later loses the subject or is removed. Until it's canceled or
   they withdraw, they can't be away that day.
+- `REMOVE` lists a day's bookings by their written starts, even where the clocks skip.
 - `WITHDRAW` of a booking that the office has canceled gets `ERR not_booked`.
 - An answer is timed when its turn comes, and one at the very deadline is late. A connection's
   requests run one at a time, so on a slow disk an `ACCEPT` that was sent in time, behind another
