@@ -209,7 +209,28 @@ def every_booking_is_shortened_while_the_most_absences_stand_by():
             assert reply.startswith("ERR clash" if name in holders else "OK")
 
 
+def someone_who_is_booked_all_year_is_removed():
+    with server("remove", "1h"):
+        office, substitute = Client("office"), Client(NAMES[0])
+        assert office.ask(f"ENROLL {NAMES[0]} 1 math") == "OK"
+
+        # The latest job is posted first, so the reply's order isn't that of the ids.
+        now, bookings = time.time(), []
+        for days, hour in itertools.product(range(365, 0, -1), range(15, 7, -1)):
+            date = time.strftime("%Y-%m-%d", time.gmtime(now + days * 86400))
+            id, job = len(bookings) + 1, f"smith math {date} {hour:02}:00 {hour:02}:50"
+            assert office.ask(f"POST {job}") == f"OK {id}"
+            assert substitute.notice().startswith(f"OFFER {id} ")
+            assert substitute.ask(f"ACCEPT {id}") == "OK"
+            assert substitute.notice() == f"BOOKED {id} {job}"
+            bookings.append(f"{id} {job}")
+
+        assert office.ask(f"REMOVE {NAMES[0]}") == f"OK {len(bookings)}"
+        assert [office.read() for _ in bookings] == bookings[::-1]
+
+
 a_late_acceptance_is_refused_and_a_booking_survives_a_kill()
 the_largest_roster_fills_the_most_absences()
 everyone_withdraws_while_the_most_absences_stand_by()
 every_booking_is_shortened_while_the_most_absences_stand_by()
+someone_who_is_booked_all_year_is_removed()
