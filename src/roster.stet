@@ -46,7 +46,7 @@ pub fn remaining_bookings(
 
   // This can't start from today, since a change of the clocks can make a job outlast its date.
   var bookings = state.absences.all_by(it => it.taker).under(name).to_list()
-  prove every (id, absence) in bookings { absence.taker() == name }
+  prove every (_, absence) in bookings { absence.taker() == name }
   prove every id: AbsenceId {
     if state.absences.row(id) is some(absence) and absence.taker() == name {
       bookings.has((id, absence))
