@@ -1878,7 +1878,8 @@ test "whatever happens around a restart, no search moves on for 30 seconds, and 
       for person in Person.all { _ = send("office", "REMOVE {person.name}") }
 
       // Someone could still be enrolled for this.
-      expect send("office", "POST wu art 2027-03-03 08:00 15:00 UNTIL 2027-03-03 07:00").size == 3
+      posting = "wu art 2027-03-03 08:00 15:00 UNTIL 2027-03-03 07:00"
+      expect send("office", "POST {posting}")[0].starts_with("OK ")
     }
 
     if is_crash { power_loss() } else { send_sigterm() }
