@@ -38,7 +38,7 @@ fn run_for_office(request: OfficeRequest) -> Text {
   "OK"
 }
 
-// Their classes would still look covered, so the reply lists them.
+// The classes that someone is booked for still look covered once they're gone, so this lists them.
 fn remove(name: Name) -> Text {
   bookings = save((state, now, zone) => {
     roster.remove(edit state, name)
