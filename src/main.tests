@@ -281,6 +281,20 @@ test "a malformed request is told why, and the connection stays open" {
   })
 }
 
+test "extra spaces are ignored, but lower case, a second LOGIN and bad UTF-8 are unknown" {
+  on_tuesday_at_seven(() => {
+    expect send("office", "  ENROLL  cy   3 art  math art  \r") == ["OK"]
+    for line in ["roster", "LOGIN {token_of("ann")}"] {
+      expect refusal("office", line) == "unknown"
+    }
+
+    not_utf8: List<u8> = [0xff, '\n']
+    expect write_bytes("office", not_utf8, 1s).bytes() == "ERR unknown that isn't a command\n"
+    expect send("office", "ROSTER")
+      == ["OK 3", "ann 1 online math", "bo 2 online math", "cy 3 offline art math"]
+  })
+}
+
 test "a reply isn't held back by the requests that were sent after it" {
   with_server(() => {
     _ = log_in("office")
@@ -1183,6 +1197,21 @@ test "a cutoff has to be well written, still to come, and no later than its job'
   })
 }
 
+test "a posting that's too far ahead is told first what's wrong with its cutoff" {
+  on_tuesday_at_seven(() => {
+    for (cutoff, reason) in [
+      ("2027-03-02 06:00", "past"),
+      ("2028-03-03 15:01", "bad_until"),
+      ("2028-03-03 07:00", "too_far"),
+    ] {
+      expect refusal("office", "POST smith math 2028-03-03 08:00 15:00 UNTIL {cutoff}") == reason
+    }
+
+    expect receive("office") == []
+    expect send("office", "POST {smith_tuesday}").first() == "OK 1"
+  })
+}
+
 test "late in the evening, the 366 days still count from the school's date" {
   on_monday_evening([], () => {
     set_clock(chicago("2027-03-02 23:00:00"))
@@ -1233,6 +1262,32 @@ test "from its cutoff on, an absence is like any other" {
     expect heard_by_office_at("2027-03-02 07:01:00") == ["PASSED 1 ann expired", "OFFERED 1 bo"]
     _ = send("bo", "DECLINE 1")
     expect receive("office") == ["PASSED 1 bo declined", "UNFILLED 1 nobody is left"]
+  })
+}
+
+test "an absence still stands by after its cutoff while it waits for another offer's answer" {
+  on_tuesday_at_seven(() => {
+    for name in ["ann", "bo"] { close(name) }
+    until = "UNTIL 2027-03-02 07:30"
+    for index, job in [smith_tuesday, jones_tuesday] {
+      expect send("office", "POST {job} {until}").last() == "STANDBY {index + 1}"
+    }
+
+    set_clock(chicago("2027-03-02 07:29:30"))
+    _ = log_in("ann")
+    expect receive("office") == ["OFFERED 1 ann"]
+    wait(chicago("2027-03-02 07:30:30") - Clock.now())
+    expect receive("office") == []
+    expect log_in("head") == [
+      "OK office",
+      "POSTED 2 {jones_tuesday} {until}",
+      "STANDBY 2",
+      "POSTED 1 {smith_tuesday} {until}",
+      "OFFERED 1 ann",
+    ]
+
+    expect send("ann", "ACCEPT 1").has("OK")
+    expect receive("office") == ["FILLED 1 ann", "UNFILLED 2 nobody is left"]
   })
 }
 
@@ -1430,6 +1485,20 @@ test "new hours survive a crash, are shown on signing in, and set the time to wi
     wait(31s)
     set_clock(chicago("2027-03-02 09:00:00"))
     expect send("ann", "WITHDRAW 1") == ["OK", "ENDED 1 withdrawn"]
+    expect receive("bo") == ["OFFER 1 {job}"]
+  })
+}
+
+test "a job that has begun can be given back once its start is moved to a time that's to come" {
+  on_tuesday_at_seven(() => {
+    book_ann(1, smith_tuesday)
+    set_clock(chicago("2027-03-02 09:00:00"))
+    expect refusal("ann", "WITHDRAW 1") == "started"
+
+    job = smith_for("10:00 15:00")
+    expect send("office", "HOURS 1 10:00 15:00") == ["OK", "CHANGED 1 {job}"]
+    expect send("ann", "WITHDRAW 1") == ["CHANGED 1 {job}", "OK", "ENDED 1 withdrawn"]
+    expect receive("office") == ["WITHDRAWN 1 ann", "OFFERED 1 bo"]
     expect receive("bo") == ["OFFER 1 {job}"]
   })
 }
@@ -1758,6 +1827,20 @@ test "removing someone lists their bookings that aren't over, and those stand" {
   })
 }
 
+test "someone who's removed and enrolled again keeps their booking and their days away" {
+  on_tuesday_at_seven(() => {
+    book_ann(1, smith_tuesday)
+    expect send("office", "REMOVE ann") == ["OK 1", "1 {smith_tuesday}"]
+    expect refusal("ann", "AWAY 2027-03-02") == "booked"
+    expect send("ann", "AWAY 2027-03-03") == ["OK"]
+
+    expect send("office", "ENROLL ann 1 math") == ["OK"]
+    for (day, notice) in [(2, "OFFERED 2 bo"), (3, "OFFERED 3 bo"), (4, "OFFERED 4 ann")] {
+      expect send("office", "POST jones math 2027-03-0{day} 08:00 15:00").last() == notice
+    }
+  })
+}
+
 test "removing someone lists yesterday's booking, if a change of the clocks means it isn't over" {
   with_flags(["--zone", "America/Nuuk"], () => {
     gather(["ann"])
@@ -1975,6 +2058,24 @@ test "an offer that's made between two small steps back of the clock outlasts th
     move_clock(-20s)
     wait(2s)
     expect send("ann", "ACCEPT 1") == ["OFFER 1 {smith_tuesday}", "OK", "BOOKED 1 {smith_tuesday}"]
+  })
+}
+
+test "two small steps back of the clock add up, and end an offer that was made before both" {
+  on_tuesday_at_seven(() => {
+    _ = send("office", "POST {smith_tuesday}")
+    expect receive("ann") == ["OFFER 1 {smith_tuesday}"]
+    wait(chicago("2027-03-02 07:00:05") - Clock.now())
+    set_clock(chicago("2027-03-02 06:59:25"))
+    wait(5s)
+    for name in ["office", "ann"] { expect receive(name) == [] }
+
+    set_clock(chicago("2027-03-02 06:58:50"))
+    wait(1s)
+    expect receive("office") == ["PASSED 1 ann expired", "OFFERED 1 bo"]
+    expect receive("ann") == ["ENDED 1 expired"]
+    expect refusal("ann", "ACCEPT 1") == "expired"
+    expect send("bo", "ACCEPT 1") == ["OFFER 1 {smith_tuesday}", "OK", "BOOKED 1 {smith_tuesday}"]
   })
 }
 
