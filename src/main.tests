@@ -4,7 +4,7 @@ import fake_net
 import tasks
 import time
 import server/scenarios {
-  Reply, checkpoint, close, move_clock, power_loss, send_sigterm, set_disk_fault, start, wait,
+  Reply, checkpoint, close, kill, move_clock, power_loss, send_sigterm, set_disk_fault, start, wait,
   write_bytes, write_bytes_until, write_file,
 }
 
@@ -53,8 +53,15 @@ fn receive_deadline(connection: Str) -> Moment {
   time.parse(offer.cut_last(' ').1 else "") else panic("expected an offer")
 }
 
+fn log_in_on(device: Str, name: Str) -> List<Text> { send(device, "LOGIN {token_of(name)}") }
+
 // Signs in on a connection that's named after the person.
-fn log_in(name: Str) -> List<Text> { send(name, "LOGIN {token_of(name)}") }
+fn log_in(name: Str) -> List<Text> { log_in_on(name, name) }
+
+// Signs in, and returns exactly what arrives, including any deadlines.
+fn log_in_verbatim(device: Str, name: Str) -> Text {
+  write_bytes(device, "LOGIN {token_of(name)}\n", 1s).bytes().utf8_lossy()
+}
 
 // Signs in the office and these substitutes, who teach math and are ranked in this order.
 fn gather(substitutes: [Str]) {
@@ -72,13 +79,28 @@ fn refusal(connection: Str, line: Str) -> Text {
   reason
 }
 
-// Stops the server, closes these connections, and starts it again.
-fn restart(connections: [Str], after: Duration = 0s) {
-  send_sigterm()
+type Stop = shutdown | kill | power_loss
+
+// Stops the server, and closes these connections so that their names can be used again.
+fn stop(connections: [Str], how: Stop = :shutdown) {
+  match how {
+    :shutdown => send_sigterm()
+    :kill => kill()
+    :power_loss => power_loss()
+  }
+
   for name in connections { close(name) }
+}
+
+fn restart(connections: [Str], how: Stop = :shutdown, after: Duration = 0s) {
+  stop(connections, how)
   wait(after)
   start([])
-  wait(1s)
+}
+
+fn restart_in_zone(connections: [Str], zone: Str) {
+  stop(connections)
+  start(settings_with(["--zone", zone]))
 }
 
 fn utc(date_and_time: Str) -> Moment {
@@ -187,9 +209,11 @@ test "a substitute is online until their last connection ends, and may have 16" 
   with_server(() => {
     _ = log_in("office")
     _ = send("office", "ENROLL ann 1 math")
-    login = "LOGIN {token_of("ann")}"
-    for i in 0..16 { expect send("device-{i}", login) == ["OK substitute ann"] }
-    expect refusal("one more", login) == "too_many"
+    for i in 0..16 {
+      expect log_in_on("device-{i}", "ann") == ["OK substitute ann"]
+    }
+
+    expect refusal("one more", "LOGIN {token_of("ann")}") == "too_many"
 
     for i in 0..16 {
       expect send("office", "ROSTER") == ["OK 1", "ann 1 online math"]
@@ -226,8 +250,7 @@ test "the roster is in order of rank and then name, and survives a power failure
       expect send("office", "ENROLL {entry}") == ["OK"]
     }
 
-    power_loss()
-    start([])
+    restart(["office"], :power_loss)
     _ = log_in("head")
     expect send("head", "ROSTER")
       == ["OK 3", "cy 1 offline music", "ann 2 offline math", "bo 2 offline math art"]
@@ -577,7 +600,7 @@ test "someone who's removed from the roster loses their offers, and keeps their 
     expect send("office", "REMOVE ann")
       == ["FILLED 1 ann", "OK 1", "1 {smith}", "PASSED 2 ann unqualified", "OFFERED 2 bo"]
     expect refusal("office", "REMOVE ann") == "not_enrolled"
-    expect send("phone", "LOGIN {token_of("ann")}")
+    expect log_in_on("phone", "ann")
       == ["OK substitute ann", "BOOKED 1 {smith}", "ENDED 2 unqualified"]
   })
 }
@@ -616,7 +639,7 @@ test "a day ends at the school's midnight" {
     expect send("ann", "ACCEPT 1").has("OK")
 
     set_clock(chicago("2027-03-01 23:59:00"))
-    expect send("phone", "LOGIN {token_of("ann")}") == ["OK substitute ann", "BOOKED 1 {job}"]
+    expect log_in_on("phone", "ann") == ["OK substitute ann", "BOOKED 1 {job}"]
     expect log_in("head") == ["OK office", "POSTED 1 {job}", "FILLED 1 ann"]
     expect send("bo", "AWAY 2027-03-01") == ["OK"]
 
@@ -624,8 +647,8 @@ test "a day ends at the school's midnight" {
     expect refusal("head", "POST jones math 2027-03-01 08:00 15:00") == "past"
     expect refusal("bo", "AWAY 2027-03-01") == "past"
     expect send("bo", "AWAY 2027-03-02") == ["OK"]
-    expect send("tablet", "LOGIN {token_of("ann")}") == ["OK substitute ann"]
-    expect send("laptop", "LOGIN {token_of("office")}") == ["OK office"]
+    expect log_in_on("tablet", "ann") == ["OK substitute ann"]
+    expect log_in_on("laptop", "office") == ["OK office"]
   })
 }
 
@@ -685,8 +708,7 @@ test "a deadline doesn't move if the server restarts with another zone" {
     _ = send("office", "POST {smith}")
 
     // The job is long over in Auckland, and has hours to go in Honolulu.
-    start(settings_with(["--zone", each("Pacific/Auckland", "Pacific/Honolulu")]))
-    for name in ["office", "ann", "bo"] { close(name) }
+    restart_in_zone(["office", "ann", "bo"], each("Pacific/Auckland", "Pacific/Honolulu"))
     for name in ["ann", "bo"] { _ = log_in(name) }
     wait(chicago("2027-03-01 14:59:59") - Clock.now())
     expect receive("ann") == []
@@ -748,7 +770,7 @@ test "a job that ends while the server is down isn't given up on until people ha
     _ = send("office", "POST {smith}")
     restart(["office", "ann"], after: 2m)
     expect log_in("office") == ["OK office", "POSTED 1 {smith}"]
-    wait(27s)
+    wait(28s)
     expect receive("office") == []
 
     // Nobody is left either, but that isn't the reason that's given.
@@ -821,8 +843,7 @@ test "someone who signs in is told how the upcoming absences stand" {
     lee = "lee math 2027-03-09 08:00 15:00"
     for job in [smith, jones, lee] { _ = send("office", "POST {job}") }
     _ = send("ann", "ACCEPT 1")
-    expect send("phone", "LOGIN {token_of("ann")}")
-      == ["OK substitute ann", "BOOKED 1 {smith}", "OFFER 3 {lee}"]
+    expect log_in_on("phone", "ann") == ["OK substitute ann", "BOOKED 1 {smith}", "OFFER 3 {lee}"]
     expect log_in("bo") == ["OK substitute bo"]
     expect log_in("head") == [
       "OK office",
@@ -857,10 +878,7 @@ test "after a restart, an offer's holder has time to reconnect, and then the lis
   with_server(() => {
     gather(["ann", "bo", "cy"])
     for job in [smith, jones] { _ = send("office", "POST {job}") }
-    if each(true, false) { send_sigterm() } else { power_loss() }
-    for name in ["office", "ann", "bo", "cy"] { close(name) }
-
-    start([])
+    restart(["office", "ann", "bo", "cy"], each(Stop.shutdown, :power_loss))
     wait(20s)
     expect log_in("ann") == ["OK substitute ann", "OFFER 1 {smith}"]
     expect send("ann", "ACCEPT 1") == ["OK", "BOOKED 1 {smith}"]
@@ -890,7 +908,7 @@ test "an offer that ran out while the server was down isn't shown as open" {
     expect log_in("office") == ["OK office", "POSTED 1 {smith}"]
 
     // The next offer still waits until everyone has had time to reconnect.
-    wait(27s)
+    wait(28s)
     expect log_in("bo") == ["OK substitute bo"]
     wait(3s)
     expect receive("bo") == ["OFFER 1 {smith}"]
@@ -903,10 +921,8 @@ test "a restart doesn't forget who was late, or ask them again" {
     _ = send("office", "POST {smith}")
     wait(2m)
     expect receive("bo") == ["OFFER 1 {smith}"]
-    power_loss()
-    for name in ["office", "ann", "bo"] { close(name) }
 
-    start([])
+    restart(["office", "ann", "bo"], :power_loss)
     expect log_in("ann") == ["OK substitute ann", "ENDED 1 expired"]
     expect refusal("ann", "ACCEPT 1") == "expired"
     _ = log_in("office")
@@ -955,7 +971,7 @@ test "an offer passes on once a full disk has room again" {
     wait(2m)
 
     // The offer is still saved as ann's, but its time has run out.
-    expect send("phone", "LOGIN {token_of("ann")}") == ["OK substitute ann", "OFFER 1 {smith}"]
+    expect log_in_on("phone", "ann") == ["OK substitute ann", "OFFER 1 {smith}"]
     expect refusal("ann", "ACCEPT 1") == "expired"
     expect receive("bo") == []
     set_disk_fault(:ok)
@@ -993,9 +1009,7 @@ test "whatever fails, an offer that has passed on doesn't go back to its last ho
     has_passed =
       from_ann.has("OK") or from_ann.has("ENDED 1 declined") or from_bo.has("OFFER 1 {smith}")
 
-    holders = ["ann", "bo"].filter(
-      name => send("{name}'s phone", "LOGIN {token_of(name)}").has("OFFER 1 {smith}")
-    )
+    holders = ["ann", "bo"].filter(name => log_in_on("{name}'s phone", name).has("OFFER 1 {smith}"))
     expect holders.size <= 1
     expect not (has_passed and holders.has("ann"))
   })
@@ -1013,7 +1027,7 @@ test "whatever fails, a job that ends unanswered is called over, and nobody can 
     wait(40s)
     expect log_in("head") == ["OK office", "POSTED 1 {smith}", "UNFILLED 1 the job is over"]
     for name in ["ann", "bo"] {
-      _ = send("{name}'s phone", "LOGIN {token_of(name)}")
+      _ = log_in_on("{name}'s phone", name)
       expect refusal("{name}'s phone", "ACCEPT 1")
         == if name == "ann" { "expired" } else { "not_offered" }
     }
@@ -1085,7 +1099,7 @@ test "someone who has withdrawn isn't told what became of the job" {
     _ = send("office", "CANCEL 1")
     expect send("ann", "WITHDRAW 1") == ["OK"]
     expect refusal("ann", "ACCEPT 1") == "withdrawn"
-    expect send("phone", "LOGIN {token_of("ann")}") == ["OK substitute ann", "ENDED 1 withdrawn"]
+    expect log_in_on("phone", "ann") == ["OK substitute ann", "ENDED 1 withdrawn"]
     expect receive("bo") == ["CANCELED 1 {smith_tuesday}"]
     expect refusal("bo", "WITHDRAW 1") == "not_booked"
   })
@@ -1116,7 +1130,7 @@ test "when withdrawals race a cancellation, the booking ends once, and everyone 
   on_monday_evening(["ann", "bo"], () => {
     _ = send("office", "POST {smith_tuesday}")
     _ = send("ann", "ACCEPT 1")
-    _ = send("phone", "LOGIN {token_of("ann")}")
+    _ = log_in_on("phone", "ann")
     (from_ann, from_phone, from_office) = simulate(
       only: [],
       () => tasks.all(
@@ -1142,8 +1156,7 @@ test "whatever fails, a confirmed withdrawal is kept, and both sides are told th
     was_confirmed = heard.has("OK") or heard.has("ENDED 1 withdrawn")
 
     wait(40s)
-    told =
-      [log_in("head"), send("phone", "LOGIN {token_of("ann")}")].map(lines => last_notice(lines, 1))
+    told = [log_in("head"), log_in_on("phone", "ann")].map(lines => last_notice(lines, 1))
     expect told == ["STANDBY 1", "ENDED 1 withdrawn"]
       or (told == ["FILLED 1 ann", "BOOKED 1 {smith_tuesday}"] and not was_confirmed)
   })
@@ -1235,7 +1248,7 @@ test "an absence stands by until someone who hasn't been asked signs in" {
     expect refusal("office", "POST {smith_tuesday}") == "duplicate"
 
     set_clock(chicago("2027-03-01 19:00:00"))
-    offer = write_bytes("bo", "LOGIN {token_of("bo")}\n", 1s).bytes()
+    offer = log_in_verbatim("bo", "bo")
     expect offer.starts_with("OK substitute bo\nOFFER 1 {smith_tuesday} 2027-03-02T01:02:00.")
     _ = send("bo", "DECLINE 1")
     expect receive("office") == ["OFFERED 1 bo", "PASSED 1 bo declined", "STANDBY 1"]
@@ -1326,9 +1339,7 @@ test "a job that's given back keeps its cutoff, and stands by through a crash" {
     _ = send("ann", "WITHDRAW 1")
     expect receive("office") == ["WITHDRAWN 1 ann", "STANDBY 1"]
 
-    power_loss()
-    for name in ["office", "ann"] { close(name) }
-    start([])
+    restart(["office", "ann"], :power_loss)
     expect log_in("office") == ["OK office", "POSTED 1 {smith_tuesday} {until_seven}", "STANDBY 1"]
     expect log_in("ann") == ["OK substitute ann", "ENDED 1 withdrawn"]
     wait(1m)
@@ -1351,7 +1362,7 @@ test "a cutoff that comes while the server is down still leaves people time to r
     set_clock(chicago("2027-03-02 06:59:00"))
     restart(["office"], after: 2m)
     for name in ["office", "bo", "ann"] { _ = log_in(name) }
-    wait(27s)
+    wait(28s)
     expect receive("office") == []
     wait(3s)
     expect receive("office") == ["OFFERED 1 ann", "UNFILLED 2 nobody is left"]
@@ -1367,8 +1378,7 @@ test "an absence isn't unfilled before its cutoff, even if a new zone puts that 
     expect send("office", "POST smith {job}").last() == "STANDBY 1"
 
     // Chicago skips from 02:00 to 03:00, so there the cutoff comes half an hour after the end.
-    start(settings_with(["--zone", "America/Chicago"]))
-    close("office")
+    restart_in_zone(["office"], "America/Chicago")
     _ = log_in("office")
     expect refusal("office", "POST jones {job}") == "bad_until"
     wait(40s)
@@ -1450,8 +1460,7 @@ test "an offer stands when its hours change, and keeps its deadline" {
     expect send("office", "HOURS 1 09:00 14:00") == ["OK", "CHANGED 1 {job}"]
     expect receive("bo") == ["CHANGED 1 {job}"]
     expect receive("ann") == []
-    expect write_bytes("phone", "LOGIN {token_of("bo")}\n", 1s).bytes()
-      == "OK substitute bo\nOFFER 1 {job} {deadline}\n"
+    expect log_in_verbatim("phone", "bo") == "OK substitute bo\nOFFER 1 {job} {deadline}\n"
     expect send("bo", "ACCEPT 1") == ["OK", "BOOKED 1 {job}"]
   })
 }
@@ -1464,7 +1473,7 @@ test "hours that are freed go to another job" {
     post_to_stand_by(2, afternoon)
     expect send("office", "HOURS 1 08:00 12:00") == ["OK", "CHANGED 1 {morning}", "OFFERED 2 ann"]
     expect send("ann", "ACCEPT 2").has("OK")
-    expect send("phone", "LOGIN {token_of("ann")}")
+    expect log_in_on("phone", "ann")
       == ["OK substitute ann", "BOOKED 2 {afternoon}", "BOOKED 1 {morning}"]
   })
 }
@@ -1474,10 +1483,8 @@ test "new hours survive a crash, are shown on signing in, and set the time to wi
     book_ann(1, smith_for("08:00 12:00"))
     close("ann")
     expect send("office", "HOURS 1 10:00 15:00").first() == "OK"
-    power_loss()
-    for name in ["office", "bo"] { close(name) }
 
-    start([])
+    restart(["office", "bo"], :power_loss)
     job = smith_for("10:00 15:00")
     expect log_in("office") == ["OK office", "POSTED 1 {job}", "FILLED 1 ann"]
     expect log_in("ann") == ["OK substitute ann", "BOOKED 1 {job}"]
@@ -1551,8 +1558,7 @@ test "hours can change once a job has begun, but not if it's over by the old one
       expect refusal("office", "HOURS 1 {hours}") == "past"
     }
 
-    expect send("phone", "LOGIN {token_of("ann")}")
-      == ["OK substitute ann", "BOOKED 1 {smith_for("08:00 13:00")}"]
+    expect log_in_on("phone", "ann") == ["OK substitute ann", "BOOKED 1 {smith_for("08:00 13:00")}"]
   })
 }
 
@@ -1698,7 +1704,7 @@ test "whatever fails, confirmed hours are kept, with the booking, and both sides
     heard = simulate(() => send("office", "HOURS 1 08:00 15:00") + receive("ann"))
     was_confirmed = heard.has("OK") or heard.has("CHANGED 1 {smith_tuesday}")
 
-    told = send("phone", "LOGIN {token_of("ann")}")
+    told = log_in_on("phone", "ann")
     is_changed = was_confirmed or told.has("BOOKED 1 {smith_tuesday}")
     job = smith_for(if is_changed { "08:00 15:00" } else { "08:00 12:00" })
     expect told == ["OK substitute ann", "BOOKED 1 {job}"]
@@ -1817,7 +1823,7 @@ test "removing someone lists their bookings that aren't over, and those stand" {
     expect refusal("office", "REMOVE ann") == "not_enrolled"
     expect send("office", "REMOVE bo")
       == ["OK", "PASSED 4 bo unqualified", "UNFILLED 4 nobody is left"]
-    expect send("phone", "LOGIN {token_of("ann")}") == [
+    expect log_in_on("phone", "ann") == [
       "OK substitute ann",
       "BOOKED 3 {afternoon}",
       "BOOKED 2 {morning}",
@@ -1951,7 +1957,7 @@ test "whatever happens around a restart, no search moves on for 30 seconds, and 
     _ = live_through(before)
     if ends_every_search {
       _ = send("ann", "ACCEPT 3")
-      shown = send("laptop", "LOGIN {token_of("head")}")
+      shown = log_in_on("laptop", "head")
       for id in 1..=7 {
         if not last_notice(shown, id).starts_with("FILLED") { _ = send("office", "CANCEL {id}") }
       }
@@ -1965,9 +1971,7 @@ test "whatever happens around a restart, no search moves on for 30 seconds, and 
       expect send("office", "POST {posting}")[0].starts_with("OK ")
     }
 
-    if is_crash { power_loss() } else { send_sigterm() }
-    for name in ["office", "head", "ann", "bo"] { close(name) }
-    start([])
+    restart(["office", "head", "ann", "bo"], if is_crash { :power_loss } else { :shutdown })
     started = Clock.now()
     for name in ["office", "head"] { _ = log_in(name) }
     for index, step in steps {
@@ -2013,8 +2017,7 @@ fn offer_and_restart_at(time_of_day: Str) -> Moment {
   deadline = receive_deadline("ann")
   expect 0s <= deadline - chicago("2027-03-02 07:02:00") <= 100ms
   wait(chicago("2027-03-02 07:00:05") - Clock.now())
-  if each(true, false) { send_sigterm() } else { scenarios.kill() }
-  for name in ["office", "ann", "bo"] { close(name) }
+  stop(["office", "ann", "bo"], each(Stop.shutdown, :kill))
 
   set_clock(chicago("2027-03-02 {time_of_day}"))
   start([])
@@ -2025,7 +2028,7 @@ fn offer_and_restart_at(time_of_day: Str) -> Moment {
 test "an offer lasts until its deadline, after a restart with the clock a little behind" {
   on_tuesday_at_seven(() => {
     deadline = offer_and_restart_at(each("06:59:55", "06:59:06"))
-    expect write_bytes("ann", "LOGIN {token_of("ann")}\n", 1s).bytes()
+    expect log_in_verbatim("ann", "ann")
       == "OK substitute ann\nOFFER 1 {smith_tuesday} {time.format_ms(deadline)}\n"
     if each(true, false) {
       expect send("ann", "ACCEPT 1") == ["OK", "BOOKED 1 {smith_tuesday}"]
@@ -2096,10 +2099,9 @@ test "a clock that's set back ends an offer early just if it's over a minute bef
     deadline = receive_deadline("ann")
     wait(1s * held_for)
 
-    if restarts { send_sigterm() }
+    if restarts { stop(["ann"]) }
     set_clock(offered_at - 1s * behind_offer)
     if restarts {
-      close("ann")
       start([])
       _ = log_in("ann")
     }
@@ -2167,7 +2169,7 @@ fn heard_by_ann(rounds: [(Secret, AnnStep)], has_secrets: Bool) -> List<Text> {
       if has_secrets { do_secretly(secret) }
       match step {
         :sends(request) => heard += send("ann", request.line())
-        :signs_in_again => heard += send("phone-{index}", "LOGIN {token_of("ann")}")
+        :signs_in_again => heard += log_in_on("phone-{index}", "ann")
         :waits => wait(2m)
       }
 
@@ -2178,7 +2180,7 @@ fn heard_by_ann(rounds: [(Secret, AnnStep)], has_secrets: Bool) -> List<Text> {
       heard += send("ann", "DECLINE {id}\nACCEPT {id}\nWITHDRAW {id}")
     }
 
-    heard += send("tablet", "LOGIN {token_of("ann")}")
+    heard += log_in_on("tablet", "ann")
   })
 
   heard
@@ -2267,7 +2269,7 @@ test "what a substitute is told on signing in is what they find when they accept
     _ = live_through(happenings)
     for person in Person.all {
       phone = "{person.name}'s phone"
-      told = send(phone, "LOGIN {token_of(person.name)}")
+      told = log_in_on(phone, person.name)
       for id in 1..=7 {
         reply = send(phone, "ACCEPT {id}")[0]
         expect reply.words().list().first_items(2).join(" ")
@@ -2292,7 +2294,7 @@ test "the office is told the same on signing in as if it had been connected all 
 ) {
   with_server(() => {
     followed = with_latest_hours(live_through(happenings))
-    told = send("laptop", "LOGIN {token_of("head")}")
+    told = log_in_on("laptop", "head")
     for id in 1..=7 {
       latest = last_notice(followed, id)
       expected = if latest.starts_with("PASSED") or latest.starts_with("WITHDRAWN") {
