@@ -63,13 +63,21 @@ fn log_in_verbatim(device: Str, name: Str) -> Text {
   write_bytes(device, "LOGIN {token_of(name)}\n", 1s).bytes().utf8_lossy()
 }
 
-// Signs in the office and these substitutes, who teach math and are ranked in this order.
-fn gather(substitutes: [Str]) {
+// Signs in the office, which enrolls these substitutes for math, ranked in this order.
+fn enroll(substitutes: [Str]) {
   _ = log_in("office")
   for index, name in substitutes {
     expect send("office", "ENROLL {name} {index + 1} math") == ["OK"]
-    expect log_in(name) == ["OK substitute {name}"]
   }
+}
+
+fn connect(substitutes: [Str]) {
+  for name in substitutes { expect log_in(name) == ["OK substitute {name}"] }
+}
+
+fn gather(substitutes: [Str]) {
+  enroll(substitutes)
+  connect(substitutes)
 }
 
 // Sends a request that should be refused, and returns the word that says why.
@@ -109,6 +117,8 @@ fn utc(date_and_time: Str) -> Moment {
 
 // The clock moves by whole milliseconds, so the exact difference would leave it just short.
 fn set_clock(moment: Moment) { move_clock(Duration.from_ms(moment.ms() - Clock.now().ms())) }
+
+fn wait_until(moment: Moment) { wait(moment - Clock.now()) }
 
 // ## Connections
 
@@ -548,7 +558,7 @@ test "an acceptance that races its deadline either books the job or leaves it to
   with_server(() => {
     gather(["ann", "bo"])
     _ = send("office", "POST {smith}")
-    wait(receive_deadline("ann") - Clock.now() + each(-2ms, -1ms, 0ms, 1ms))
+    wait_until(receive_deadline("ann") + each(-2ms, -1ms, 0ms, 1ms))
     is_accepted = simulate(only: [], () => send("ann", "ACCEPT 1")).has("OK")
     if is_accepted {
       expect receive("office") == ["FILLED 1 ann"]
@@ -564,7 +574,7 @@ test "a decline that races its deadline passes the offer on just once" {
   with_server(() => {
     gather(["ann", "bo", "cy"])
     _ = send("office", "POST {smith}")
-    wait(receive_deadline("ann") - Clock.now() + each(-2ms, -1ms, 0ms, 1ms))
+    wait_until(receive_deadline("ann") + each(-2ms, -1ms, 0ms, 1ms))
     (from_ann, from_cy) = simulate(
       only: [],
       () => tasks.all(() => send("ann", "DECLINE 1\nDECLINE 1"), () => refusal("cy", "DECLINE 1")),
@@ -710,7 +720,7 @@ test "a deadline doesn't move if the server restarts with another zone" {
     // The job is long over in Auckland, and has hours to go in Honolulu.
     restart_in_zone(["office", "ann", "bo"], each("Pacific/Auckland", "Pacific/Honolulu"))
     for name in ["ann", "bo"] { _ = log_in(name) }
-    wait(chicago("2027-03-01 14:59:59") - Clock.now())
+    wait_until(chicago("2027-03-01 14:59:59"))
     expect receive("ann") == []
     wait(1s)
     expect receive("ann") == ["ENDED 1 expired"]
@@ -723,7 +733,7 @@ test "the office is told that a job is over, and told the same after a restart" 
     job = "smith math 2027-03-01 08:00 12:01"
     set_clock(chicago("2027-03-01 12:00:00"))
     _ = send("office", "POST {job}")
-    wait(chicago("2027-03-01 12:00:59") - Clock.now())
+    wait_until(chicago("2027-03-01 12:00:59"))
     expect receive("office") == []
 
     wait(1s)
@@ -745,10 +755,10 @@ test "an absence that's waiting for someone ends when its job does" {
     _ = send("office", "POST {long}")
     expect send("office", "POST {short}") == ["OK 2", "POSTED 2 {short}"]
     expect 0s <= receive_deadline("ann") - chicago("2027-03-01 12:01:00") <= 100ms
-    wait(chicago("2027-03-01 11:59:59") - Clock.now())
+    wait_until(chicago("2027-03-01 11:59:59"))
     expect receive("office") == []
 
-    wait(chicago("2027-03-01 12:00:01") - Clock.now())
+    wait_until(chicago("2027-03-01 12:00:01"))
     expect receive("office") == ["UNFILLED 2 the job is over"]
     wait(29s)
     expect send("ann", "DECLINE 1") == ["OK", "ENDED 1 declined"]
@@ -1053,9 +1063,8 @@ const smith_tuesday = "smith math 2027-03-02 08:00 15:00"
 // Ann, Bo and Cy teach math, and are ranked in that order. The office and these are signed in.
 fn on_monday_evening(connected: [Str], scene: fn()) {
   in_chicago(() => {
-    _ = log_in("office")
-    for index, name in ["ann", "bo", "cy"] { _ = send("office", "ENROLL {name} {index + 1} math") }
-    for name in connected { _ = log_in(name) }
+    enroll(["ann", "bo", "cy"])
+    connect(connected)
     set_clock(chicago("2027-03-01 18:00:00"))
     scene()
   })
@@ -1169,10 +1178,13 @@ const until_seven = "UNTIL 2027-03-02 07:00"
 // Returns what the office gets within about a second of this time, and expects nothing before it.
 fn heard_by_office_at(date_and_time: Str) -> List<Text> {
   moment = chicago(date_and_time)
-  set_clock(moment - 3s)
-  wait(2700ms)
+
+  // A long wait is slow to simulate. A short one has to be real, since moving the clock doesn't use
+  // up the time to reconnect.
+  if moment - Clock.now() > 1m { set_clock(moment - 3s) }
+  wait_until(moment - 300ms)
   expect receive("office") == []
-  wait(moment + 1s - Clock.now())
+  wait_until(moment + 1s)
   receive("office")
 }
 
@@ -1289,7 +1301,7 @@ test "an absence still stands by after its cutoff while it waits for another off
     set_clock(chicago("2027-03-02 07:29:30"))
     _ = log_in("ann")
     expect receive("office") == ["OFFERED 1 ann"]
-    wait(chicago("2027-03-02 07:30:30") - Clock.now())
+    wait_until(chicago("2027-03-02 07:30:30"))
     expect receive("office") == []
     expect log_in("head") == [
       "OK office",
@@ -1906,14 +1918,6 @@ fn restart_at_five_past_seven() {
   _ = log_in("office")
 }
 
-// Returns what the office gets at about 07:05:30, and expects nothing before then.
-fn heard_once_people_are_back() -> List<Text> {
-  wait(chicago("2027-03-02 07:05:29") - Clock.now())
-  expect receive("office") == []
-  wait(2s)
-  receive("office")
-}
-
 test "a job that's given back just after a restart waits for people to reconnect" {
   on_tuesday_at_seven(() => {
     book_ann(1, smith_tuesday)
@@ -1921,9 +1925,9 @@ test "a job that's given back just after a restart waits for people to reconnect
     _ = log_in("ann")
     expect send("ann", "WITHDRAW 1") == ["OK", "ENDED 1 withdrawn"]
     expect receive("office") == ["WITHDRAWN 1 ann"]
-    wait(chicago("2027-03-02 07:05:10") - Clock.now())
+    wait_until(chicago("2027-03-02 07:05:10"))
     _ = log_in("bo")
-    expect heard_once_people_are_back() == ["OFFERED 1 bo"]
+    expect heard_by_office_at("2027-03-02 07:05:30") == ["OFFERED 1 bo"]
   })
 }
 
@@ -1937,9 +1941,9 @@ test "a sick call just after a restart waits for people to reconnect" {
         _ = log_in(name)
       }
 
-      expect heard_once_people_are_back() == ["OFFERED 1 ann"]
+      expect heard_by_office_at("2027-03-02 07:05:30") == ["OFFERED 1 ann"]
     } else {
-      expect heard_once_people_are_back() == ["UNFILLED 1 nobody is left"]
+      expect heard_by_office_at("2027-03-02 07:05:30") == ["UNFILLED 1 nobody is left"]
     }
   })
 }
@@ -1987,7 +1991,7 @@ test "whatever happens around a restart, no search moves on for 30 seconds, and 
 
     _ = receive("office")
     id = send("office", "POST roy music 2027-03-04 08:00 15:00")[0].trim_prefix("OK ")
-    wait(started + 29s - Clock.now())
+    wait_until(started + 29s)
     expect not receive("head").any(
       line => line.starts_with("UNFILLED")
         or line.starts_with("OFFERED")
@@ -2016,7 +2020,7 @@ fn offer_and_restart_at(time_of_day: Str) -> Moment {
   _ = send("office", "POST {smith_tuesday}")
   deadline = receive_deadline("ann")
   expect 0s <= deadline - chicago("2027-03-02 07:02:00") <= 100ms
-  wait(chicago("2027-03-02 07:00:05") - Clock.now())
+  wait_until(chicago("2027-03-02 07:00:05"))
   stop(["office", "ann", "bo"], each(Stop.shutdown, :kill))
 
   set_clock(chicago("2027-03-02 {time_of_day}"))
@@ -2033,7 +2037,7 @@ test "an offer lasts until its deadline, after a restart with the clock a little
     if each(true, false) {
       expect send("ann", "ACCEPT 1") == ["OK", "BOOKED 1 {smith_tuesday}"]
     } else {
-      wait(deadline - 300ms - Clock.now())
+      wait_until(deadline - 300ms)
       expect receive("office") == []
       wait(200ms)
       expect receive("office") == ["PASSED 1 ann expired", "OFFERED 1 bo"]
@@ -2046,7 +2050,7 @@ test "an offer expires after a restart with the clock over a minute before it wa
     _ = offer_and_restart_at("06:58:30")
     expect log_in("ann") == ["OK substitute ann", "ENDED 1 expired"]
     expect refusal("ann", "ACCEPT 1") == "expired"
-    wait(chicago("2027-03-02 06:58:59") - Clock.now())
+    wait_until(chicago("2027-03-02 06:58:59"))
     expect receive("bo") == []
     wait(2s)
     expect receive("bo") == ["OFFER 1 {smith_tuesday}"]
@@ -2068,7 +2072,7 @@ test "two small steps back of the clock add up, and end an offer that was made b
   on_tuesday_at_seven(() => {
     _ = send("office", "POST {smith_tuesday}")
     expect receive("ann") == ["OFFER 1 {smith_tuesday}"]
-    wait(chicago("2027-03-02 07:00:05") - Clock.now())
+    wait_until(chicago("2027-03-02 07:00:05"))
     set_clock(chicago("2027-03-02 06:59:25"))
     wait(5s)
     for name in ["office", "ann"] { expect receive(name) == [] }
