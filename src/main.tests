@@ -29,6 +29,11 @@ fn with_flags(flags: [Str], scene: fn()) {
   scenarios.run(main, settings: settings_with(flags).map(it => it[..]), scene)
 }
 
+// Runs a scene that starts the server itself.
+fn before_starting(flags: [Str], scene: fn()) {
+  scenarios.run(main, autostart: false, settings: settings_with(flags).map(it => it[..]), scene)
+}
+
 fn with_server(scene: fn()) { with_flags([], scene) }
 
 // Sends a line on the named connection, which stays open, and returns the lines that arrive.
@@ -197,8 +202,7 @@ test "the server doesn't start with a token that has two roles, or a name it cou
 }
 
 test "the server doesn't start with an offer time that's out of range" {
-  settings = settings_with(["--offer-time", each("0s", "25h")])
-  scenarios.run(main, autostart: false, settings: settings.map(it => it[..]), () => {
+  before_starting(["--offer-time", each("0s", "25h")], () => {
     since = checkpoint()
     start([])
     expect since.exit_codes() == [2]
@@ -206,8 +210,7 @@ test "the server doesn't start with an offer time that's out of range" {
 }
 
 test "the server doesn't start with a zone that it doesn't know, and says so" {
-  settings = settings_with(["--zone", each("Mars/Base", "america/chicago", "CST6", "")])
-  scenarios.run(main, autostart: false, settings: settings.map(it => it[..]), () => {
+  before_starting(["--zone", each("Mars/Base", "america/chicago", "CST6", "")], () => {
     since = checkpoint()
     start([])
     expect since.exit_codes() == [2]
@@ -952,15 +955,22 @@ test "an absence isn't offered again once its date has passed" {
   })
 }
 
+// Starts the server in Chicago at this moment, on a data folder that an earlier version left.
+fn with_old_data(files: [(Str, [u8])], now: Moment, scene: fn()) {
+  before_starting(["--zone", "America/Chicago"], () => {
+    for (name, contents) in files { write_file("data/{name}", contents) }
+    set_clock(now)
+    start([])
+    scene()
+  })
+}
+
 // The data folder that was left by the last version that had only one reason for giving up.
-const old_data: [(Str, [u8])] = embed "../test/old_data/"
+const before_zones: [(Str, [u8])] = embed "../test/old_data/before_zones/"
 
 test "data from before there was a zone still opens, and keeps its reasons" {
-  settings = settings_with(["--zone", "America/Chicago"])
-  scenarios.run(main, autostart: false, settings: settings.map(it => it[..]), () => {
-    for (name, contents) in old_data { write_file("data/{name}", contents) }
-    start([])
-    set_clock(chicago(each("2027-03-01 06:00:00", "2027-03-01 16:00:00")))
+  now = chicago(each("2027-03-01 06:00:00", "2027-03-01 16:00:00"))
+  with_old_data(before_zones, now, () => {
     expect log_in("office") == [
       "OK office",
       "POSTED 1 {smith}",
@@ -1115,14 +1125,10 @@ test "someone who has withdrawn isn't told what became of the job" {
 }
 
 // The data folder that was left by the last version that had no cutoffs or withdrawals.
-const old_booking: [(Str, [u8])] = embed "../test/old_booking/"
+const before_withdrawals: [(Str, [u8])] = embed "../test/old_data/before_withdrawals/"
 
 test "a booking from before there were withdrawals still opens, and can be withdrawn" {
-  settings = settings_with(["--zone", "America/Chicago"])
-  scenarios.run(main, autostart: false, settings: settings.map(it => it[..]), () => {
-    for (name, contents) in old_booking { write_file("data/{name}", contents) }
-    start([])
-    set_clock(chicago("2027-03-01 18:00:00"))
+  with_old_data(before_withdrawals, chicago("2027-03-01 18:00:00"), () => {
     expect log_in("office") == ["OK office", "POSTED 1 {smith_tuesday}", "FILLED 1 ann"]
     expect log_in("ann") == ["OK substitute ann", "BOOKED 1 {smith_tuesday}"]
     _ = log_in("bo")
@@ -1725,14 +1731,10 @@ test "whatever fails, confirmed hours are kept, with the booking, and both sides
 }
 
 // The data folder that was left by the last version in which hours couldn't change.
-const old_standby: [(Str, [u8])] = embed "../test/old_standby/"
+const before_new_hours: [(Str, [u8])] = embed "../test/old_data/before_new_hours/"
 
 test "data from before hours could change still opens, and its hours can change" {
-  settings = settings_with(["--zone", "America/Chicago"])
-  scenarios.run(main, autostart: false, settings: settings.map(it => it[..]), () => {
-    for (name, contents) in old_standby { write_file("data/{name}", contents) }
-    start([])
-    set_clock(chicago("2027-03-01 18:00:00"))
+  with_old_data(before_new_hours, chicago("2027-03-01 18:00:00"), () => {
     expect log_in("office") == [
       "OK office",
       "POSTED 1 {smith_for("08:00 12:00")}",
@@ -1790,14 +1792,10 @@ test "an absence doesn't wait for its own teacher to answer another offer, or en
 
 // The data folder that was left by the last version that could offer someone their own absence, or
 // enroll them with no subject. Its offer was made at 15:56:51 UTC on 2027-01-06.
-const old_own_absence: [(Str, [u8])] = embed "../test/old_own_absence/"
+const own_absence: [(Str, [u8])] = embed "../test/old_data/own_absence/"
 
 test "a saved offer or booking of one's own absence stands, as does someone with no subject" {
-  settings = settings_with(["--zone", "America/Chicago"])
-  scenarios.run(main, autostart: false, settings: settings.map(it => it[..]), () => {
-    for (name, contents) in old_own_absence { write_file("data/{name}", contents) }
-    set_clock(utc("2027-01-06 15:57:00"))
-    start([])
+  with_old_data(own_absence, utc("2027-01-06 15:57:00"), () => {
     (booked, offered) = ("ann math 2027-03-02 08:00 15:00", "ann math 2027-03-03 08:00 15:00")
     expect log_in("ann") == ["OK substitute ann", "BOOKED 1 {booked}", "OFFER 2 {offered}"]
     for name in ["office", "bo"] { _ = log_in(name) }
