@@ -4,20 +4,23 @@ import fake_net
 import tasks
 import time
 import server/scenarios {
-  Reply, checkpoint, close, kill, move_clock, power_loss, send_sigterm, set_disk_fault, start, wait,
-  write_bytes, write_bytes_until, write_file,
+  checkpoint, close, move_clock, send_sigterm, set_disk_fault, start, wait, write_bytes,
+  write_bytes_until, write_file,
+}
+import ./scenes/helpers {
+  Stop, book_ann, chicago, gather, heard_by_office_at, in_chicago, jones, jones_for, jones_tuesday,
+  last_notice, lines_of, log_in, log_in_on, log_in_verbatim, on_monday_evening, on_tuesday_at_seven,
+  post_to_stand_by, receive, receive_deadline, refusal, restart, restart_in_zone, send, set_clock,
+  smith, smith_for, smith_tuesday, stop, until_seven, utc, wait_until, with_server,
 }
 
 with scenarios
 
-const smith = "smith math 2027-03-01 10:00 15:00"
-const jones = "jones math 2027-03-01 11:00 16:00"  // This overlaps smith's.
-
-fn token_of(name: Str) -> Text { "token-0123456789-{name}" }
+pub fn token_of(name: Str) -> Text { "token-0123456789-{name}" }
 
 fn tokens(names: [Str]) -> Text { names.map(name => "{name}:{token_of(name)}").join(",") }
 
-fn settings_with(flags: [Str]) -> List<Text> {
+pub fn settings_with(flags: [Str]) -> List<Text> {
   var settings: List<Text> = ["--listen", "127.0.0.1:8090"]
   for flag in flags { settings.push(flag) }
   settings.push("OFFICE_TOKENS={tokens(["office", "head"])}")
@@ -25,105 +28,14 @@ fn settings_with(flags: [Str]) -> List<Text> {
   settings
 }
 
-fn with_flags(flags: [Str], scene: fn()) {
+pub fn with_flags(flags: [Str], scene: fn()) {
   scenarios.run(main, settings: settings_with(flags).map(it => it[..]), scene)
 }
 
 // Runs a scene that starts the server itself.
-fn before_starting(flags: [Str], scene: fn()) {
+pub fn before_starting(flags: [Str], scene: fn()) {
   scenarios.run(main, autostart: false, settings: settings_with(flags).map(it => it[..]), scene)
 }
-
-fn with_server(scene: fn()) { with_flags([], scene) }
-
-// Sends a line on the named connection, which stays open, and returns the lines that arrive.
-fn send(connection: Str, line: Str) -> List<Text> {
-  lines_of(write_bytes(connection, "{line}\n", 1s))
-}
-
-// Returns the lines that have arrived on a connection, or that do within 200 ms.
-fn receive(connection: Str) -> List<Text> { lines_of(write_bytes(connection, "", 200ms)) }
-
-fn lines_of(reply: Reply) -> List<Text> {
-  reply.bytes().utf8_lossy().lines().map(line => without_deadline(line))
-}
-
-// An offer's deadline depends on just when it was made, so it has tests of its own.
-fn without_deadline(line: Str) -> Text {
-  if line.starts_with("OFFER ") { line.cut_last(' ').0 } else { line }
-}
-
-fn receive_deadline(connection: Str) -> Moment {
-  offer = write_bytes(connection, "", 1s).bytes().trim_end()
-  time.parse(offer.cut_last(' ').1 else "") else panic("expected an offer")
-}
-
-fn log_in_on(device: Str, name: Str) -> List<Text> { send(device, "LOGIN {token_of(name)}") }
-
-// Signs in on a connection that's named after the person.
-fn log_in(name: Str) -> List<Text> { log_in_on(name, name) }
-
-// Signs in, and returns exactly what arrives, including any deadlines.
-fn log_in_verbatim(device: Str, name: Str) -> Text {
-  write_bytes(device, "LOGIN {token_of(name)}\n", 1s).bytes().utf8_lossy()
-}
-
-// Signs in the office, which enrolls these substitutes for math, ranked in this order.
-fn enroll(substitutes: [Str]) {
-  _ = log_in("office")
-  for index, name in substitutes {
-    expect send("office", "ENROLL {name} {index + 1} math") == ["OK"]
-  }
-}
-
-fn connect(substitutes: [Str]) {
-  for name in substitutes { expect log_in(name) == ["OK substitute {name}"] }
-}
-
-fn gather(substitutes: [Str]) {
-  enroll(substitutes)
-  connect(substitutes)
-}
-
-// Sends a request that should be refused, and returns the word that says why.
-fn refusal(connection: Str, line: Str) -> Text {
-  [reply] = send(connection, line)[..] else panic("expected one line")
-  ["ERR", reason, _, ..] = reply.words().list()[..] else panic("expected a refusal")
-  reason
-}
-
-type Stop = shutdown | kill | power_loss
-
-// Stops the server, and closes these connections so that their names can be used again.
-fn stop(connections: [Str], how: Stop = :shutdown) {
-  match how {
-    :shutdown => send_sigterm()
-    :kill => kill()
-    :power_loss => power_loss()
-  }
-
-  for name in connections { close(name) }
-}
-
-fn restart(connections: [Str], how: Stop = :shutdown, after: Duration = 0s) {
-  stop(connections, how)
-  wait(after)
-  start([])
-}
-
-fn restart_in_zone(connections: [Str], zone: Str) {
-  stop(connections)
-  start(settings_with(["--zone", zone]))
-}
-
-fn utc(date_and_time: Str) -> Moment {
-  time.parse("{date_and_time}Z") else panic("expected a date and a time")
-}
-
-// The clock moves by whole milliseconds, so the exact difference would leave it just short.
-fn set_clock(moment: Moment) { move_clock(Duration.from_ms(moment.ms() - Clock.now().ms())) }
-
-fn wait_until(moment: Moment) { wait(moment - Clock.now()) }
 
 // ## Connections
 
@@ -639,11 +551,6 @@ test "a long offer can't be accepted after its job's date" {
   })
 }
 
-fn in_chicago(scene: fn()) { with_flags(["--zone", "America/Chicago"], scene) }
-
-// Chicago is six hours behind UTC in winter.
-fn chicago(date_and_time: Str) -> Moment { utc(date_and_time) + 6h }
-
 test "a day ends at the school's midnight" {
   in_chicago(() => {
     gather(["ann", "bo"])
@@ -1068,18 +975,6 @@ test "whatever fails, an absence that was confirmed reaches an end" {
 
 // ## Giving a job back
 
-const smith_tuesday = "smith math 2027-03-02 08:00 15:00"
-
-// Ann, Bo and Cy teach math, and are ranked in that order. The office and these are signed in.
-fn on_monday_evening(connected: [Str], scene: fn()) {
-  in_chicago(() => {
-    enroll(["ann", "bo", "cy"])
-    connect(connected)
-    set_clock(chicago("2027-03-01 18:00:00"))
-    scene()
-  })
-}
-
 test "a job that's given back goes on down the list, and can't be given back once it starts" {
   on_monday_evening(["ann", "bo", "cy"], () => {
     _ = send("office", "POST {smith_tuesday}")
@@ -1179,21 +1074,6 @@ test "whatever fails, a confirmed withdrawal is kept, and both sides are told th
 
 // ## Cutoffs
 
-const until_seven = "UNTIL 2027-03-02 07:00"
-
-// Returns what the office gets within about a second of this time, and expects nothing before it.
-fn heard_by_office_at(date_and_time: Str) -> List<Text> {
-  moment = chicago(date_and_time)
-
-  // A long wait is slow to simulate. A short one has to be real, since moving the clock doesn't use
-  // up the time to reconnect.
-  if moment - Clock.now() > 1m { set_clock(moment - 3s) }
-  wait_until(moment - 300ms)
-  expect receive("office") == []
-  wait_until(moment + 1s)
-  receive("office")
-}
-
 test "the office is shown a cutoff, and a substitute isn't" {
   on_monday_evening(["ann"], () => {
     posted = "POSTED 1 {smith_tuesday} {until_seven}"
@@ -1252,13 +1132,6 @@ test "late in the evening, the 366 days still count from the school's date" {
 }
 
 // ## Standing by
-
-const jones_tuesday = "jones math 2027-03-02 08:00 15:00"
-
-fn post_to_stand_by(id: Int, job: Str) {
-  expect send("office", "POST {job} {until_seven}")
-    == ["OK {id}", "POSTED {id} {job} {until_seven}", "STANDBY {id}"]
-}
 
 test "an absence stands by until someone who hasn't been asked signs in" {
   on_monday_evening([], () => {
@@ -1441,17 +1314,6 @@ test "whatever fails, an absence that was confirmed stands by until its cutoff, 
 }
 
 // ## Changing the hours
-
-fn smith_for(hours: Str) -> Text { "smith math 2027-03-02 {hours}" }
-
-fn jones_for(hours: Str) -> Text { "jones math 2027-03-02 {hours}" }
-
-// Posts an absence that Ann is first in line for, and has her accept it.
-fn book_ann(id: Int, posting: Str) {
-  expect send("office", "POST {posting}").last() == "OFFERED {id} ann"
-  expect send("ann", "ACCEPT {id}").has("OK")
-  expect receive("office") == ["FILLED {id} ann"]
-}
 
 test "a booking stands when its hours change, and takes up the new ones" {
   on_monday_evening(["ann", "bo"], () => {
@@ -1753,15 +1615,6 @@ test "data from before hours could change still opens, and its hours can change"
 }
 
 // ## Someone's own absence
-
-// Ann and then Bo teach math, and they and the office are signed in.
-fn on_tuesday_at_seven(scene: fn()) {
-  in_chicago(() => {
-    gather(["ann", "bo"])
-    set_clock(chicago("2027-03-02 07:00:00"))
-    scene()
-  })
-}
 
 const ann_tuesday = "ann math 2027-03-02 08:00 15:00"
 
@@ -2122,7 +1975,6 @@ test "a clock that's set back ends an offer early just if it's over a minute bef
 type AnyId = Int where 1 <= it <= 7
 type HiddenId = Int where 4 <= it <= 7  // The first three absences are offered to Ann.
 type Day = Int where 1 <= it <= 2
-
 type Request = accept(AnyId) | decline(AnyId) | withdraw(AnyId) | away(Day) | free(Day)
 
 fn Request.line(self) -> Text {
@@ -2248,10 +2100,6 @@ fn live_through(happenings: [Happening]) -> List<Text> {
   }
 
   heard_by_head + receive("head")
-}
-
-fn last_notice(lines: [Text], id: Int) -> Text {
-  lines.last_where(line => line.words().get(1) == "{id}") else ""
 }
 
 // Returns the start of the reply that this notice leads a substitute to expect, if they accept.
