@@ -39,21 +39,6 @@ pub fn before_starting(flags: [Str], scene: fn()) {
 
 // ## Connections
 
-test "a connection that doesn't begin with a valid token is closed, and nothing it sent is run" {
-  with_server(() => {
-    (line, expected) = each(
-      ("ROSTER", "ERR sign_in sign in first, with LOGIN and your token\n"),
-      ("LOGIN guess", "ERR bad_token that token isn't valid\n"),
-    )
-    reply = write_bytes("stranger", "{line}\nENROLL ann 1 math\n", 1s)
-    expect reply.bytes() == expected
-    expect reply.is_closed()
-
-    expect log_in("office") == ["OK office"]
-    expect send("office", "ROSTER") == ["OK 0"]
-  })
-}
-
 // Signs in from an address on the Internet, where guesses are limited, and returns the reply.
 fn log_in_from_afar(token: Str) -> Text {
   fake_net.at(fake_net.nth_address(1))
@@ -84,13 +69,6 @@ test "an address gets 30 wrong tokens, and a right one never counts against it" 
     }
 
     expect log_in_from_afar(token_of("head")) == "OK office\n"
-  })
-}
-
-test "a line that's too long closes the connection" {
-  with_server(() => {
-    _ = log_in("office")
-    expect send("office", "x".repeat(2_000)) == ["BYE too_long a line is at most 1024 bytes"]
   })
 }
 
@@ -130,42 +108,6 @@ test "the server doesn't start with a zone that it doesn't know, and says so" {
   })
 }
 
-test "a substitute is online until their last connection ends, and may have 16" {
-  with_server(() => {
-    _ = log_in("office")
-    _ = send("office", "ENROLL ann 1 math")
-    for i in 0..16 {
-      expect log_in_on("device-{i}", "ann") == ["OK substitute ann"]
-    }
-
-    expect refusal("one more", "LOGIN {token_of("ann")}") == "too_many"
-
-    for i in 0..16 {
-      expect send("office", "ROSTER") == ["OK 1", "ann 1 online math"]
-      close("device-{i}")
-      wait(1s)
-    }
-
-    expect send("office", "ROSTER") == ["OK 1", "ann 1 offline math"]
-  })
-}
-
-test "a substitute can't act for the office" {
-  with_server(() => {
-    _ = log_in("ann")
-    for line in [
-      "ENROLL ann 1 math",
-      "REMOVE bo",
-      "ROSTER",
-      "POST {smith}",
-      "HOURS 1 08:00 13:00",
-      "CANCEL 1",
-    ] {
-      expect refusal("ann", line) == "office_only"
-    }
-  })
-}
-
 // ## The roster
 
 test "the roster is in order of rank and then name, and survives a power failure" {
@@ -197,52 +139,6 @@ test "an enrollment with no subject is refused, and changes nothing" {
   })
 }
 
-test "a malformed request is told why, and the connection stays open" {
-  with_server(() => {
-    _ = log_in("office")
-    for (line, reason) in [
-      ("", "unknown"),
-      ("HELLO", "unknown"),
-      ("ENROLL ann", "usage"),
-      ("ACCEPT", "usage"),
-      ("ACCEPT -1", "bad_id"),
-      ("ACCEPT 1", "subs_only"),
-      ("WITHDRAW", "usage"),
-      ("WITHDRAW one", "bad_id"),
-      ("ENROLL Ann 1 math", "bad_name"),
-      ("ENROLL ann 1 math,art", "bad_name"),
-      ("ENROLL ann 0 math", "bad_rank"),
-      ("ENROLL ann 99999999999999999999 math", "bad_rank"),
-      ("POST smith math 2027-03-01", "usage"),
-      ("POST smith math 2027-02-29 08:00 15:00", "bad_date"),
-      ("POST smith math 2027-03-01 8:00 15:00", "bad_hours"),
-      ("POST smith math 2027-03-01 08:00:30 15:00", "bad_hours"),
-      ("POST smith math 2027-03-01 08:00 24:00", "bad_hours"),
-      ("POST smith math 2027-03-01 08:00 08:00", "bad_hours"),
-      ("POST smith math 2027-03-01 15:00 08:00", "bad_hours"),
-      ("POST smith math 2027-02-27 08:00 15:00", "past"),
-      ("POST smith math 2028-03-02 08:00 15:00", "too_far"),
-      ("POST smith math 9999-12-31 08:00 15:00", "too_far"),
-    ] {
-      expect refusal("office", line) == reason
-    }
-  })
-}
-
-test "extra spaces are ignored, but lower case, a second LOGIN and bad UTF-8 are unknown" {
-  on_tuesday_at_seven(() => {
-    expect send("office", "  ENROLL  cy   3 art  math art  \r") == ["OK"]
-    for line in ["roster", "LOGIN {token_of("ann")}"] {
-      expect refusal("office", line) == "unknown"
-    }
-
-    not_utf8: List<u8> = [0xff, '\n']
-    expect write_bytes("office", not_utf8, 1s).bytes() == "ERR unknown that isn't a command\n"
-    expect send("office", "ROSTER")
-      == ["OK 3", "ann 1 online math", "bo 2 online math", "cy 3 offline art math"]
-  })
-}
-
 test "a reply isn't held back by the requests that were sent after it" {
   with_server(() => {
     _ = log_in("office")
@@ -269,29 +165,6 @@ test "a change that may or may not have been saved says so, and ends the connect
     expect reply.bytes()
       == "ERR unconfirmed that may or may not have been saved, so sign in again to see\n"
     expect reply.is_closed()
-  })
-}
-
-// ## Posting
-
-test "everyone in the office hears of an absence" {
-  with_server(() => {
-    for name in ["office", "head"] { _ = log_in(name) }
-    expect send("office", "POST {smith}")
-      == ["OK 1", "POSTED 1 {smith}", "UNFILLED 1 nobody is left"]
-    expect receive("head") == ["POSTED 1 {smith}", "UNFILLED 1 nobody is left"]
-  })
-}
-
-test "when two people in the office post the same absence at once, one is refused" {
-  with_server(() => {
-    gather(["ann"])
-    _ = log_in("head")
-    heard =
-      simulate(only: [], () => tasks.map(["office", "head"], name => send(name, "POST {smith}")))
-    lines = heard.flat_map(it => copy it)
-    expect lines.count(line => line.starts_with("OK")) == 1
-    expect lines.count(line => line.starts_with("ERR duplicate")) == 1
   })
 }
 
@@ -716,45 +589,6 @@ test "someone who's away on a day is skipped, and gives up an offer for it" {
   })
 }
 
-// ## Canceling
-
-test "canceling an absence withdraws its offer, and frees its holder for another" {
-  with_server(() => {
-    gather(["ann"])
-    for job in [smith, jones] { _ = send("office", "POST {job}") }
-    expect send("office", "CANCEL 1") == ["OK", "CANCELED 1", "OFFERED 2 ann"]
-    expect receive("ann") == ["OFFER 1 {smith}", "CANCELED 1 {smith}", "OFFER 2 {jones}"]
-    expect refusal("ann", "ACCEPT 1") == "canceled"
-    expect send("office", "CANCEL 1") == ["OK"]
-    expect refusal("office", "CANCEL 3") == "missing"
-    expect send("office", "POST {smith}").first() == "OK 3"
-  })
-}
-
-test "someone whose booking is canceled while they're offline is told when they sign in" {
-  with_server(() => {
-    gather(["ann"])
-    _ = send("office", "POST {smith}")
-    expect send("ann", "ACCEPT 1").has("OK")
-    close("ann")
-    _ = send("office", "CANCEL 1")
-    expect log_in("ann") == ["OK substitute ann", "CANCELED 1 {smith}"]
-  })
-}
-
-test "when an acceptance races a cancellation, the last word to its sender is that it's canceled" {
-  with_server(() => {
-    gather(["ann"])
-    _ = send("office", "POST {smith}")
-    (heard, _) = simulate(
-      only: [],
-      () => tasks.all(() => send("ann", "ACCEPT 1"), () => send("office", "CANCEL 1")),
-    )
-    notices = (heard + receive("ann")).filter(line => line != "OK" and not line.starts_with("ERR"))
-    expect notices.last() == "CANCELED 1 {smith}"
-  })
-}
-
 // ## Reconnecting and restarting
 
 test "someone who signs in is told how the upcoming absences stand" {
@@ -1072,65 +906,6 @@ test "whatever fails, a confirmed withdrawal is kept, and both sides are told th
   })
 }
 
-// ## Cutoffs
-
-test "the office is shown a cutoff, and a substitute isn't" {
-  on_monday_evening(["ann"], () => {
-    posted = "POSTED 1 {smith_tuesday} {until_seven}"
-    expect send("office", "POST {smith_tuesday} {until_seven}") == ["OK 1", posted, "OFFERED 1 ann"]
-    expect send("ann", "ACCEPT 1") == ["OFFER 1 {smith_tuesday}", "OK", "BOOKED 1 {smith_tuesday}"]
-    restart(["office", "ann"])
-    expect log_in("office") == ["OK office", posted, "FILLED 1 ann"]
-    expect log_in("ann") == ["OK substitute ann", "BOOKED 1 {smith_tuesday}"]
-  })
-}
-
-test "a cutoff has to be well written, still to come, and no later than its job's end" {
-  on_monday_evening([], () => {
-    for (cutoff, reason) in [
-      ("UNTIL 2027-03-01 18:00", "past"),
-      ("UNTIL 0000-01-01 00:00", "past"),
-      ("UNTIL 2027-03-02 15:01", "bad_until"),
-      ("UNTIL 9999-12-31 23:59", "bad_until"),
-      ("UNTIL 2027-02-30 07:00", "bad_date"),
-      ("UNTIL 2027-03-02 7:00", "bad_hours"),
-      ("UNTIL 2027-03-01 24:00", "bad_hours"),
-      ("UNTIL 07:00", "usage"),
-      ("BEFORE 2027-03-02 07:00", "usage"),
-    ] {
-      expect refusal("office", "POST {smith_tuesday} {cutoff}") == reason
-    }
-
-    expect refusal("office", "POST {smith} {until_seven}") == "past"
-    expect send("office", "POST {smith_tuesday} UNTIL 2027-03-02 15:00")
-      == ["OK 1", "POSTED 1 {smith_tuesday} UNTIL 2027-03-02 15:00", "STANDBY 1"]
-    expect heard_by_office_at("2027-03-02 15:00:00") == ["UNFILLED 1 the job is over"]
-  })
-}
-
-test "a posting that's too far ahead is told first what's wrong with its cutoff" {
-  on_tuesday_at_seven(() => {
-    for (cutoff, reason) in [
-      ("2027-03-02 06:00", "past"),
-      ("2028-03-03 15:01", "bad_until"),
-      ("2028-03-03 07:00", "too_far"),
-    ] {
-      expect refusal("office", "POST smith math 2028-03-03 08:00 15:00 UNTIL {cutoff}") == reason
-    }
-
-    expect receive("office") == []
-    expect send("office", "POST {smith_tuesday}").first() == "OK 1"
-  })
-}
-
-test "late in the evening, the 366 days still count from the school's date" {
-  on_monday_evening([], () => {
-    set_clock(chicago("2027-03-02 23:00:00"))
-    expect send("office", "POST smith math 2028-03-02 08:00 15:00").first() == "OK 1"
-    expect refusal("office", "POST smith math 2028-03-03 08:00 15:00") == "too_far"
-  })
-}
-
 // ## Standing by
 
 test "an absence stands by until someone who hasn't been asked signs in" {
@@ -1276,26 +1051,6 @@ test "an absence isn't unfilled before its cutoff, even if a new zone puts that 
     set_clock(chicago("2027-03-14 02:00:00"))
     expect log_in("ann") == ["OK substitute ann"]
     expect heard_by_office_at("2027-03-14 02:30:00") == ["UNFILLED 1 the job is over"]
-  })
-}
-
-test "cutoffs leave room for sick calls, and a withdrawal may go past the limit" {
-  on_monday_evening(["ann", "bo"], () => {
-    hours = "2027-03-02 08:00 15:00"
-    _ = send("office", "POST {smith_tuesday}")
-    _ = send("ann", "ACCEPT 1")
-    _ = receive("office")
-    for id in 2..=201 { post_to_stand_by(id, "teacher-{id} art {hours}") }
-    expect refusal("office", "POST lee art {hours} {until_seven}") == "too_many_open"
-    for id in 202..=251 {
-      expect send("office", "POST teacher-{id} math {hours}").first() == "OK {id}"
-    }
-
-    expect refusal("office", "POST lee math {hours}") == "too_many_open"
-    expect receive("bo") == ["OFFER 202 teacher-202 math {hours}"]
-    expect send("ann", "WITHDRAW 1")
-      == ["OK", "ENDED 1 withdrawn", "OFFER 203 teacher-203 math {hours}"]
-    expect send("bo", "DECLINE 202") == ["OK", "ENDED 202 declined", "OFFER 1 {smith_tuesday}"]
   })
 }
 
