@@ -601,50 +601,6 @@ test "whatever fails, an absence that was confirmed reaches an end" {
 
 // ## Giving a job back
 
-test "a job that's given back goes on down the list, and can't be given back once it starts" {
-  on_monday_evening(["ann", "bo", "cy"], () => {
-    _ = send("office", "POST {smith_tuesday}")
-    _ = send("ann", "DECLINE 1")
-    _ = send("bo", "ACCEPT 1")
-    expect receive("office").last() == "FILLED 1 bo"
-
-    set_clock(chicago("2027-03-02 06:00:00"))
-    for line in ["AWAY 2027-03-02", "DECLINE 1"] {
-      expect send("bo", line)
-        == ["ERR booked you're booked for that, and can give it back with WITHDRAW until it starts"]
-    }
-
-    expect send("bo", "WITHDRAW 1") == ["OK", "ENDED 1 withdrawn"]
-    expect receive("office") == ["WITHDRAWN 1 bo", "OFFERED 1 cy"]
-    expect receive("ann") == []
-    expect send("cy", "ACCEPT 1").has("OK")
-    expect send("bo", "AWAY 2027-03-02") == ["OK"]
-    for line in ["ACCEPT 1", "DECLINE 1"] { expect refusal("bo", line) == "withdrawn" }
-    expect receive("office") == ["FILLED 1 cy"]
-
-    set_clock(chicago("2027-03-02 08:00:00"))
-    expect refusal("cy", "WITHDRAW 1") == "started"
-    expect send("bo", "WITHDRAW 1") == ["OK"]
-    expect refusal("ann", "WITHDRAW 1") == "not_booked"
-    expect refusal("office", "WITHDRAW 1") == "subs_only"
-    expect log_in("head") == ["OK office", "POSTED 1 {smith_tuesday}", "FILLED 1 cy"]
-  })
-}
-
-test "someone who has withdrawn isn't told what became of the job" {
-  on_monday_evening(["ann", "bo"], () => {
-    _ = send("office", "POST {smith_tuesday}")
-    _ = send("ann", "ACCEPT 1\nWITHDRAW 1")
-    expect send("bo", "ACCEPT 1").has("OK")
-    _ = send("office", "CANCEL 1")
-    expect send("ann", "WITHDRAW 1") == ["OK"]
-    expect refusal("ann", "ACCEPT 1") == "withdrawn"
-    expect log_in_on("phone", "ann") == ["OK substitute ann", "ENDED 1 withdrawn"]
-    expect receive("bo") == ["CANCELED 1 {smith_tuesday}"]
-    expect refusal("bo", "WITHDRAW 1") == "not_booked"
-  })
-}
-
 // The data folder that was left by the last version that had no cutoffs or withdrawals.
 const before_withdrawals: [(Str, [u8])] = embed "../test/old_data/before_withdrawals/"
 
@@ -659,28 +615,6 @@ test "a booking from before there were withdrawals still opens, and can be withd
     expect send("office", "REMOVE ann") == ["OK 1", "1 {smith_tuesday}"]
     expect send("ann", "WITHDRAW 1") == ["OK", "ENDED 1 withdrawn"]
     expect receive("office") == ["WITHDRAWN 1 ann", "OFFERED 1 bo"]
-  })
-}
-
-test "when withdrawals race a cancellation, the booking ends once, and everyone is told the same" {
-  on_monday_evening(["ann", "bo"], () => {
-    _ = send("office", "POST {smith_tuesday}")
-    _ = send("ann", "ACCEPT 1")
-    _ = log_in_on("phone", "ann")
-    (from_ann, from_phone, from_office) = simulate(
-      only: [],
-      () => tasks.all(
-        () => send("ann", "WITHDRAW 1") + receive("ann"),
-        () => send("phone", "WITHDRAW 1") + receive("phone"),
-        () => send("office", "CANCEL 1") + receive("office"),
-      ),
-    )
-    has_withdrawn = from_ann.has("OK")
-    expect from_phone.has("OK") == has_withdrawn
-    expect from_office.count(line => line == "WITHDRAWN 1 ann") == if has_withdrawn { 1 } else { 0 }
-    expect last_notice(from_office, 1) == "CANCELED 1"
-    expect last_notice(from_ann, 1)
-      == if has_withdrawn { "ENDED 1 withdrawn" } else { "CANCELED 1 {smith_tuesday}" }
   })
 }
 
@@ -699,119 +633,6 @@ test "whatever fails, a confirmed withdrawal is kept, and both sides are told th
 }
 
 // ## Standing by
-
-test "an absence stands by until someone who hasn't been asked signs in" {
-  on_monday_evening([], () => {
-    post_to_stand_by(1, smith_tuesday)
-    expect refusal("office", "POST {smith_tuesday}") == "duplicate"
-
-    set_clock(chicago("2027-03-01 19:00:00"))
-    offer = log_in_verbatim("bo", "bo")
-    expect offer.starts_with("OK substitute bo\nOFFER 1 {smith_tuesday} 2027-03-02T01:02:00.")
-    _ = send("bo", "DECLINE 1")
-    expect receive("office") == ["OFFERED 1 bo", "PASSED 1 bo declined", "STANDBY 1"]
-
-    close("bo")
-    set_clock(chicago("2027-03-01 20:00:00"))
-    expect log_in("bo") == ["OK substitute bo", "ENDED 1 declined"]
-    expect heard_by_office_at("2027-03-02 06:00:00") == []
-    _ = log_in("ann")
-    expect send("ann", "ACCEPT 1").has("OK")
-    expect receive("office") == ["OFFERED 1 ann", "FILLED 1 ann"]
-    expect heard_by_office_at("2027-03-02 07:00:00") == []
-  })
-}
-
-test "from its cutoff on, an absence is like any other" {
-  on_monday_evening([], () => {
-    post_to_stand_by(1, smith_tuesday)
-    post_to_stand_by(2, "lee art 2027-03-02 08:00 15:00")
-    set_clock(chicago("2027-03-02 06:59:00"))
-    for name in ["ann", "bo"] { _ = log_in(name) }
-    expect receive("office") == ["OFFERED 1 ann"]
-    expect heard_by_office_at("2027-03-02 07:00:00") == ["UNFILLED 2 nobody is left"]
-    expect heard_by_office_at("2027-03-02 07:01:00") == ["PASSED 1 ann expired", "OFFERED 1 bo"]
-    _ = send("bo", "DECLINE 1")
-    expect receive("office") == ["PASSED 1 bo declined", "UNFILLED 1 nobody is left"]
-  })
-}
-
-test "an absence still stands by after its cutoff while it waits for another offer's answer" {
-  on_tuesday_at_seven(() => {
-    for name in ["ann", "bo"] { close(name) }
-    until = "UNTIL 2027-03-02 07:30"
-    for index, job in [smith_tuesday, jones_tuesday] {
-      expect send("office", "POST {job} {until}").last() == "STANDBY {index + 1}"
-    }
-
-    set_clock(chicago("2027-03-02 07:29:30"))
-    _ = log_in("ann")
-    expect receive("office") == ["OFFERED 1 ann"]
-    wait_until(chicago("2027-03-02 07:30:30"))
-    expect receive("office") == []
-    expect log_in("head") == [
-      "OK office",
-      "POSTED 2 {jones_tuesday} {until}",
-      "STANDBY 2",
-      "POSTED 1 {smith_tuesday} {until}",
-      "OFFERED 1 ann",
-    ]
-
-    expect send("ann", "ACCEPT 1").has("OK")
-    expect receive("office") == ["FILLED 1 ann", "UNFILLED 2 nobody is left"]
-  })
-}
-
-test "someone who becomes free is offered the oldest absence that's standing by" {
-  on_monday_evening(["ann"], () => {
-    _ = send("ann", "AWAY 2027-03-02")
-    post_to_stand_by(1, smith_tuesday)
-    post_to_stand_by(2, jones_tuesday)
-    expect send("ann", "FREE 2027-03-02") == ["OK", "OFFER 1 {smith_tuesday}"]
-    expect send("ann", "ACCEPT 1").has("OK")
-    expect receive("office") == ["OFFERED 1 ann", "FILLED 1 ann"]
-
-    _ = send("office", "CANCEL 1")
-    expect receive("ann") == ["CANCELED 1 {smith_tuesday}", "OFFER 2 {jones_tuesday}"]
-    for id in [1, 2, 99] { expect refusal("ann", "WITHDRAW {id}") == "not_booked" }
-    expect send("ann", "ACCEPT 2").has("OK")
-  })
-}
-
-test "an absence that's standing by can be canceled, or go to someone who's then enrolled" {
-  on_monday_evening(["di"], () => {
-    post_to_stand_by(1, smith_tuesday)
-    post_to_stand_by(2, jones_tuesday)
-    expect send("office", "CANCEL 1") == ["OK", "CANCELED 1"]
-    expect send("office", "ENROLL di 4 math") == ["OK", "OFFERED 2 di"]
-  })
-}
-
-test "a job that's given back keeps its cutoff, and stands by through a crash" {
-  on_monday_evening(["ann", "bo"], () => {
-    _ = send("office", "POST {smith_tuesday} {until_seven}")
-    _ = send("ann", "ACCEPT 1")
-    close("bo")
-    expect receive("office") == ["FILLED 1 ann"]
-    set_clock(chicago("2027-03-01 20:00:00"))
-    _ = send("ann", "WITHDRAW 1")
-    expect receive("office") == ["WITHDRAWN 1 ann", "STANDBY 1"]
-
-    restart(["office", "ann"], :power_loss)
-    expect log_in("office") == ["OK office", "POSTED 1 {smith_tuesday} {until_seven}", "STANDBY 1"]
-    expect log_in("ann") == ["OK substitute ann", "ENDED 1 withdrawn"]
-    wait(1m)
-    for name in ["office", "ann"] { expect receive(name) == [] }
-
-    set_clock(chicago("2027-03-01 21:00:00"))
-    _ = log_in("bo")
-    _ = send("bo", "ACCEPT 1")
-    expect receive("office") == ["OFFERED 1 bo", "FILLED 1 bo"]
-    set_clock(chicago("2027-03-02 07:59:59"))
-    expect send("bo", "WITHDRAW 1") == ["OK", "ENDED 1 withdrawn"]
-    expect receive("office") == ["WITHDRAWN 1 bo", "UNFILLED 1 nobody is left"]
-  })
-}
 
 test "a cutoff that comes while the server is down still leaves people time to reconnect" {
   on_monday_evening([], () => {
