@@ -2,8 +2,9 @@
 // a race can be repeated. Each begins on 2027-03-01, just after 09:00 UTC.
 import fake_net
 import server/scenarios {
-  checkpoint, close, move_clock, send_sigterm, set_disk_fault, start, wait, write_bytes, write_file,
+  checkpoint, close, send_sigterm, set_disk_fault, start, wait, write_bytes, write_file,
 }
+import ./scenes/happenings { AnyId, Day, Happening, Person, Request, Teacher, live_through }
 import ./scenes/helpers {
   Stop, book_ann, chicago, gather, heard_by_office_at, in_chicago, jones, jones_tuesday,
   last_notice, log_in, log_in_on, on_monday_evening, on_tuesday_at_seven, post_to_stand_by, receive,
@@ -216,43 +217,6 @@ test "someone who's away on a day is skipped, and gives up an offer for it" {
 }
 
 // ## Reconnecting and restarting
-
-test "someone who signs in is told how the upcoming absences stand" {
-  with_server(() => {
-    gather(["ann"])
-    lee = "lee math 2027-03-09 08:00 15:00"
-    for job in [smith, jones, lee] { _ = send("office", "POST {job}") }
-    _ = send("ann", "ACCEPT 1")
-    expect log_in_on("phone", "ann") == ["OK substitute ann", "BOOKED 1 {smith}", "OFFER 3 {lee}"]
-    expect log_in("bo") == ["OK substitute bo"]
-    expect log_in("head") == [
-      "OK office",
-      "POSTED 2 {jones}",
-      "UNFILLED 2 nobody is left",
-      "POSTED 1 {smith}",
-      "FILLED 1 ann",
-      "POSTED 3 {lee}",
-      "OFFERED 3 ann",
-    ]
-
-    // The offer is the person's, so it outlasts one of their connections.
-    close("ann")
-    expect send("phone", "ACCEPT 3") == ["OK", "BOOKED 3 {lee}"]
-    move_clock(48h)
-    expect log_in("ann") == ["OK substitute ann", "BOOKED 3 {lee}"]
-  })
-}
-
-test "someone whose offer passed on while they were offline is told when they sign in" {
-  with_server(() => {
-    gather(["ann", "bo"])
-    _ = send("office", "POST {smith}")
-    expect receive("ann") == ["OFFER 1 {smith}"]
-    close("ann")
-    expect receive("bo") == ["OFFER 1 {smith}"]
-    expect log_in("ann") == ["OK substitute ann", "ENDED 1 disconnected"]
-  })
-}
 
 test "after a restart, an offer's holder has time to reconnect, and then the list carries on" {
   with_server(() => {
@@ -743,195 +707,5 @@ test "there's no wait after a restart with nobody on the roster and nothing open
     restart_at_five_past_seven()
     _ = send("office", "ENROLL bo 2 math")
     expect send("office", "POST {jones_tuesday}").last() == "UNFILLED 2 nobody is left"
-  })
-}
-
-// ## Privacy
-
-type AnyId = Int where 1 <= it <= 7
-type HiddenId = Int where 4 <= it <= 7  // The first three absences are offered to Ann.
-type Day = Int where 1 <= it <= 2
-type Request = accept(AnyId) | decline(AnyId) | withdraw(AnyId) | away(Day) | free(Day)
-
-fn Request.line(self) -> Text {
-  match self {
-    :accept(id) => "ACCEPT {id}"
-    :decline(id) => "DECLINE {id}"
-    :withdraw(id) => "WITHDRAW {id}"
-    :away(day) => "AWAY 2027-03-0{day}"
-    :free(day) => "FREE 2027-03-0{day}"
-  }
-}
-
-type Secret = bo_sends(Request) | bo_reconnects | post(Day) | cancel(HiddenId) | lengthen(HiddenId)
-type AnnStep = sends(Request) | signs_in_again | waits
-
-fn do_secretly(secret: Secret) {
-  match secret {
-    :bo_sends(request) => _ = send("bo", request.line())
-    :bo_reconnects => {
-      close("bo")
-      _ = receive("office")
-      _ = log_in("bo")
-    }
-    :post(day) => _ = send("office", "POST roy art 2027-03-0{day} 12:00 13:00")
-    :cancel(id) => _ = send("office", "CANCEL {id}")
-    :lengthen(id) => _ = send("office", "HOURS {id} 09:00 14:00")
-  }
-}
-
-// Returns all that Ann is sent. She's first in line for math, and Bo is next, and also teaches art.
-fn heard_by_ann(rounds: [(Secret, AnnStep)], has_secrets: Bool) -> List<Text> {
-  var heard = List<Text>()
-  with_flags(["--data", "data/{has_secrets}"], () => {
-    gather(["ann", "bo"])
-    _ = send("office", "ENROLL bo 2 math art")
-    for job in [smith, "lee math 2027-03-02 08:00 12:00", "wu math 2027-03-02 12:00 15:00"] {
-      _ = send("office", "POST {job}")
-    }
-
-    if has_secrets {
-      for day in 1..=2 { do_secretly(:post(day)) }
-      expect send("bo", "ACCEPT 4").has("OK")
-    }
-
-    for index, (secret, step) in rounds {
-      if has_secrets { do_secretly(secret) }
-      match step {
-        :sends(request) => heard += send("ann", request.line())
-        :signs_in_again => heard += log_in_on("phone-{index}", "ann")
-        :waits => wait(2m)
-      }
-
-      heard += receive("ann")
-    }
-
-    for id in 1..=7 {
-      heard += send("ann", "DECLINE {id}\nACCEPT {id}\nWITHDRAW {id}")
-    }
-
-    heard += log_in_on("tablet", "ann")
-  })
-
-  heard
-}
-
-test "a substitute hears the same whether or not there are other jobs, and whatever others do" (
-  rounds: [(Secret, AnnStep); 12],
-) {
-  heard = heard_by_ann(rounds, has_secrets: true)
-  expect heard.has("OFFER 1 {smith}")
-  expect heard == heard_by_ann(rounds, has_secrets: false)
-}
-
-// ## Signing in after anything
-
-type Person = ann | bo
-type Teacher = smith | jones
-
-type Happening =
-  | posts(Teacher, Day, has_cutoff: Bool)
-  | cancels(AnyId)
-  | changes_hours(AnyId, is_long: Bool)
-  | enrolls(Person, teaches_math: Bool)
-  | sends(Person, Request)
-  | reconnects(Person)
-  | time_passes
-  | first_job_ends
-  | restarts(is_long_outage: Bool)
-
-// Returns what the head of the office was sent on the connection that's still open.
-fn live_through(happenings: [Happening]) -> List<Text> {
-  gather(["ann", "bo"])
-  var heard_by_head = log_in("head")
-  for job in [smith, jones, "lee math 2027-03-02 08:00 12:00"] { _ = send("office", "POST {job}") }
-  for happening in happenings {
-    match happening {
-      :posts(teacher, day, has_cutoff) => {
-        cutoff = if has_cutoff { "UNTIL 2027-03-01 15:00" } else { "" }  // as the first job ends
-        _ = send("office", "POST {teacher.name} math 2027-03-0{day} 16:00 17:00 {cutoff}")
-      }
-      :cancels(id) => _ = send("office", "CANCEL {id}")
-      :changes_hours(id, is_long) =>
-        _ = send("office", "HOURS {id} {if is_long { "09:00 17:00" } else { "15:00 16:00" }}")
-      :enrolls(person, teaches_math) =>
-        _ = send("office", "ENROLL {person.name} 1 {if teaches_math { "math" } else { "art" }}")
-      :sends(person, request) => _ = send(person.name, request.line())
-      :reconnects(person) => {
-        close(person.name)
-        _ = receive("office")
-        _ = log_in(person.name)
-      }
-      :time_passes => wait(2m)
-      :first_job_ends => {
-        set_clock(max(Clock.now(), utc("2027-03-02 03:00:00")))
-        wait(2s)
-      }
-      :restarts(is_long_outage) => {
-        restart(["office", "head", "ann", "bo"], after: if is_long_outage { 2m } else { 0s })
-        for name in ["office", "ann", "bo"] { _ = log_in(name) }
-        heard_by_head = log_in("head")
-      }
-    }
-  }
-
-  heard_by_head + receive("head")
-}
-
-// Returns the start of the reply that this notice leads a substitute to expect, if they accept.
-fn reply_promised_by(notice: Str) -> Text {
-  match notice.words().list()[..] {
-    ["OFFER" | "BOOKED", ..] => "OK"
-    ["ENDED", _, reason] => "ERR {reason}"
-    ["CANCELED", ..] => "ERR canceled"
-    else => "ERR not_offered"
-  }
-}
-
-test "what a substitute is told on signing in is what they find when they accept" (
-  happenings: [Happening; 8],
-) {
-  with_server(() => {
-    _ = live_through(happenings)
-    for person in Person.all {
-      phone = "{person.name}'s phone"
-      told = log_in_on(phone, person.name)
-      for id in 1..=7 {
-        reply = send(phone, "ACCEPT {id}")[0]
-        expect reply.words().list().first_items(2).join(" ")
-          == reply_promised_by(last_notice(told, id))
-      }
-    }
-  })
-}
-
-// Returns these lines without any CHANGED, and with its job put into the absence's POSTED instead.
-fn with_latest_hours(lines: [Text]) -> List<Text> {
-  lines.filter(line => not line.starts_with("CHANGED")).map(line => {
-    ["POSTED", id, ..] = line.words().list()[..] else return line
-    change = lines.last_where(other => other.starts_with("CHANGED {id} ")) else return line
-    posted = change.replace("CHANGED", "POSTED")
-    posted + line[posted.size..]  // Any cutoff is kept.
-  })
-}
-
-test "the office is told the same on signing in as if it had been connected all along" (
-  happenings: [Happening; 8],
-) {
-  with_server(() => {
-    followed = with_latest_hours(live_through(happenings))
-    told = log_in_on("laptop", "head")
-    for id in 1..=7 {
-      latest = last_notice(followed, id)
-      expected = if latest.starts_with("PASSED") or latest.starts_with("WITHDRAWN") {
-        followed.first_where(line => line.starts_with("POSTED {id} "))  // It's waiting again.
-      } else {
-        latest
-      }
-
-      expect last_notice(told, id) == expected
-      expect told.filter(line => line.starts_with("POSTED {id} "))
-        == followed.filter(line => line.starts_with("POSTED {id} "))
-    }
   })
 }
