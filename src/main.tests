@@ -1,8 +1,9 @@
-// These tests run the real main on a simulated network, disk and clock, so a wait takes no time and
-// a race can be repeated. Each begins on 2027-03-01, just after 09:00 UTC.
+// A scene runs the real main on a simulated network, disk and clock, so a wait takes no time and a
+// race can be repeated. Each begins on 2027-03-01, just after 09:00 UTC. This file starts the
+// server for them, and tests its settings. The other scenes are in scenes/, with a file for each
+// topic.
 import fake_net
 import server/scenarios { checkpoint, send_sigterm, start }
-import ./scenes/helpers { log_in, with_server }
 
 with scenarios
 
@@ -27,7 +28,7 @@ pub fn before_starting(flags: [Str], scene: fn()) {
   scenarios.run(main, autostart: false, settings: settings_with(flags).map(it => it[..]), scene)
 }
 
-// ## Connections
+// ## Settings
 
 // Signs in from an address on the Internet, where guesses are limited, and returns the reply.
 fn log_in_from_afar(token: Str) -> Text {
@@ -62,18 +63,8 @@ test "an address gets 30 wrong tokens, and a right one never counts against it" 
   })
 }
 
-test "a shutdown doesn't wait for an idle client" {
-  with_server(() => {
-    _ = log_in("office")
-    since = checkpoint()
-    send_sigterm()
-    expect since.exit_codes() == [0]
-    expect checkpoint().at - since.at < 1000
-  })
-}
-
 test "the server doesn't start with a token that has two roles, or a name it couldn't send" {
-  with_server(() => {
+  with_flags([], () => {
     send_sigterm()
     since = checkpoint()
     start([each("SUB_TOKENS=ann:{token_of("office")}", "SUB_TOKENS={tokens(["Ann"])}")])

@@ -1,5 +1,5 @@
 // Connecting, and what each request gets before it reaches any decision.
-import server/scenarios { close, wait, write_bytes }
+import server/scenarios { checkpoint, close, send_sigterm, wait, write_bytes }
 import ../main { token_of }
 import ./helpers { log_in, log_in_on, on_tuesday_at_seven, refusal, send, smith, with_server }
 
@@ -46,6 +46,16 @@ test "a substitute is online until their last connection ends, and may have 16" 
     }
 
     expect send("office", "ROSTER") == ["OK 1", "ann 1 offline math"]
+  })
+}
+
+test "a shutdown doesn't wait for an idle client" {
+  with_server(() => {
+    _ = log_in("office")
+    since = checkpoint()
+    send_sigterm()
+    expect since.exit_codes() == [0]
+    expect checkpoint().at - since.at < 1000
   })
 }
 
