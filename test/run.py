@@ -69,6 +69,37 @@ class Client:
         return self.notices.pop(0) if self.notices else self.read()
 
 
+def ask_at_once(clerks, requests):
+    """Shares the requests among these connections, and sends them all before reading any reply."""
+    turns = list(zip(requests, itertools.cycle(clerks)))
+    for request, clerk in turns:
+        clerk.send(request)
+    return [clerk.reply() for _, clerk in turns]
+
+
+def book_at_once(office, substitutes, first_id):
+    """Posts an absence for each of these substitutes, who then all accept together."""
+    ids = range(first_id, first_id + len(substitutes))
+    for id in ids:
+        assert office.ask(f"POST teacher-{id} math {HOURS}") == f"OK {id}"
+    for id, substitute in zip(ids, substitutes):
+        assert substitute.notice().startswith(f"OFFER {id} ")
+    for id, substitute in zip(ids, substitutes):
+        substitute.send(f"ACCEPT {id}")
+    for substitute in substitutes:
+        assert substitute.reply() == "OK"
+
+
+def book_everyone(office):
+    """Fills the roster, and books each substitute for the day. Returns their connections."""
+    for name in NAMES:
+        assert office.ask(f"ENROLL {name} 1 math") == "OK"
+    substitutes = [Client(name) for name in NAMES]
+    book_at_once(office, substitutes[:MAX_OPEN_ABSENCES], 1)
+    book_at_once(office, substitutes[MAX_OPEN_ABSENCES:], MAX_OPEN_ABSENCES + 1)
+    return substitutes
+
+
 def a_late_acceptance_is_refused_and_a_booking_survives_a_kill():
     with server("small", "3s"):
         office, first, second = Client("office"), Client(NAMES[0]), Client(NAMES[1])
@@ -86,19 +117,6 @@ def a_late_acceptance_is_refused_and_a_booking_survives_a_kill():
         process.terminate()
         assert second.notice().startswith("BYE stopping")
         assert process.wait(10) == 0
-
-
-def book_at_once(office, substitutes, first_id):
-    """Posts an absence for each of these substitutes, who then all accept together."""
-    ids = range(first_id, first_id + len(substitutes))
-    for id in ids:
-        assert office.ask(f"POST teacher-{id} math {HOURS}") == f"OK {id}"
-    for id, substitute in zip(ids, substitutes):
-        assert substitute.notice().startswith(f"OFFER {id} ")
-    for id, substitute in zip(ids, substitutes):
-        substitute.send(f"ACCEPT {id}")
-    for substitute in substitutes:
-        assert substitute.reply() == "OK"
 
 
 def the_largest_roster_fills_the_most_absences():
@@ -120,10 +138,8 @@ def the_largest_roster_fills_the_most_absences():
         # for the one person who's left.
         ids = range(MAX_SUBSTITUTES, MAX_SUBSTITUTES + MAX_OPEN_ABSENCES)
         clerks = [Client("office") for _ in range(25)]
-        posts = list(zip(ids, itertools.cycle(clerks)))
-        for id, clerk in posts:
-            clerk.send(f"POST teacher-{id} math {HOURS}")
-        assert {clerk.reply() for _, clerk in posts} == {f"OK {id}" for id in ids}
+        replies = ask_at_once(clerks, [f"POST teacher-{id} math {HOURS}" for id in ids])
+        assert set(replies) == {f"OK {id}" for id in ids}
         assert office.ask(f"POST one-more math {HOURS}").startswith("ERR too_many_open")
         assert last.notice().startswith(f"OFFER {ids[0]} ")
         assert last.ask(f"ACCEPT {ids[0]}") == "OK"
@@ -141,11 +157,7 @@ def the_largest_roster_fills_the_most_absences():
 def everyone_withdraws_while_the_most_absences_stand_by():
     with server("standby", "1h"):
         office = Client("office")
-        for name in NAMES:
-            assert office.ask(f"ENROLL {name} 1 math") == "OK"
-        substitutes = [Client(name) for name in NAMES]
-        book_at_once(office, substitutes[:MAX_OPEN_ABSENCES], 1)
-        book_at_once(office, substitutes[MAX_OPEN_ABSENCES:], MAX_OPEN_ABSENCES + 1)
+        substitutes = book_everyone(office)
 
         posting = f"math {HOURS} UNTIL {DATE} 07:00"
         ids = range(MAX_SUBSTITUTES + 1, MAX_SUBSTITUTES + 1 + MAX_OPEN_FOR_CUTOFF)
@@ -175,26 +187,15 @@ def everyone_withdraws_while_the_most_absences_stand_by():
 def every_booking_is_shortened_while_the_most_absences_stand_by():
     with server("hours", "1h"):
         office = Client("office")
-        for name in NAMES:
-            assert office.ask(f"ENROLL {name} 1 math") == "OK"
-        substitutes = [Client(name) for name in NAMES]
-        book_at_once(office, substitutes[:MAX_OPEN_ABSENCES], 1)
-        book_at_once(office, substitutes[MAX_OPEN_ABSENCES:], MAX_OPEN_ABSENCES + 1)
-
+        substitutes = book_everyone(office)
         clerks = [Client("office") for _ in range(25)]
 
-        def ask_at_once(requests):
-            turns = list(zip(requests, itertools.cycle(clerks)))
-            for request, clerk in turns:
-                clerk.send(request)
-            return [clerk.reply() for _, clerk in turns]
-
         posting = f"math {DATE} 12:00 15:00 UNTIL {DATE} 07:00"
-        replies = ask_at_once(f"POST other-{i} {posting}" for i in range(MAX_OPEN_FOR_CUTOFF))
-        assert all(reply.startswith("OK ") for reply in replies)
+        posts = [f"POST other-{i} {posting}" for i in range(MAX_OPEN_FOR_CUTOFF)]
+        assert all(reply.startswith("OK ") for reply in ask_at_once(clerks, posts))
 
         ids = range(1, MAX_SUBSTITUTES + 1)
-        assert set(ask_at_once(f"HOURS {id} 08:00 12:00" for id in ids)) == {"OK"}
+        assert set(ask_at_once(clerks, [f"HOURS {id} 08:00 12:00" for id in ids])) == {"OK"}
         for id, substitute in zip(ids, substitutes):
             assert substitute.notice() == f"BOOKED {id} teacher-{id} math {HOURS}"
             assert substitute.notice() == f"CHANGED {id} teacher-{id} math {DATE} 08:00 12:00"
@@ -205,7 +206,8 @@ def every_booking_is_shortened_while_the_most_absences_stand_by():
             words = office.notice().split()
             if words[0] == "OFFERED" and int(words[1]) not in ids:
                 holders.add(words[2])
-        for name, reply in zip(NAMES, ask_at_once(f"HOURS {id} 08:00 15:00" for id in ids)):
+        replies = ask_at_once(clerks, [f"HOURS {id} 08:00 15:00" for id in ids])
+        for name, reply in zip(NAMES, replies):
             assert reply.startswith("ERR clash" if name in holders else "OK")
 
 
