@@ -1,11 +1,18 @@
 // Takes each absence from its posting to its end. Nothing here waits or reads the clock.
-part promises, cascade_lemmas
+part cascade_lemmas
 
 import time
 import zone { Zone }
 import ./absences { Absence, AbsenceId, Job, Offer, PassReason }
 import ./calendar
 import ./names { Name }
+import ./promises {
+  are_entries_true, are_holders_told, are_offers_new, are_passes_fair, blames_nobody_wrongly,
+  changes_only, gives_up_rightly, has_good_offer, has_hours, has_lapsed_offer, has_same_people,
+  has_started, has_to_wait, holds_offer_during, hours_refusal_due, is_anothers, is_before,
+  is_duplicate, is_eligible, is_first_in_line, is_late, is_nobody_left, is_over, may_answer,
+  offers_rightly, refusal_due, should_stand_by, stands_by, stays_sound, waits_rightly, would_clash,
+}
 import ./refusal { Refusal }
 import ./roster
 import ./shifts { Cutoff, Hours, Shift }

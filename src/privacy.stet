@@ -3,9 +3,9 @@
 import time
 import zone { Zone }
 import ./absences { Absence, AbsenceId, PassReason }
-import ./cascade
 import ./commands
 import ./names { Name }
+import ./promises
 import ./refusal { Refusal }
 import ./requests { SubstituteRequest }
 import ./roster
@@ -69,7 +69,7 @@ pub fn other_jobs_change_no_reply(
   }
 
   prove every id: AbsenceId {
-    cascade.refusal_due(a, id, name, now) == cascade.refusal_due(b, id, name, now)
+    promises.refusal_due(a, id, name, now) == promises.refusal_due(b, id, name, now)
   }
 
   in_a = refusal_of(edit a, name, request, now, zone)

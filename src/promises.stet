@@ -1,6 +1,14 @@
 // The terms that the cascade's claims use. They're written from SPEC.md and README.md, and mustn't
 // call the helpers that the cascade decides by, or a mistake in one would be in the claims too.
-part of cascade
+import zone { Zone }
+import ./absences { Absence, AbsenceId, Job, Offer }
+import ./calendar
+import ./cascade { Timing }
+import ./names { Name }
+import ./refusal { Refusal }
+import ./roster
+import ./shifts { Cutoff, Hours, Shift }
+import ./state { EntryId, State, has_happened, is_fair_pass }
 
 spec fn is_suitable(state: State, name: Name, job: Job) -> Bool {
   state.roster.row(name) is some(substitute)
@@ -14,7 +22,7 @@ spec fn is_current(offer: Offer, now: Moment) -> Bool {
 }
 
 // Whether an absence is on offer to someone who's connected, and could still accept it.
-spec fn has_good_offer(state: State, id: AbsenceId, online: Set<Name>, now: Moment) -> Bool {
+pub spec fn has_good_offer(state: State, id: AbsenceId, online: Set<Name>, now: Moment) -> Bool {
   state.absences.row(id) is some(absence)
     and absence.status is :offered(offer)
     and is_current(offer, now)
@@ -23,7 +31,7 @@ spec fn has_good_offer(state: State, id: AbsenceId, online: Set<Name>, now: Mome
 }
 
 // Whether a change leaves the substitutes and every other absence alone.
-spec fn changes_only(id: AbsenceId, before: State, after: State) -> Bool {
+pub spec fn changes_only(id: AbsenceId, before: State, after: State) -> Bool {
   has_same_people(before, after) and every other: AbsenceId {
     other == id or after.absences.row(other) == before.absences.row(other)
   }
@@ -32,7 +40,7 @@ spec fn changes_only(id: AbsenceId, before: State, after: State) -> Bool {
 // ## Changing the hours
 
 // Returns why a job can't be given these hours, or none if it can.
-spec fn hours_refusal_due(
+pub spec fn hours_refusal_due(
   state: State,
   id: AbsenceId,
   hours: Hours,
@@ -52,13 +60,13 @@ spec fn hours_refusal_due(
   if absence.status is :offered(offer) and end < offer.expires { :offer_open } else { none }
 }
 
-spec fn has_hours(state: State, id: AbsenceId, hours: Hours) -> Bool {
+pub spec fn has_hours(state: State, id: AbsenceId, hours: Hours) -> Bool {
   state.absences.row(id)?.job.shift is some(shift)
     and shift.start == hours.start
     and shift.end == hours.end
 }
 
-spec fn is_duplicate(state: State, job: Job, except: AbsenceId?) -> Bool {
+pub spec fn is_duplicate(state: State, job: Job, except: AbsenceId?) -> Bool {
   any id: AbsenceId {
     id != except
       and state.absences.row(id) is some(other)
@@ -68,7 +76,7 @@ spec fn is_duplicate(state: State, job: Job, except: AbsenceId?) -> Bool {
   }
 }
 
-spec fn would_clash(state: State, name: Name, shift: Shift, except: AbsenceId) -> Bool {
+pub spec fn would_clash(state: State, name: Name, shift: Shift, except: AbsenceId) -> Bool {
   any id: AbsenceId {
     id != except
       and state.absences.row(id) is some(other)
@@ -80,7 +88,7 @@ spec fn would_clash(state: State, name: Name, shift: Shift, except: AbsenceId) -
 // ## Answers
 
 // Whether someone holds an absence's offer, is in time, and can still do the job.
-spec fn may_answer(state: State, id: AbsenceId, name: Name, now: Moment) -> Bool {
+pub spec fn may_answer(state: State, id: AbsenceId, name: Name, now: Moment) -> Bool {
   state.absences.row(id) is some(absence)
     and absence.status is :offered(offer)
     and offer.holder == name
@@ -89,7 +97,7 @@ spec fn may_answer(state: State, id: AbsenceId, name: Name, now: Moment) -> Bool
 }
 
 // Whether someone's time to answer has run out, whether or not the offer has passed on yet.
-spec fn is_late(state: State, id: AbsenceId, name: Name, now: Moment) -> Bool {
+pub spec fn is_late(state: State, id: AbsenceId, name: Name, now: Moment) -> Bool {
   holds_expired_offer(state, id, name, now)
     or (state.agrees_with_history() and state.has_entry(id, :passed(name, :expired)))
 }
@@ -125,11 +133,11 @@ pub spec fn refusal_due(state: State, id: AbsenceId, name: Name, now: Moment) ->
 }
 
 // Whether an absence is on offer to someone else, or is booked to them.
-spec fn is_anothers(state: State, id: AbsenceId, name: Name) -> Bool {
+pub spec fn is_anothers(state: State, id: AbsenceId, name: Name) -> Bool {
   state.absences.row(id)?.taker() is some(taker) and taker != name
 }
 
-spec fn has_started(state: State, id: AbsenceId, now: Moment, zone: Zone) -> Bool {
+pub spec fn has_started(state: State, id: AbsenceId, now: Moment, zone: Zone) -> Bool {
   state.absences.row(id) is some(absence) and now >= calendar.start_of(absence.job.shift, zone)
 }
 
@@ -137,7 +145,7 @@ spec fn has_started(state: State, id: AbsenceId, now: Moment, zone: Zone) -> Boo
 
 // Whether someone could still be given an absence: they aren't its teacher, are qualified, aren't
 // away, haven't had its offer, and aren't booked for any of its hours.
-spec fn is_eligible(state: State, id: AbsenceId, job: Job, name: Name) -> Bool {
+pub spec fn is_eligible(state: State, id: AbsenceId, job: Job, name: Name) -> Bool {
   name != job.teacher
     and is_suitable(state, name, job)
     and not state.has_lost(id, name)
@@ -152,7 +160,7 @@ spec fn is_booked_during(state: State, name: Name, shift: Shift) -> Bool {
   }
 }
 
-spec fn holds_offer_during(state: State, name: Name, shift: Shift) -> Bool {
+pub spec fn holds_offer_during(state: State, name: Name, shift: Shift) -> Bool {
   any id: AbsenceId {
     state.absences.row(id) is some(other)
       and other.status is :offered(offer)
@@ -161,12 +169,12 @@ spec fn holds_offer_during(state: State, name: Name, shift: Shift) -> Bool {
   }
 }
 
-spec fn is_nobody_left(state: State, id: AbsenceId, job: Job, online: Set<Name>) -> Bool {
+pub spec fn is_nobody_left(state: State, id: AbsenceId, job: Job, online: Set<Name>) -> Bool {
   every name: Name { not (online.has(name) and is_eligible(state, id, job, name)) }
 }
 
 // Whether someone is left, but all who are have yet to answer another offer for the same hours.
-spec fn has_to_wait(state: State, id: AbsenceId, job: Job, online: Set<Name>) -> Bool {
+pub spec fn has_to_wait(state: State, id: AbsenceId, job: Job, online: Set<Name>) -> Bool {
   not is_nobody_left(state, id, job, online) and every name: Name {
     if online.has(name) and is_eligible(state, id, job, name) {
       holds_offer_during(state, name, job.shift)
@@ -176,7 +184,7 @@ spec fn has_to_wait(state: State, id: AbsenceId, job: Job, online: Set<Name>) ->
 
 // Whether someone is the best-ranked of those who are left, apart from any who have yet to answer
 // another offer for the same hours.
-spec fn is_first_in_line(
+pub spec fn is_first_in_line(
   state: State,
   id: AbsenceId,
   job: Job,
@@ -194,7 +202,7 @@ spec fn is_first_in_line(
 
 // Whether each offer that a change made went to the right person, for a job that isn't over, and
 // lasts until the end of the offer time or of the job.
-spec fn offers_rightly(
+pub spec fn offers_rightly(
   before: State,
   after: State,
   online: Set<Name>,
@@ -214,22 +222,22 @@ spec fn offers_rightly(
   }
 }
 
-spec fn is_over(job: Job, now: Moment, zone: Zone) -> Bool {
+pub spec fn is_over(job: Job, now: Moment, zone: Zone) -> Bool {
   now >= calendar.end_of(job.shift, zone)
 }
 
 // Whether there's a cutoff, and it hasn't come by this moment.
-spec fn is_before(moment: Moment, cutoff: Cutoff?, zone: Zone) -> Bool {
+pub spec fn is_before(moment: Moment, cutoff: Cutoff?, zone: Zone) -> Bool {
   cutoff is some(until) and moment < calendar.time_of(until, zone)
 }
 
-spec fn stands_by(state: State, id: AbsenceId) -> Bool {
+pub spec fn stands_by(state: State, id: AbsenceId) -> Bool {
   state.absences.row(id)?.status == :standing_by
 }
 
 // Whether nobody can take an absence, but it's too soon to give up. A job can be over before its
 // cutoff only after a change of zone.
-spec fn should_stand_by(
+pub spec fn should_stand_by(
   state: State,
   id: AbsenceId,
   absence: Absence,
@@ -242,7 +250,7 @@ spec fn should_stand_by(
 }
 
 // Whether each absence that a change gave up on, or left standing by, was given a true reason.
-spec fn gives_up_rightly(
+pub spec fn gives_up_rightly(
   before: State,
   after: State,
   online: Set<Name>,
@@ -264,7 +272,7 @@ spec fn gives_up_rightly(
 
 // Whether an absence isn't held up, unless it's by other offers and its job isn't over, or it's
 // rightly standing by.
-spec fn waits_rightly(
+pub spec fn waits_rightly(
   state: State,
   id: AbsenceId,
   online: Set<Name>,
@@ -279,22 +287,22 @@ spec fn waits_rightly(
   }
 }
 
-spec fn has_lapsed_offer(state: State, id: AbsenceId, online: Set<Name>, now: Moment) -> Bool {
+pub spec fn has_lapsed_offer(state: State, id: AbsenceId, online: Set<Name>, now: Moment) -> Bool {
   state.absences.row(id)?.status is some(:offered(_)) and not has_good_offer(state, id, online, now)
 }
 
 // ## What moving down the list changes
 
-spec fn stays_sound(before: State, after: State) -> Bool {
+pub spec fn stays_sound(before: State, after: State) -> Bool {
   (not before.has_no_clash() or after.has_no_clash())
     and (not before.agrees_with_history() or after.agrees_with_history())
 }
 
-spec fn has_same_people(before: State, after: State) -> Bool {
+pub spec fn has_same_people(before: State, after: State) -> Bool {
   identical(after.roster, before.roster) and identical(after.days_away, before.days_away)
 }
 
-spec fn are_holders_told(before: State, after: State) -> Bool {
+pub spec fn are_holders_told(before: State, after: State) -> Bool {
   every id: AbsenceId {
     if before.absences.row(id)?.status is some(:offered(offer)) {
       after.absences.row(id) == before.absences.row(id) or after.has_lost(id, offer.holder)
@@ -302,7 +310,7 @@ spec fn are_holders_told(before: State, after: State) -> Bool {
   }
 }
 
-spec fn are_offers_new(before: State, after: State) -> Bool {
+pub spec fn are_offers_new(before: State, after: State) -> Bool {
   every id: AbsenceId {
     if after.absences.row(id)?.status is some(:offered(offer)) {
       after.absences.row(id) == before.absences.row(id) or not after.has_lost(id, offer.holder)
@@ -310,7 +318,7 @@ spec fn are_offers_new(before: State, after: State) -> Bool {
   }
 }
 
-spec fn are_passes_fair(before: State, after: State, now: Moment) -> Bool {
+pub spec fn are_passes_fair(before: State, after: State, now: Moment) -> Bool {
   every key: EntryId {
     after.history.row(key) == before.history.row(key)
       or is_fair_pass(before, after, after.history.row(key), now)
@@ -318,7 +326,7 @@ spec fn are_passes_fair(before: State, after: State, now: Moment) -> Bool {
 }
 
 // Nobody declines or withdraws but by asking, and they're called disconnected only if they are.
-spec fn blames_nobody_wrongly(before: State, after: State, online: Set<Name>) -> Bool {
+pub spec fn blames_nobody_wrongly(before: State, after: State, online: Set<Name>) -> Bool {
   every key: EntryId {
     if before.history.row(key) is none
         and after.history.row(key)?.event is some(:passed(name, reason)) {
@@ -327,7 +335,7 @@ spec fn blames_nobody_wrongly(before: State, after: State, online: Set<Name>) ->
   }
 }
 
-spec fn are_entries_true(before: State, after: State) -> Bool {
+pub spec fn are_entries_true(before: State, after: State) -> Bool {
   every key: EntryId {
     after.history.row(key) == before.history.row(key)
       or (before.history.row(key) is none and has_happened(before, after, after.history.row(key)))
