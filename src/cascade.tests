@@ -3,7 +3,8 @@ import sim
 import time
 import tzdata
 import ./names { Subject }
-import ./shifts { Shift }
+import ./postings
+import ./shifts { Cutoff, Hours, Shift }
 import ./state { Substitute }
 
 // There are few of each, so that the steps often meet.
@@ -222,15 +223,18 @@ fn post_in_both(edit state: State, edit model: Model) {
   hours = List.filled_by(length, hour => start + hour)
   until: Int? = if Sim.below(2) == 0 { 24 * Sim.below(day + 1) + 6 + Sim.below(10) } else { none }
   cutoff = until.map(hour => Cutoff { date: date_of(hour / 24), minute: hour % 24 * 60 })
-  expect outcome(() => { _ = post(edit state, job, cutoff, model.now(), chicago) })
+  expect outcome(() => {
+    _ = postings.post(edit state, job, cutoff, model.now(), chicago)
+  })
     == model.post(ModelJob { teacher, subject, day, hours, cutoff: until.map(hour => hour * 3600) })
 }
 
 fn change_hours_in_both(edit state: State, edit model: Model, index: Int) {
   (start, length) = (8 + Sim.below(5), 1 + Sim.below(3))
   hours = Hours { start: start * 60, end: (start + length) * 60 }
-  expect outcome(() => change_hours(edit state, AbsenceId(index + 1), hours, model.now(), chicago))
-    == model.change_hours(index, List.filled_by(length, hour => start + hour))
+  expect outcome(
+    () => postings.change_hours(edit state, AbsenceId(index + 1), hours, model.now(), chicago)
+  ) == model.change_hours(index, List.filled_by(length, hour => start + hour))
 }
 
 fn advance_both(edit state: State, edit model: Model) {
@@ -253,7 +257,7 @@ fn take_random_step(edit state: State, edit model: Model) {
       expect outcome(() => accept(edit state, id, name, now)) == model.answer(index, person, true)
     6 => expect outcome(() => decline(edit state, id, name, now))
       == model.answer(index, person, false)
-    7 => expect outcome(() => cancel(edit state, id)) == model.cancel(index)
+    7 => expect outcome(() => postings.cancel(edit state, id)) == model.cancel(index)
     8 => expect outcome(() => roster.mark_away(edit state, name, date_of(day), now, chicago))
       == model.mark_away(person, day)
     9 => {

@@ -3,16 +3,17 @@ import error
 import settings { Given }
 import zone { Zone }
 import server/rules
+import ./absences { AbsenceId }
 import ./cascade
 import ./dispatcher
 import ./names { Name }
+import ./postings
 import ./presence { Presence }
 import ./refusal { Refusal }
 import ./requests { OfficeRequest, SubstituteRequest }
 import ./roster
 import ./sign_in { Client }
 import ./state { database, State }
-import ./absences { AbsenceId }
 
 pub fn run(client: Client, line: [u8]) -> Text {
   match (client, requests.parse(line)) {
@@ -29,10 +30,10 @@ fn run_for_office(request: OfficeRequest) -> Text {
     :remove(name) => return remove(name)
     :list_roster => return list_roster(database.state(), Presence.online())
     :change_hours(id, hours) =>
-      save((state, now, zone) => cascade.change_hours(edit state, id, hours, now, zone))
-    :cancel(id) => save((state, _, _) => cascade.cancel(edit state, id))
+      save((state, now, zone) => postings.change_hours(edit state, id, hours, now, zone))
+    :cancel(id) => save((state, _, _) => postings.cancel(edit state, id))
     :post(job, cutoff) =>
-      return "OK {save((state, now, zone) => cascade.post(edit state, job, cutoff, now, zone))}"
+      return "OK {save((state, now, zone) => postings.post(edit state, job, cutoff, now, zone))}"
   }
 
   "OK"
