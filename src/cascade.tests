@@ -2,8 +2,10 @@
 import sim
 import time
 import tzdata
+import ./answers
 import ./names { Subject }
 import ./postings
+import ./refusal { Refusal }
 import ./shifts { Cutoff, Hours, Shift }
 import ./state { Substitute }
 
@@ -253,9 +255,9 @@ fn take_random_step(edit state: State, edit model: Model) {
   (id, name, day, now) = (AbsenceId(index + 1), Name(people[person]), Sim.below(2), model.now())
   match Sim.below(30) {
     0..=3 => post_in_both(edit state, edit model)
-    4..=5 =>
-      expect outcome(() => accept(edit state, id, name, now)) == model.answer(index, person, true)
-    6 => expect outcome(() => decline(edit state, id, name, now))
+    4..=5 => expect outcome(() => answers.accept(edit state, id, name, now))
+      == model.answer(index, person, true)
+    6 => expect outcome(() => answers.decline(edit state, id, name, now))
       == model.answer(index, person, false)
     7 => expect outcome(() => postings.cancel(edit state, id)) == model.cancel(index)
     8 => expect outcome(() => roster.mark_away(edit state, name, date_of(day), now, chicago))
@@ -272,7 +274,7 @@ fn take_random_step(edit state: State, edit model: Model) {
     13..=14 => model.seconds += 1 + Sim.below(2)
     // Jobs end on the hour, so this goes to just before the next.
     15..=16 => model.seconds = max(model.seconds, (model.seconds + 1).round_up(3600) - Sim.below(4))
-    17..=19 => expect outcome(() => withdraw(edit state, id, name, now, chicago))
+    17..=19 => expect outcome(() => answers.withdraw(edit state, id, name, now, chicago))
       == model.withdraw(index, person)
     20..=24 => change_hours_in_both(edit state, edit model, index)
     else => advance_both(edit state, edit model)

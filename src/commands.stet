@@ -4,7 +4,7 @@ import settings { Given }
 import zone { Zone }
 import server/rules
 import ./absences { AbsenceId }
-import ./cascade
+import ./answers
 import ./dispatcher
 import ./names { Name }
 import ./postings
@@ -78,9 +78,9 @@ pub fn apply_for_substitute(
   claim state.has_same_jobs(old state)
 
   match request {
-    :accept(id) => cascade.accept(edit state, id, name, now)
-    :decline(id) => cascade.decline(edit state, id, name, now)
-    :withdraw(id) => cascade.withdraw(edit state, id, name, now, zone)
+    :accept(id) => answers.accept(edit state, id, name, now)
+    :decline(id) => answers.decline(edit state, id, name, now)
+    :withdraw(id) => answers.withdraw(edit state, id, name, now, zone)
     :away(date) => roster.mark_away(edit state, name, date, now, zone)
     :free(date) => roster.mark_free(edit state, name, date)
   }
