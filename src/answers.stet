@@ -49,14 +49,14 @@ pub fn decline(edit state: State, id: AbsenceId, name: Name, now: Moment) {
   state.record(id, :passed(name, :declined))
 }
 
-// This checks the time itself, since the offer may have expired without yet having been passed on.
+// This checks the time itself, since the offer may have lapsed without yet having been passed on.
 fn check_holds_offer(state: State, id: AbsenceId, name: Name, now: Moment) {
   claim if refusal_due(state, id, name, now) is some(refusal) { fails refusal } else { succeeds }
 
   absence = state.absences.get(id) else fail Refusal.not_offered
   match absence.status {
     :offered(offer) if offer.holder == name => {
-      if lapse(state, absence.job, offer, now) is some(reason) { fail refusal_for(reason) }
+      if lapse_reason(state, absence.job, offer, now) is some(reason) { fail refusal_for(reason) }
     }
     :filled(booked) if booked == name => fail Refusal.booked
     :canceled(taker) if taker == name => fail Refusal.canceled
@@ -64,8 +64,8 @@ fn check_holds_offer(state: State, id: AbsenceId, name: Name, now: Moment) {
   }
 }
 
-// Returns why an offer can no longer be accepted, or none if it can.
-pub fn lapse(state: State, job: Job, offer: Offer, now: Moment) -> PassReason? {
+// An offer has lapsed if its holder can no longer accept it. Returns why, or none if it hasn't.
+pub fn lapse_reason(state: State, job: Job, offer: Offer, now: Moment) -> PassReason? {
   if not offer.is_in_time(now) { return :expired }
   if not roster.is_qualified(state, offer.holder, job.subject) { return :unqualified }
   if roster.is_away(state, offer.holder, job.shift.date) { return :away }

@@ -9,8 +9,8 @@ import ./calendar
 import ./names { Name }
 import ./promises {
   are_entries_true, are_holders_told, are_offers_new, are_passes_fair, blames_nobody_wrongly,
-  changes_only, gives_up_rightly, has_good_offer, has_lapsed_offer, has_same_people, has_to_wait,
-  holds_offer_during, is_before, is_eligible, is_first_in_line, is_late, is_nobody_left, is_over,
+  changes_only, gives_up_rightly, has_good_offer, has_same_people, has_to_wait, holds_offer_during,
+  is_before, is_due_to_pass_on, is_eligible, is_first_in_line, is_late, is_nobody_left, is_over,
   may_answer, offers_rightly, should_stand_by, stands_by, stays_sound, waits_rightly,
 }
 import ./roster
@@ -21,8 +21,8 @@ import ./state { EntryId, State }
 // dated by the clock itself, or a step from before it was made would count against it.
 pub data Timing { clock: Moment, offer_time: Duration }
 
-// Ends each offer that can no longer be accepted, and then finds the next holder for each absence
-// that has none, oldest first.
+// Ends each offer that has lapsed or whose holder isn't connected, and then finds the next holder
+// for each absence that has none, oldest first.
 pub fn advance(edit state: State, online: Set<Name>, now: Moment, zone: Zone, timing: Timing) {
   claim stays_sound(old state, state)
 
@@ -77,17 +77,17 @@ pub fn advance(edit state: State, online: Set<Name>, now: Moment, zone: Zone, ti
   // standing by because nobody can take it.
   claim every id: AbsenceId { waits_rightly(state, id, online, now, zone) }
   claim if now < now + timing.offer_time {
-    every id: AbsenceId { not has_lapsed_offer(state, id, online, now) }
+    every id: AbsenceId { not is_due_to_pass_on(state, id, online, now) }
   }
 
   open_ids = state.open_ids()
-  end_lapsed_offers(edit state, open_ids, online, now)
+  pass_offers_on(edit state, open_ids, online, now)
   make_offers(edit state, open_ids, online, now, zone, timing)
 }
 
 // Takes the place of `advance` while people are reconnecting after a restart. It ends each offer
-// whose holder couldn't accept it even if they were connected, and does nothing else.
-pub fn end_dead_offers(edit state: State, now: Moment) {
+// that has lapsed, and does nothing else.
+pub fn end_lapsed_offers(edit state: State, now: Moment) {
   claim stays_sound(old state, state) and state.has_same_jobs(old state)
   claim every id: AbsenceId {
     if (old state).absences.row(id)?.status is some(:offered(offer))
@@ -98,8 +98,10 @@ pub fn end_dead_offers(edit state: State, now: Moment) {
     }
   }
 
-  everyone = Set.of(roster.ranked(state))
-  end_lapsed_offers(edit state, state.open_ids(), everyone, now)
+  // Nobody may lose an offer for being offline yet, so the whole roster counts as connected. A
+  // holder who's no longer on it is unqualified, so their offer has lapsed anyway.
+  presumed_online = Set.of(roster.ranked(state))
+  pass_offers_on(edit state, state.open_ids(), presumed_online, now)
 }
 
 pub fn next_expiry(state: State) -> Moment? {
@@ -111,34 +113,38 @@ pub fn next_expiry(state: State) -> Moment? {
     .min()
 }
 
-fn end_lapsed_offers(edit state: State, ids: [AbsenceId], online: Set<Name>, now: Moment) {
+// ## Ending offers
+
+fn pass_offers_on(edit state: State, ids: [AbsenceId], online: Set<Name>, now: Moment) {
   claim stays_sound(old state, state)
-  claim only_ends_lapsed_offers(old state, state, online, now)
+  claim only_passes_offers_on(old state, state, online, now)
   claim are_passes_fair(old state, state, now) and are_entries_true(old state, state)
   claim blames_nobody_wrongly(old state, state, online)
-  claim every id in ids { not has_lapsed_offer(state, id, online, now) }
+  claim every id in ids { not is_due_to_pass_on(state, id, online, now) }
 
   for done, id in ids {
-    invariant only_ends_lapsed_offers(old state, state, online, now)
+    invariant only_passes_offers_on(old state, state, online, now)
     invariant are_passes_fair(old state, state, now) and are_entries_true(old state, state)
     invariant blames_nobody_wrongly(old state, state, online)
-    invariant every other in ids[..done] { not has_lapsed_offer(state, other, online, now) }
+    invariant every other in ids[..done] { not is_due_to_pass_on(state, other, online, now) }
 
-    end_lapsed_offer(edit state, id, online, now)
+    pass_on_if_due(edit state, id, online, now)
   }
 }
 
-fn end_lapsed_offer(edit state: State, id: AbsenceId, online: Set<Name>, now: Moment) {
+fn pass_on_if_due(edit state: State, id: AbsenceId, online: Set<Name>, now: Moment) {
   claim stays_sound(old state, state)
 
   absence = state.absence(id)
   :offered(offer) = absence.status else return
-  if answers.lapse(state, absence.job, offer, now) is some(reason) {
+  if answers.lapse_reason(state, absence.job, offer, now) is some(reason) {
     state.record(id, :passed(offer.holder, reason))
   } else if not online.has(offer.holder) {
     state.record(id, :passed(offer.holder, :disconnected))
   }
 }
+
+// ## Making offers
 
 fn make_offers(
   edit state: State,

@@ -1,15 +1,10 @@
 // The steps by which `advance` is proved. What it promises is in promises.stet.
 part of cascade
 
-spec fn only_ends_lapsed_offers(
-  before: State,
-  after: State,
-  online: Set<Name>,
-  now: Moment,
-) -> Bool {
+spec fn only_passes_offers_on(before: State, after: State, online: Set<Name>, now: Moment) -> Bool {
   has_same_people(before, after) and every id: AbsenceId {
     after.absences.row(id) == before.absences.row(id)
-      or (has_lapsed_offer(before, id, online, now)
+      or (is_due_to_pass_on(before, id, online, now)
         and before.absences.row(id) is some(was)
         and was.status is :offered(offer)
         and after.absences.row(id) == Absence { ..was, status: :waiting }

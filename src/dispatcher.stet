@@ -26,21 +26,21 @@ pub fn run(offer_time: Duration) {
 
   // A shutdown ends every connection, and that mustn't count against their offers.
   while not tasks.is_canceled() and not listener.is_stopping() {
-    is_holding = Clock.monotonic() < resumes_at
+    are_people_reconnecting = Clock.monotonic() < resumes_at
 
     // The watch also notes a wake that comes during the step.
-    _ = something_changed.watch(changes => changes.wait(step(offer_time, is_holding)))
+    _ = something_changed.watch(changes => changes.wait(step(offer_time, are_people_reconnecting)))
   }
 }
 
 // Returns how long to pause.
-fn step(offer_time: Duration, is_holding: Bool) -> Duration {
+fn step(offer_time: Duration, are_people_reconnecting: Bool) -> Duration {
   if database.state().open_count() == 0 { return max_pause }
 
   online = Presence.online()
   database.change(rules.no_caller(), (state, tx) => {
-    if is_holding {
-      cascade.end_dead_offers(edit state, tx.now)
+    if are_people_reconnecting {
+      cascade.end_lapsed_offers(edit state, tx.now)
     } else {
       timing = cascade.Timing { clock: Clock.now(), offer_time }
       cascade.advance(edit state, online, tx.now, Given<Zone>.get(), timing)

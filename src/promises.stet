@@ -287,7 +287,8 @@ pub spec fn waits_rightly(
   }
 }
 
-pub spec fn has_lapsed_offer(state: State, id: AbsenceId, online: Set<Name>, now: Moment) -> Bool {
+// Whether an absence is on offer, but that has lapsed or its holder isn't connected.
+pub spec fn is_due_to_pass_on(state: State, id: AbsenceId, online: Set<Name>, now: Moment) -> Bool {
   state.absences.row(id)?.status is some(:offered(_)) and not has_good_offer(state, id, online, now)
 }
 
