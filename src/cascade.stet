@@ -17,13 +17,19 @@ import ./roster
 import ./shifts { Shift }
 import ./state { EntryId, State }
 
-// `now` is the store's time, which stands still through a small step back of the clock. An offer is
-// dated by the clock itself, or a step from before it was made would count against it.
-pub data Timing { clock: Moment, offer_time: Duration }
-
 // Ends each offer that has lapsed or whose holder isn't connected, and then finds the next holder
 // for each absence that has none, oldest first.
-pub fn advance(edit state: State, online: Set<Name>, now: Moment, zone: Zone, timing: Timing) {
+//
+// `now` is the store's time, which stands still through a small step back of the clock, and `clock`
+// is what the clock itself shows.
+pub fn advance(
+  edit state: State,
+  online: Set<Name>,
+  now: Moment,
+  clock: Moment,
+  zone: Zone,
+  offer_time: Duration,
+) {
   claim stays_sound(old state, state)
 
   // It changes no job, books nobody and cancels nothing.
@@ -56,7 +62,7 @@ pub fn advance(edit state: State, online: Set<Name>, now: Moment, zone: Zone, ti
 
   // Each offer goes to the best-ranked person who could take it, and the office hears that nobody
   // is left only when that's so. Before an absence's cutoff, it stands by instead.
-  claim offers_rightly(old state, state, online, now, zone, timing)
+  claim offers_rightly(old state, state, online, now, clock, zone, offer_time)
   claim gives_up_rightly(old state, state, online, now, zone)
 
   // Whoever is connected, nothing that's open ends before its cutoff.
@@ -76,13 +82,17 @@ pub fn advance(edit state: State, online: Set<Name>, now: Moment, zone: Zone, ti
   // No absence is stuck. Each that's open has an offer that can be accepted, has to wait, or is
   // standing by because nobody can take it.
   claim every id: AbsenceId { waits_rightly(state, id, online, now, zone) }
-  claim if now < now + timing.offer_time {
+  claim if now < now + offer_time {
     every id: AbsenceId { not is_due_to_pass_on(state, id, online, now) }
   }
 
   open_ids = state.open_ids()
   pass_offers_on(edit state, open_ids, online, now)
-  make_offers(edit state, open_ids, online, now, zone, timing)
+
+  // An offer is dated by the clock itself, or a step back from before it was made would count
+  // against it.
+  window = Window { made: min(now, clock), expires: now + offer_time }
+  make_offers(edit state, open_ids, online, now, zone, window)
 }
 
 // Takes the place of `advance` while people are reconnecting after a restart. It ends each offer
@@ -146,20 +156,23 @@ fn pass_on_if_due(edit state: State, id: AbsenceId, online: Set<Name>, now: Mome
 
 // ## Making offers
 
+// The times that each of a step's offers gets, unless its job ends sooner.
+data Window { made: Moment, expires: Moment }
+
 fn make_offers(
   edit state: State,
   ids: [AbsenceId],
   online: Set<Name>,
   now: Moment,
   zone: Zone,
-  timing: Timing,
+  window: Window,
 ) {
   claim stays_sound(old state, state)
   claim only_settles_waiting(old state, state)
   claim adds_no_pass(old state, state) and are_entries_true(old state, state)
   claim every id: AbsenceId {
     if ids.has(id) and needs_offer(old state, id) {
-      is_right_outcome(state, id, stands_by(old state, id), online, now, zone, timing)
+      is_right_outcome(state, id, stands_by(old state, id), online, now, zone, window)
     } else {
       state.absences.row(id) == old state.absences.row(id)
     }
@@ -173,15 +186,15 @@ fn make_offers(
     // Each absence that's done stays rightly decided, since later offers only add to what's held.
     invariant every other: AbsenceId {
       if ids[..done].has(other) and needs_offer(old state, other) {
-        is_right_outcome(state, other, stands_by(old state, other), online, now, zone, timing)
+        is_right_outcome(state, other, stands_by(old state, other), online, now, zone, window)
       } else {
         state.absences.row(other) == old state.absences.row(other)
       }
     }
 
     spec before = state
-    offer_to_next(edit state, id, ranked, proof_only(online), now, zone, timing)
-    proof outcomes_stay_right(before, state, online, now, zone, timing)
+    offer_to_next(edit state, id, ranked, proof_only(online), now, zone, window)
+    proof outcomes_stay_right(before, state, online, now, zone, window)
   }
 }
 
@@ -192,14 +205,14 @@ fn offer_to_next(
   online: ProofOnly<Set<Name>>,
   now: Moment,
   zone: Zone,
-  timing: Timing,
+  window: Window,
 ) {
   proved require lists_all_online(state, ranked, online) and roster.is_in_order(state, ranked)
   claim stays_sound(old state, state)
   claim only_settles_waiting(old state, state) and changes_only(id, old state, state)
   claim adds_no_pass(old state, state) and are_entries_true(old state, state)
   claim if needs_offer(old state, id) {
-    is_right_outcome(state, id, stands_by(old state, id), online, now, zone, timing)
+    is_right_outcome(state, id, stands_by(old state, id), online, now, zone, window)
   } else {
     identical(state, old state)
   }
@@ -212,8 +225,8 @@ fn offer_to_next(
   choice: Choice = if now >= end { :give_up } else { choose(state, id, absence.job, ranked) }
   match choice {
     :ask(holder) => {
-      (made, expires) = (min(now, timing.clock), min(now + timing.offer_time, end))
-      state.record(id, :offered(Offer { holder, made, expires }))
+      offer = Offer { holder, made: window.made, expires: min(window.expires, end) }
+      state.record(id, :offered(offer))
     }
     :wait => {}
     :give_up if keeps_looking => if absence.status is :waiting { state.record(id, :standing_by) }

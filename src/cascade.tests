@@ -242,8 +242,7 @@ fn change_hours_in_both(edit state: State, edit model: Model, index: Int) {
 fn advance_both(edit state: State, edit model: Model) {
   online =
     [0, 1, 2].filter(person => model.people[person].is_online).map(person => Name(people[person]))
-  timing = Timing { clock: model.now(), offer_time: 1s * offer_seconds }
-  advance(edit state, Set.of(online), model.now(), chicago, timing)
+  advance(edit state, Set.of(online), model.now(), model.now(), chicago, 1s * offer_seconds)
   model.advance()
 }
 

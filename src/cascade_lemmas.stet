@@ -56,7 +56,7 @@ spec fn is_right_outcome(
   online: Set<Name>,
   now: Moment,
   zone: Zone,
-  timing: Timing,
+  window: Window,
 ) -> Bool {
   opaque
   absence = state.absences.row(id) else return false
@@ -66,8 +66,8 @@ spec fn is_right_outcome(
 
   if is_over(absence.job, now, zone) { return absence.status is :job_over }
   match absence.status {
-    :offered(offer) => offer.made == min(now, timing.clock)
-      and offer.expires == min(now + timing.offer_time, calendar.end_of(absence.job.shift, zone))
+    :offered(offer) => offer.made == window.made
+      and offer.expires == min(window.expires, calendar.end_of(absence.job.shift, zone))
       and is_first_in_line(state, id, absence.job, online, offer.holder)
     :waiting => not stood_by and has_to_wait(state, id, absence.job, online)
     :standing_by => stood_by and has_to_wait(state, id, absence.job, online)
@@ -94,13 +94,13 @@ proof fn outcomes_stay_right(
   online: Set<Name>,
   now: Moment,
   zone: Zone,
-  timing: Timing,
+  window: Window,
 ) {
   require only_settles_waiting(before, after)
   claim every id: AbsenceId, stood_by: Bool {
     if after.absences.row(id) == before.absences.row(id)
-        and is_right_outcome(before, id, stood_by, online, now, zone, timing) {
-      is_right_outcome(after, id, stood_by, online, now, zone, timing)
+        and is_right_outcome(before, id, stood_by, online, now, zone, window) {
+      is_right_outcome(after, id, stood_by, online, now, zone, window)
     }
   }
 }

@@ -42,8 +42,7 @@ fn step(offer_time: Duration, are_people_reconnecting: Bool) -> Duration {
     if are_people_reconnecting {
       cascade.end_lapsed_offers(edit state, tx.now)
     } else {
-      timing = cascade.Timing { clock: Clock.now(), offer_time }
-      cascade.advance(edit state, online, tx.now, Given<Zone>.get(), timing)
+      cascade.advance(edit state, online, tx.now, Clock.now(), Given<Zone>.get(), offer_time)
     }
 
     expiry = cascade.next_expiry(state) else return max_pause

@@ -3,7 +3,6 @@
 import zone { Zone }
 import ./absences { Absence, AbsenceId, Job, Offer }
 import ./calendar
-import ./cascade { Timing }
 import ./names { Name }
 import ./refusal { Refusal }
 import ./roster
@@ -207,8 +206,9 @@ pub spec fn offers_rightly(
   after: State,
   online: Set<Name>,
   now: Moment,
+  clock: Moment,
   zone: Zone,
-  timing: Timing,
+  offer_time: Duration,
 ) -> Bool {
   every id: AbsenceId {
     if after.absences.row(id) is some(absence)
@@ -216,8 +216,8 @@ pub spec fn offers_rightly(
         and before.absences.row(id) != absence {
       is_first_in_line(after, id, absence.job, online, offer.holder)
         and not is_over(absence.job, now, zone)
-        and offer.made == min(now, timing.clock)
-        and offer.expires == min(now + timing.offer_time, calendar.end_of(absence.job.shift, zone))
+        and offer.made == min(now, clock)
+        and offer.expires == min(now + offer_time, calendar.end_of(absence.job.shift, zone))
     }
   }
 }
