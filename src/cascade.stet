@@ -3,7 +3,7 @@
 part cascade_lemmas
 
 import zone { Zone }
-import ./absences { Absence, AbsenceId, Job, Offer }
+import ./absences { Absence, AbsenceId, Event, Job, Offer }
 import ./answers
 import ./calendar
 import ./names { Name }
@@ -193,12 +193,12 @@ fn make_offers(
     }
 
     spec before = state
-    offer_to_next(edit state, id, ranked, proof_only(online), now, zone, window)
+    move_along(edit state, id, ranked, proof_only(online), now, zone, window)
     proof outcomes_stay_right(before, state, online, now, zone, window)
   }
 }
 
-fn offer_to_next(
+fn move_along(
   edit state: State,
   id: AbsenceId,
   ranked: [Name],
@@ -220,28 +220,51 @@ fn offer_to_next(
   absence = state.absence(id)
   if absence.status is not :waiting | :standing_by { return }
 
-  end = calendar.end_of(absence.job.shift, zone)
-  keeps_looking = absence.cutoff is some(cutoff) and now < calendar.time_of(cutoff, zone)
-  choice: Choice = if now >= end { :give_up } else { choose(state, id, absence.job, ranked) }
-  match choice {
-    :ask(holder) => {
-      offer = Offer { holder, made: window.made, expires: min(window.expires, end) }
-      state.record(id, :offered(offer))
-    }
-    :wait => {}
-    :give_up if keeps_looking => if absence.status is :waiting { state.record(id, :standing_by) }
-    :give_up => state.record(id, if now >= end { :job_over } else { :nobody_left })
+  if next_event(state, id, absence, ranked, now, zone, window) is some(event) {
+    state.record(id, event)
   }
 
   proof settling_keeps_people_eligible(old state, state)
 }
 
-type Choice = ask(Name) | wait | give_up
+// Returns what happens to an absence that needs an offer, or none if it stays as it is.
+fn next_event(
+  state: State,
+  id: AbsenceId,
+  absence: Absence,
+  ranked: [Name],
+  now: Moment,
+  zone: Zone,
+  window: Window,
+) -> Event? {
+  proved require roster.is_in_order(state, ranked)
+
+  end = calendar.end_of(absence.job.shift, zone)
+  if now >= end { return end_or_stand_by(absence, :job_over, now, zone) }
+
+  match choose(state, id, absence.job, ranked) {
+    :ask(holder) => :offered(Offer { holder, made: window.made, expires: min(window.expires, end) })
+    :wait => none
+    :nobody_left => end_or_stand_by(absence, :nobody_left, now, zone)
+  }
+}
+
+// Before its cutoff, an absence stands by instead of ending, and the office is told that just once.
+fn end_or_stand_by(absence: Absence, ending: Event, now: Moment, zone: Zone) -> Event? {
+  keeps_looking = absence.cutoff is some(cutoff) and now < calendar.time_of(cutoff, zone)
+  if not keeps_looking { return ending }
+  if absence.status is :standing_by { none } else { :standing_by }
+}
+
+// ## Who is asked
+
+// An absence has to `wait` if all who are left have yet to answer another offer.
+type Choice = ask(Name) | wait | nobody_left
 
 fn choose(state: State, id: AbsenceId, job: Job, ranked: [Name]) -> Choice {
   proved require roster.is_in_order(state, ranked)
 
-  // It asks the first who's eligible and free, and gives up only if nobody is eligible.
+  // It asks the first who's eligible and free, and finds nobody left only if nobody is eligible.
   claim match result {
     :ask(first) => ranked.has(first)
       and is_eligible(state, id, job, first)
@@ -254,7 +277,7 @@ fn choose(state: State, id: AbsenceId, job: Job, ranked: [Name]) -> Choice {
     :wait => (any name in ranked { is_eligible(state, id, job, name) }) and every name in ranked {
       if is_eligible(state, id, job, name) { holds_offer_during(state, name, job.shift) }
     }
-    :give_up => every name in ranked { not is_eligible(state, id, job, name) }
+    :nobody_left => every name in ranked { not is_eligible(state, id, job, name) }
   }
 
   var is_anyone_left = false
@@ -266,7 +289,7 @@ fn choose(state: State, id: AbsenceId, job: Job, ranked: [Name]) -> Choice {
     }
   }
 
-  if is_anyone_left { :wait } else { :give_up }
+  if is_anyone_left { :wait } else { :nobody_left }
 }
 
 // Someone who is `deciding` holds an offer for the same hours, and may be free again after it.
