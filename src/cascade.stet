@@ -305,8 +305,7 @@ fn standing(state: State, id: AbsenceId, job: Job, name: Name) -> Standing {
   if roster.is_away(state, name, job.shift.date) { return :out }
   if state.pass_reason(id, name) is not none { return :out }
 
-  clashes =
-    state.taken_by(name, job.shift.date).filter(other => other.job.shift.overlaps(job.shift))
+  clashes = state.taken_during(name, job.shift)
   if clashes.is_empty() { return :free }
-  if clashes.any(other => other.status is :filled(_)) { :out } else { :deciding }
+  if clashes.any(((_, other)) => other.status is :filled(_)) { :out } else { :deciding }
 }

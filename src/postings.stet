@@ -96,8 +96,7 @@ pub fn change_hours(edit state: State, id: AbsenceId, hours: Hours, now: Moment,
 fn has_other_job(state: State, name: Name, shift: Shift, except: AbsenceId) -> Bool {
   claim result == would_clash(state, name, shift, except)
 
-  same_day = state.absences.all_with_key(it => it.taker, (name, shift.date)).to_list()
-  same_day.any(((id, other)) => id != except and other.job.shift.overlaps(shift))
+  state.taken_during(name, shift).any(((id, _)) => id != except)
 }
 
 pub fn cancel(edit state: State, id: AbsenceId) {

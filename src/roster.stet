@@ -96,7 +96,10 @@ pub fn mark_away(edit state: State, name: Name, date: time.Date, now: Moment, zo
   claim if succeeds { state.days_away.row((name, date)) is not none }
 
   calendar.check_is_upcoming(date, now, zone)
-  if state.taken_by(name, date).any(absence => absence.status is :filled(_)) { fail Refusal.booked }
+  if state.taken_by(name, date).any(((_, absence)) => absence.status is :filled(_)) {
+    fail Refusal.booked
+  }
+
   state.days_away.put((name, date), DayAway {})
 }
 

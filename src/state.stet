@@ -262,22 +262,39 @@ pub fn State.open_ids(self) -> List<AbsenceId> {
 pub fn State.open_count(self) -> Size { @absences.all_by(it => it.open).count() }
 
 // Returns the jobs on a date that someone is booked for, or holds the offer for.
-pub fn State.taken_by(self, name: Name, date: time.Date) -> List<Absence> {
+pub fn State.taken_by(self, name: Name, date: time.Date) -> List<(AbsenceId, Absence)> {
   claim every id: AbsenceId {
     if @absences.row(id) is some(absence)
         and absence.taker() == name
         and absence.job.shift.date == date {
-      result.has(absence)
+      result.has((id, absence))
     }
   }
 
-  claim every absence in result {
-    absence.taker() == name
-      and absence.job.shift.date == date
-      and any id: AbsenceId { @absences.row(id) == absence }
+  claim every (id, absence) in result {
+    absence.taker() == name and absence.job.shift.date == date and @absences.row(id) == absence
   }
 
-  @absences.all_with_key(it => it.taker, (name, date)).values()
+  @absences.all_with_key(it => it.taker, (name, date)).to_list()
+}
+
+// Returns those of someone's bookings and offers that overlap a shift.
+pub fn State.taken_during(self, name: Name, shift: Shift) -> List<(AbsenceId, Absence)> {
+  claim every id: AbsenceId {
+    if @absences.row(id) is some(absence)
+        and absence.taker() == name
+        and absence.job.shift.overlaps(shift) {
+      result.has((id, absence))
+    }
+  }
+
+  claim every (id, absence) in result {
+    absence.taker() == name and absence.job.shift.overlaps(shift) and @absences.row(id) == absence
+  }
+
+  var jobs = @taken_by(name, shift.date)
+  jobs.retain(((_, absence)) => absence.job.shift.overlaps(shift))
+  jobs
 }
 
 // Returns why this absence passed on from someone, if it did.
