@@ -32,30 +32,16 @@ pub fn post(edit state: State, job: Job, cutoff: Cutoff?, now: Moment, zone: Zon
   }
 
   end = calendar.end_of(job.shift, zone)
-  if now >= end { fail Refusal.past }
-  if cutoff.map(it => calendar.time_of(it, zone)) is some(until) {
-    if now >= until { fail Refusal.past }
-    if until > end { fail Refusal.bad_until }
-  }
-
+  check_is_to_come(end, now)
+  if cutoff is some(until) { check_is_to_come(calendar.time_of(until, zone), now) }
+  check_cutoff_fits(cutoff, end, zone)
   calendar.check_is_near(job.shift.date, now, zone)
-  if is_posted(state, job, except: none) { fail Refusal.duplicate }
+  check_is_not_duplicate(state, job, except: none)
 
   max_open = if cutoff is none { max_open_absences } else { max_open_for_cutoff }
   if state.open_count() >= max_open { fail Refusal.too_many_open }
 
   state.add_absence(job, cutoff)
-}
-
-// Whether the teacher already has an absence in these hours. Refusing another keeps two people in
-// the office, or one who retries, from calling in two substitutes for one class.
-fn is_posted(state: State, job: Job, except: AbsenceId?) -> Bool {
-  claim result == is_duplicate(state, job, except)
-
-  same_day = state.absences.all_with_key(it => it.teacher, (job.shift.date, job.teacher)).to_list()
-  same_day.any(
-    ((id, other)) => id != except and other.is_active() and other.job.shift.overlaps(job.shift)
-  )
 }
 
 pub fn change_hours(edit state: State, id: AbsenceId, hours: Hours, now: Moment, zone: Zone) {
@@ -76,12 +62,10 @@ pub fn change_hours(edit state: State, id: AbsenceId, hours: Hours, now: Moment,
   was = absence.job.shift
   shift = hours.on(was.date)
   end = calendar.end_of(shift, zone)
-  if now >= calendar.end_of(was, zone) or now >= end { fail Refusal.past }
-  if absence.cutoff is some(cutoff) and calendar.time_of(cutoff, zone) > end {
-    fail Refusal.bad_until
-  }
-
-  if is_posted(state, Job { ..absence.job, shift }, except: id) { fail Refusal.duplicate }
+  check_is_to_come(calendar.end_of(was, zone), now)
+  check_is_to_come(end, now)
+  check_cutoff_fits(absence.cutoff, end, zone)  // Unlike a new posting's, it may have come already.
+  check_is_not_duplicate(state, Job { ..absence.job, shift }, except: id)
   if shift == was { return }
 
   // Its booking or offer has to stand, with the same deadline, so it's the change that gives way.
@@ -92,13 +76,6 @@ pub fn change_hours(edit state: State, id: AbsenceId, hours: Hours, now: Moment,
   state.record(id, :hours_changed(was, shift, taker))
 }
 
-// Whether someone has another booking or offer in these hours.
-fn has_other_job(state: State, name: Name, shift: Shift, except: AbsenceId) -> Bool {
-  claim result == would_clash(state, name, shift, except)
-
-  state.taken_during(name, shift).any(((id, _)) => id != except)
-}
-
 pub fn cancel(edit state: State, id: AbsenceId) {
   claim succeeds == (old state.absences.row(id) is not none)
   claim if succeeds { state.absences.row(id)?.status is some(:canceled(_)) }
@@ -106,4 +83,34 @@ pub fn cancel(edit state: State, id: AbsenceId) {
 
   absence = state.absences.get(id) else fail Refusal.missing
   if absence.status is not :canceled(_) { state.record(id, :canceled(absence.taker())) }
+}
+
+// ## What's checked first
+
+fn check_is_to_come(moment: Moment, now: Moment) {
+  if now >= moment { fail Refusal.past }
+}
+
+fn check_cutoff_fits(cutoff: Cutoff?, end: Moment, zone: Zone) {
+  if cutoff is some(until) and calendar.time_of(until, zone) > end { fail Refusal.bad_until }
+}
+
+// Refuses a job if its teacher already has an absence in those hours. That keeps two people in the
+// office, or one who retries, from calling in two substitutes for one class.
+fn check_is_not_duplicate(state: State, job: Job, except: AbsenceId?) {
+  claim if is_duplicate(state, job, except) { fails Refusal.duplicate } else { succeeds }
+
+  same_day = state.absences.all_with_key(it => it.teacher, (job.shift.date, job.teacher)).to_list()
+  for (id, other) in same_day {
+    if id != except and other.is_active() and other.job.shift.overlaps(job.shift) {
+      fail Refusal.duplicate
+    }
+  }
+}
+
+// Whether someone has another booking or offer in these hours.
+fn has_other_job(state: State, name: Name, shift: Shift, except: AbsenceId) -> Bool {
+  claim result == would_clash(state, name, shift, except)
+
+  state.taken_during(name, shift).any(((id, _)) => id != except)
 }
