@@ -83,6 +83,7 @@ pub fn Feed.take_news(edit self, state: State) -> Text {
 }
 
 // Tells a client who has just signed in how things stand, for the absences from `first_date` on.
+// They come by date, and then by teacher.
 pub fn catch_up<E>(state: State, client: Client, first_date: time.Date, send: fn(Str) fails E)
     fails E {
   claim before substitute_line(id, job, event) {
@@ -91,7 +92,7 @@ pub fn catch_up<E>(state: State, client: Client, first_date: time.Date, send: fn
 
   claim if client is :substitute(_) { office_line never called }
 
-  for id in state.absences.all_by(it => it.teacher).from(first_date).keys() {
+  for id in state.absences.all_by(it => it.date_and_teacher).from(first_date).keys() {
     absence = state.absence(id)
     match client {
       :office => {

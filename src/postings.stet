@@ -100,7 +100,8 @@ fn check_cutoff_fits(cutoff: Cutoff?, end: Moment, zone: Zone) {
 fn check_is_not_duplicate(state: State, job: Job, except: AbsenceId?) {
   claim if is_duplicate(state, job, except) { fails Refusal.duplicate } else { succeeds }
 
-  same_day = state.absences.all_with_key(it => it.teacher, (job.shift.date, job.teacher)).to_list()
+  same_day =
+    state.absences.all_with_key(it => it.date_and_teacher, (job.shift.date, job.teacher)).to_list()
   for (id, other) in same_day {
     if id != except and other.is_active() and other.job.shift.overlaps(job.shift) {
       fail Refusal.duplicate

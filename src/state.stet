@@ -25,15 +25,15 @@ pub data DayAway {}
 
 pub data AbsenceIndexes {
   open: store.Index<AbsenceId>,  // those that still need a substitute, oldest first
-  teacher: store.Index<(time.Date, Name)>,
-  taker: store.Index<(Name, time.Date)>,
+  date_and_teacher: store.Index<(time.Date, Name)>,  // all, in the order that signing in shows them
+  taker: store.Index<(Name, time.Date)>,  // each person's bookings and offers
 }
 
 pub AbsenceIndexes is store.Indexes<AbsenceId, Absence> {
   fn add_keys(edit self, id: AbsenceId, absence: Absence) {
     date = absence.job.shift.date
     if absence.is_open() { @open.add(id) }
-    @teacher.add((date, absence.job.teacher))
+    @date_and_teacher.add((date, absence.job.teacher))
     if absence.taker() is some(name) { @taker.add((name, date)) }
   }
 }
