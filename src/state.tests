@@ -43,6 +43,8 @@ fn broken_by_recording(before: State, id: Int, events: [Event], elapsed: Duratio
   }, elapsed)
 }
 
+// ## Bookings
+
 test "only an offer's holder can be booked, and only in time" {
   state = starting_state()
   rule = "only an offer's holder is booked, and only in time"
@@ -78,6 +80,8 @@ test "a booking can't be withdrawn without word to the office" {
     == lost_booking
 }
 
+// ## Offers
+
 test "an offer can't go to someone who's unqualified, away or taken" {
   state = starting_state()
   expect broken_by_recording(state, 2, [offer_to("bo")]) == ""
@@ -93,16 +97,25 @@ test "an offer can't go to the teacher who's absent" {
   expect broken_by_recording(state, 2, [offer_to("bo")]) == ""
 }
 
-test "nobody can be enrolled without a subject, or lose all of theirs" {
-  (name, idle) = (each("ann", "newcomer"), Substitute { rank: 3, subjects: Set() })
-  expect broken_by_editing(starting_state(), (edit state) => state.roster.put(name, idle))
-    == "nobody is enrolled without a subject"
-}
-
-// ## Offers
-
 fn later_offer_to(holder: Name) -> Event {
   :offered(Offer { holder, made: at(2m), expires: at(4m) })
+}
+
+test "an offer can't be made once its job is over, or last beyond that" {
+  end = 15h
+  (made, expires, is_allowed) = each(
+    (end - 1ms, end, true),
+    (end - 1ms, end + 1ms, false),
+    (end, end, false),
+    (end + 24h, end + 25h, false),
+  )
+  offer = Offer { holder: "bo", made: at(made), expires: at(expires) }
+  expect broken_by_recording(starting_state(), 2, [:offered(offer)], made)
+    == if is_allowed {
+      ""
+    } else {
+      "an offer is made before its job's end, and runs out by then"
+    }
 }
 
 test "an offer can't be taken away without word to its holder" {
@@ -135,23 +148,6 @@ test "an offer that has expired can't be given a later deadline" {
   state.record(AbsenceId(1), :passed("ann", :expired))
   expect broken_by_recording(state, 1, [later_offer_to("ann")], 2m) == rule
   expect broken_by_recording(state, 1, [later_offer_to("bo")], 2m) == ""
-}
-
-test "an offer can't be made once its job is over, or last beyond that" {
-  end = 15h
-  (made, expires, is_allowed) = each(
-    (end - 1ms, end, true),
-    (end - 1ms, end + 1ms, false),
-    (end, end, false),
-    (end + 24h, end + 25h, false),
-  )
-  offer = Offer { holder: "bo", made: at(made), expires: at(expires) }
-  expect broken_by_recording(starting_state(), 2, [:offered(offer)], made)
-    == if is_allowed {
-      ""
-    } else {
-      "an offer is made before its job's end, and runs out by then"
-    }
 }
 
 const unfair_pass = "an offer passes on only from its holder, for a true reason"
@@ -201,15 +197,6 @@ test "an unfilled absence is called over exactly when it is" {
   expect broken_by_recording(state, 2, [:job_over], 15h) == ""
 }
 
-test "an unfilled absence's reason never changes" {
-  var state = starting_state()
-  (first, second, elapsed) =
-    each((Event.nobody_left, Event.job_over, 15h), (Event.job_over, Event.nobody_left, 0s))
-  state.record(AbsenceId(2), first)
-  expect broken_by_recording(state, 2, [second], elapsed)
-    == "an absence that has ended is never reopened"
-}
-
 const ignored_cutoff = "an absence stands by only before its cutoff, and isn't unfilled until then"
 
 test "an absence stands by only before its cutoff, and goes unfilled only from then on" {
@@ -222,7 +209,62 @@ test "an absence stands by only before its cutoff, and goes unfilled only from t
   expect broken_by_recording(state, 3, [:nobody_left], 7h) == ""
 }
 
-// ## Hours
+test "an unfilled absence's reason never changes" {
+  var state = starting_state()
+  (first, second, elapsed) =
+    each((Event.nobody_left, Event.job_over, 15h), (Event.job_over, Event.nobody_left, 0s))
+  state.record(AbsenceId(2), first)
+  expect broken_by_recording(state, 2, [second], elapsed)
+    == "an absence that has ended is never reopened"
+}
+
+test "an absence that's canceled or unfilled can't be reopened" {
+  var state = starting_state()
+  state.record(AbsenceId(2), each(Event.nobody_left, :job_over, :canceled(none)))
+  expect broken_by_recording(state, 2, [each(offer_to("bo"), :posted)])
+    == "an absence that has ended is never reopened"
+}
+
+test "an unfilled absence can be canceled, but a canceled one can't be unfilled" {
+  var state = starting_state()
+  state.record(AbsenceId(2), each(Event.nobody_left, :job_over))
+  expect broken_by_recording(state, 2, [:canceled(none)]) == ""
+  state.record(AbsenceId(2), :canceled(none))
+  expect broken_by_recording(state, 2, [:nobody_left])
+    == "an absence that has ended is never reopened"
+}
+
+// ## What was posted, and its hours
+
+test "an absence can't be removed, or turned into another job" {
+  (start, id) = (starting_state(), AbsenceId(2))
+  rule = "an absence is never removed, and only its job's hours change"
+  expect broken_by_editing(start, (edit state) => state.absences.remove(id)) == rule
+
+  job = start.absence(id).job
+  other = Absence {
+    job: each(
+      Job { ..job, subject: "art" },
+      Job { ..job, teacher: "lee" },
+      Job { ..job, shift: Shift { ..job.shift, date: monday.with_day(2) } },
+    ),
+    status: :waiting,
+  }
+
+  expect broken_by_editing(start, (edit state) => state.absences.put(id, other)) == rule
+}
+
+test "an absence's cutoff can't be moved or dropped" {
+  var start = starting_state()
+  id = start.add_absence(start.absence(AbsenceId(2)).job, Cutoff { date: monday, minute: 420 })
+  other = Absence {
+    ..start.absence(id),
+    cutoff: if each(true, false) { Cutoff { date: monday, minute: 419 } } else { none },
+  }
+
+  expect broken_by_editing(start, (edit state) => state.absences.put(id, other))
+    == "a cutoff never changes"
+}
 
 const morning = Shift { date: monday, start: 480, end: 720 }  // Absence 1 starts with these hours.
 const early = Shift { date: monday, start: 420, end: 600 }
@@ -262,53 +304,15 @@ test "new hours can't overlap the substitute's other job, or end before the offe
     == "nobody is given jobs that overlap"
 }
 
-// ## The past
+// ## The roster
 
-test "an absence that's canceled or unfilled can't be reopened" {
-  var state = starting_state()
-  state.record(AbsenceId(2), each(Event.nobody_left, :job_over, :canceled(none)))
-  expect broken_by_recording(state, 2, [each(offer_to("bo"), :posted)])
-    == "an absence that has ended is never reopened"
+test "nobody can be enrolled without a subject, or lose all of theirs" {
+  (name, idle) = (each("ann", "newcomer"), Substitute { rank: 3, subjects: Set() })
+  expect broken_by_editing(starting_state(), (edit state) => state.roster.put(name, idle))
+    == "nobody is enrolled without a subject"
 }
 
-test "an unfilled absence can be canceled, but a canceled one can't be unfilled" {
-  var state = starting_state()
-  state.record(AbsenceId(2), each(Event.nobody_left, :job_over))
-  expect broken_by_recording(state, 2, [:canceled(none)]) == ""
-  state.record(AbsenceId(2), :canceled(none))
-  expect broken_by_recording(state, 2, [:nobody_left])
-    == "an absence that has ended is never reopened"
-}
-
-test "an absence can't be removed, or turned into another job" {
-  (start, id) = (starting_state(), AbsenceId(2))
-  rule = "an absence is never removed, and only its job's hours change"
-  expect broken_by_editing(start, (edit state) => state.absences.remove(id)) == rule
-
-  job = start.absence(id).job
-  other = Absence {
-    job: each(
-      Job { ..job, subject: "art" },
-      Job { ..job, teacher: "lee" },
-      Job { ..job, shift: Shift { ..job.shift, date: monday.with_day(2) } },
-    ),
-    status: :waiting,
-  }
-
-  expect broken_by_editing(start, (edit state) => state.absences.put(id, other)) == rule
-}
-
-test "an absence's cutoff can't be moved or dropped" {
-  var start = starting_state()
-  id = start.add_absence(start.absence(AbsenceId(2)).job, Cutoff { date: monday, minute: 420 })
-  other = Absence {
-    ..start.absence(id),
-    cutoff: if each(true, false) { Cutoff { date: monday, minute: 419 } } else { none },
-  }
-
-  expect broken_by_editing(start, (edit state) => state.absences.put(id, other))
-    == "a cutoff never changes"
-}
+// ## The history
 
 test "an entry in the history can't be removed or replaced" {
   start = starting_state()
