@@ -15,7 +15,7 @@ pub data Offer { holder: Name, made: Moment, expires: Moment }
 // hold up the list for hours.
 pub fn Offer.is_in_time(self, now: Moment) -> Bool { @made - 1m <= now < @expires }
 
-// There's room for one offer, so two people can't hold an absence at once.
+// How an absence stands now. There's room for one offer, so two people can't hold it at once.
 pub type Status =
   | waiting      // It needs an offer, and may have to wait for someone to answer another one.
   | standing_by  // It needs one too, but nobody was left. It stays so until it's offered or ends.
@@ -25,6 +25,8 @@ pub type Status =
   | job_over
   | canceled(taker: Name?)
 
+// This case was called `unfilled` until there was a second way to go unfilled. Saved data has that
+// name, so it has to stay.
 pub Status is Bytes { nobody_left as "unfilled" }
 
 pub spec fn Status.is_about(self, name: Name) -> Bool {
@@ -63,6 +65,9 @@ pub fn Absence.taker(self) -> Name? {
 // Why an absence passed on from someone. `withdrawn` ends a booking, and the others end an offer.
 pub type PassReason = declined | expired | disconnected | unqualified | away | withdrawn
 
+// Something that happened to an absence, which the history keeps and a notice tells of. Most lead
+// to the Status of the same name, but the two types can't be one: `posted` and `passed` both leave
+// an absence waiting, and `hours_changed` leaves it as it was.
 pub type Event =
   | posted
   | standing_by
@@ -74,6 +79,7 @@ pub type Event =
   | canceled(taker: Name?)
   | hours_changed(from: Shift, to: Shift, taker: Name?)
 
+// The saved history has the old name too, for the same reason as Status.
 pub Event is Bytes { nobody_left as "unfilled" }
 
 pub spec fn Event.is_about(self, name: Name) -> Bool {
