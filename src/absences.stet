@@ -11,9 +11,12 @@ pub fn Job.text(self) -> Text { "{@teacher} {@subject} {@shift.text()}" }
 
 pub data Offer { holder: Name, made: Moment, expires: Moment }
 
-// An offer also ends if the clock is set back to over a minute before it was made, so that it can't
-// hold up the list for hours.
-pub fn Offer.is_in_time(self, now: Moment) -> Bool { @made - 1m <= now < @expires }
+// An offer outlasts a clock that's set back to this long before it was made. Beyond that it ends,
+// so that it can't hold up the list for hours. promises.stet and state_rules.stet each check this
+// against a minute of their own.
+const clock_allowance = 1m
+
+pub fn Offer.is_in_time(self, now: Moment) -> Bool { @made - clock_allowance <= now < @expires }
 
 // How an absence stands now. There's room for one offer, so two people can't hold it at once.
 pub type Status =

@@ -15,9 +15,13 @@ spec fn is_suitable(state: State, name: Name, job: Job) -> Bool {
     and state.days_away.row((name, job.shift.date)) is none
 }
 
-// Whether the clock hasn't reached an offer's deadline, and isn't over a minute before it was made.
+// NOTES.md promises this much for a clock that's set back. It's apart from the code's constant on
+// purpose, so that a slip in either one is caught.
+const promised_allowance = 1m
+
+// Whether the clock hasn't reached an offer's deadline, and isn't too long before it was made.
 spec fn is_current(offer: Offer, now: Moment) -> Bool {
-  now < offer.expires and not (offer.made - now > 1m)
+  now < offer.expires and not (offer.made - now > promised_allowance)
 }
 
 // Whether an absence is on offer to someone who's connected, and could still accept it.

@@ -194,7 +194,9 @@ pub fn is_fair_pass(before: State, after: State, added: Entry?, now: Moment) -> 
   :offered(offer) = absence.status else return false
   if offer.holder != name { return false }
 
-  is_in_time = offer.made - now <= 1m and now < offer.expires
+  // This is a deliberate check on `Offer.is_in_time`, so it mustn't call that or use its constant.
+  allowance_for_clock = 1m
+  is_in_time = offer.made - now <= allowance_for_clock and now < offer.expires
   match reason {
     :expired => not is_in_time
     :unqualified => is_in_time and not after.teaches(name, absence.job.subject)
