@@ -10,8 +10,8 @@ import ./names { Name }
 import ./promises {
   are_entries_true, are_holders_told, are_offers_new, are_passes_fair, blames_nobody_wrongly,
   changes_only, gives_up_rightly, has_good_offer, has_same_people, has_to_wait, holds_offer_during,
-  is_before, is_due_to_pass_on, is_eligible, is_first_in_line, is_late, is_nobody_left, is_over,
-  may_answer, offers_rightly, should_stand_by, stands_by, stays_sound, waits_rightly,
+  is_before_cutoff, is_due_to_pass_on, is_eligible, is_first_in_line, is_late, is_nobody_left,
+  is_over, may_answer, offers_rightly, should_stand_by, stands_by, stays_sound, waits_rightly,
 }
 import ./roster
 import ./shifts { Shift }
@@ -69,7 +69,7 @@ pub fn advance(
   claim every id: AbsenceId {
     if (old state).absences.row(id) is some(was)
         and was.is_open()
-        and is_before(now, was.cutoff, zone) {
+        and is_before_cutoff(now, was.cutoff, zone) {
       state.absences.row(id)?.status is some(:waiting | :standing_by | :offered(_))
     }
   }

@@ -4,7 +4,7 @@ import ./absences { Absence, AbsenceId, Job }
 import ./calendar
 import ./names { Name }
 import ./promises {
-  changes_only, has_hours, hours_refusal_due, is_before, is_duplicate, is_over, would_clash,
+  changes_only, has_hours, hours_refusal_due, is_before_cutoff, is_duplicate, is_over, would_clash,
 }
 import ./refusal { Refusal }
 import ./shifts { Cutoff, Hours, Shift }
@@ -20,9 +20,10 @@ const max_open_for_cutoff = 200
 
 pub fn post(edit state: State, job: Job, cutoff: Cutoff?, now: Moment, zone: Zone) -> AbsenceId {
   claim (fails Refusal.past)
-    == (is_over(job, now, zone) or (cutoff is not none and not is_before(now, cutoff, zone)))
+    == (is_over(job, now, zone) or (cutoff is not none and not is_before_cutoff(now, cutoff, zone)))
   claim (fails Refusal.bad_until)
-    == (not is_over(job, now, zone) and is_before(calendar.end_of(job.shift, zone), cutoff, zone))
+    == (not is_over(job, now, zone)
+      and is_before_cutoff(calendar.end_of(job.shift, zone), cutoff, zone))
   claim if fails { identical(state, old state) }
   claim if succeeds {
     old state.absences.row(result) is none

@@ -1,5 +1,6 @@
-// The terms that the cascade's claims use. They're written from SPEC.md and README.md, and mustn't
-// call the helpers that the cascade decides by, or a mistake in one would be in the claims too.
+// The terms for the claims in postings.stet, answers.stet and cascade.stet. They're written from
+// SPEC.md and README.md, and mustn't call the helpers that those modules decide by, or a mistake in
+// one would be in the claims too.
 import zone { Zone }
 import ./absences { Absence, AbsenceId, Job, Offer }
 import ./calendar
@@ -9,10 +10,19 @@ import ./roster
 import ./shifts { Cutoff, Hours, Shift }
 import ./state { EntryId, State, has_happened, is_fair_pass }
 
-spec fn is_suitable(state: State, name: Name, job: Job) -> Bool {
-  state.roster.row(name) is some(substitute)
-    and substitute.subjects.has(job.subject)
-    and state.days_away.row((name, job.shift.date)) is none
+// ## Starts, ends, cutoffs and deadlines
+
+pub spec fn has_started(state: State, id: AbsenceId, now: Moment, zone: Zone) -> Bool {
+  state.absences.row(id) is some(absence) and now >= calendar.start_of(absence.job.shift, zone)
+}
+
+pub spec fn is_over(job: Job, now: Moment, zone: Zone) -> Bool {
+  now >= calendar.end_of(job.shift, zone)
+}
+
+// Whether there's a cutoff, and it hasn't come by this moment.
+pub spec fn is_before_cutoff(moment: Moment, cutoff: Cutoff?, zone: Zone) -> Bool {
+  cutoff is some(until) and moment < calendar.time_of(until, zone)
 }
 
 // NOTES.md promises this much for a clock that's set back. It's apart from the code's constant on
@@ -24,23 +34,7 @@ spec fn is_current(offer: Offer, now: Moment) -> Bool {
   now < offer.expires and not (offer.made - now > promised_allowance)
 }
 
-// Whether an absence is on offer to someone who's connected, and could still accept it.
-pub spec fn has_good_offer(state: State, id: AbsenceId, online: Set<Name>, now: Moment) -> Bool {
-  state.absences.row(id) is some(absence)
-    and absence.status is :offered(offer)
-    and is_current(offer, now)
-    and online.has(offer.holder)
-    and is_suitable(state, offer.holder, absence.job)
-}
-
-// Whether a change leaves the substitutes and every other absence alone.
-pub spec fn changes_only(id: AbsenceId, before: State, after: State) -> Bool {
-  has_same_people(before, after) and every other: AbsenceId {
-    other == id or after.absences.row(other) == before.absences.row(other)
-  }
-}
-
-// ## Changing the hours
+// ## Posting, and changing the hours
 
 // Returns why a job can't be given these hours, or none if it can.
 pub spec fn hours_refusal_due(
@@ -56,7 +50,7 @@ pub spec fn hours_refusal_due(
   shift = Shift { date: absence.job.shift.date, start: hours.start, end: hours.end }
   (job, end) = (Job { ..absence.job, shift }, calendar.end_of(shift, zone))
   if is_over(absence.job, now, zone) or is_over(job, now, zone) { return :past }
-  if is_before(end, absence.cutoff, zone) { return :bad_until }
+  if is_before_cutoff(end, absence.cutoff, zone) { return :bad_until }
   if is_duplicate(state, job, id) { return :duplicate }
   if has_hours(state, id, hours) { return none }
   if absence.taker() is some(name) and would_clash(state, name, shift, id) { return :clash }
@@ -89,6 +83,12 @@ pub spec fn would_clash(state: State, name: Name, shift: Shift, except: AbsenceI
 }
 
 // ## Answers
+
+spec fn is_suitable(state: State, name: Name, job: Job) -> Bool {
+  state.roster.row(name) is some(substitute)
+    and substitute.subjects.has(job.subject)
+    and state.days_away.row((name, job.shift.date)) is none
+}
 
 // Whether someone holds an absence's offer, is in time, and can still do the job.
 pub spec fn may_answer(state: State, id: AbsenceId, name: Name, now: Moment) -> Bool {
@@ -138,10 +138,6 @@ pub spec fn refusal_due(state: State, id: AbsenceId, name: Name, now: Moment) ->
 // Whether an absence is on offer to someone else, or is booked to them.
 pub spec fn is_anothers(state: State, id: AbsenceId, name: Name) -> Bool {
   state.absences.row(id)?.taker() is some(taker) and taker != name
-}
-
-pub spec fn has_started(state: State, id: AbsenceId, now: Moment, zone: Zone) -> Bool {
-  state.absences.row(id) is some(absence) and now >= calendar.start_of(absence.job.shift, zone)
 }
 
 // ## Who is left
@@ -203,6 +199,8 @@ pub spec fn is_first_in_line(
   }
 }
 
+// ## Making offers and passing them on
+
 // Whether each offer that a change made went to the right person, for a job that isn't over, and
 // lasts until the end of the offer time or of the job.
 pub spec fn offers_rightly(
@@ -226,14 +224,54 @@ pub spec fn offers_rightly(
   }
 }
 
-pub spec fn is_over(job: Job, now: Moment, zone: Zone) -> Bool {
-  now >= calendar.end_of(job.shift, zone)
+pub spec fn are_offers_new(before: State, after: State) -> Bool {
+  every id: AbsenceId {
+    if after.absences.row(id)?.status is some(:offered(offer)) {
+      after.absences.row(id) == before.absences.row(id) or not after.has_lost(id, offer.holder)
+    }
+  }
 }
 
-// Whether there's a cutoff, and it hasn't come by this moment.
-pub spec fn is_before(moment: Moment, cutoff: Cutoff?, zone: Zone) -> Bool {
-  cutoff is some(until) and moment < calendar.time_of(until, zone)
+// Whether an absence is on offer to someone who's connected, and could still accept it.
+pub spec fn has_good_offer(state: State, id: AbsenceId, online: Set<Name>, now: Moment) -> Bool {
+  state.absences.row(id) is some(absence)
+    and absence.status is :offered(offer)
+    and is_current(offer, now)
+    and online.has(offer.holder)
+    and is_suitable(state, offer.holder, absence.job)
 }
+
+// Whether an absence is on offer, but that has lapsed or its holder isn't connected.
+pub spec fn is_due_to_pass_on(state: State, id: AbsenceId, online: Set<Name>, now: Moment) -> Bool {
+  state.absences.row(id)?.status is some(:offered(_)) and not has_good_offer(state, id, online, now)
+}
+
+pub spec fn are_holders_told(before: State, after: State) -> Bool {
+  every id: AbsenceId {
+    if before.absences.row(id)?.status is some(:offered(offer)) {
+      after.absences.row(id) == before.absences.row(id) or after.has_lost(id, offer.holder)
+    }
+  }
+}
+
+pub spec fn are_passes_fair(before: State, after: State, now: Moment) -> Bool {
+  every key: EntryId {
+    after.history.row(key) == before.history.row(key)
+      or is_fair_pass(before, after, after.history.row(key), now)
+  }
+}
+
+// Nobody declines or withdraws but by asking, and they're called disconnected only if they are.
+pub spec fn blames_nobody_wrongly(before: State, after: State, online: Set<Name>) -> Bool {
+  every key: EntryId {
+    if before.history.row(key) is none
+        and after.history.row(key)?.event is some(:passed(name, reason)) {
+      reason is not :declined | :withdrawn and (reason is not :disconnected or not online.has(name))
+    }
+  }
+}
+
+// ## Standing by and ending
 
 pub spec fn stands_by(state: State, id: AbsenceId) -> Bool {
   state.absences.row(id)?.status == :standing_by
@@ -249,7 +287,7 @@ pub spec fn should_stand_by(
   now: Moment,
   zone: Zone,
 ) -> Bool {
-  is_before(now, absence.cutoff, zone)
+  is_before_cutoff(now, absence.cutoff, zone)
     and (is_nobody_left(state, id, absence.job, online) or is_over(absence.job, now, zone))
 }
 
@@ -291,53 +329,22 @@ pub spec fn waits_rightly(
   }
 }
 
-// Whether an absence is on offer, but that has lapsed or its holder isn't connected.
-pub spec fn is_due_to_pass_on(state: State, id: AbsenceId, online: Set<Name>, now: Moment) -> Bool {
-  state.absences.row(id)?.status is some(:offered(_)) and not has_good_offer(state, id, online, now)
-}
+// ## What a change keeps true
 
-// ## What moving down the list changes
-
-pub spec fn stays_sound(before: State, after: State) -> Bool {
-  (not before.has_no_clash() or after.has_no_clash())
-    and (not before.agrees_with_history() or after.agrees_with_history())
+// Whether a change leaves the substitutes and every other absence alone.
+pub spec fn changes_only(id: AbsenceId, before: State, after: State) -> Bool {
+  has_same_people(before, after) and every other: AbsenceId {
+    other == id or after.absences.row(other) == before.absences.row(other)
+  }
 }
 
 pub spec fn has_same_people(before: State, after: State) -> Bool {
   identical(after.roster, before.roster) and identical(after.days_away, before.days_away)
 }
 
-pub spec fn are_holders_told(before: State, after: State) -> Bool {
-  every id: AbsenceId {
-    if before.absences.row(id)?.status is some(:offered(offer)) {
-      after.absences.row(id) == before.absences.row(id) or after.has_lost(id, offer.holder)
-    }
-  }
-}
-
-pub spec fn are_offers_new(before: State, after: State) -> Bool {
-  every id: AbsenceId {
-    if after.absences.row(id)?.status is some(:offered(offer)) {
-      after.absences.row(id) == before.absences.row(id) or not after.has_lost(id, offer.holder)
-    }
-  }
-}
-
-pub spec fn are_passes_fair(before: State, after: State, now: Moment) -> Bool {
-  every key: EntryId {
-    after.history.row(key) == before.history.row(key)
-      or is_fair_pass(before, after, after.history.row(key), now)
-  }
-}
-
-// Nobody declines or withdraws but by asking, and they're called disconnected only if they are.
-pub spec fn blames_nobody_wrongly(before: State, after: State, online: Set<Name>) -> Bool {
-  every key: EntryId {
-    if before.history.row(key) is none
-        and after.history.row(key)?.event is some(:passed(name, reason)) {
-      reason is not :declined | :withdrawn and (reason is not :disconnected or not online.has(name))
-    }
-  }
+pub spec fn stays_sound(before: State, after: State) -> Bool {
+  (not before.has_no_clash() or after.has_no_clash())
+    and (not before.agrees_with_history() or after.agrees_with_history())
 }
 
 pub spec fn are_entries_true(before: State, after: State) -> Bool {
