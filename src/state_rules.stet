@@ -184,7 +184,8 @@ fn State.is_first_offer(self, id: AbsenceId, changed: Absence?) -> Bool {
   @pass_reason(id, offer.holder) is none
 }
 
-// The saved data can't show who declined, withdrew or disconnected, so cascade.stet proves those.
+// The saved data can't show who declined, withdrew or disconnected, so answers.stet and
+// cascade.stet prove those.
 pub fn is_fair_pass(before: State, after: State, added: Entry?, now: Moment) -> Bool {
   entry = added else return true
   :passed(name, reason) = entry.event else return true
