@@ -44,8 +44,7 @@
 ### Requests
 - A well-written posting gets the first of these that applies: `past`, `bad_until`, `too_far`,
   `duplicate` and `too_many_open`.
-- Repeating an `ACCEPT` or a `CANCEL` that worked gets `OK`. Repeating a `POST` gets `ERR duplicate`,
-  unless the first was canceled or went unfilled.
+- Repeating an `ACCEPT` or a `CANCEL` that worked gets `OK`.
 - Someone who has lost a job's subject or been removed is still booked in every way. They can't be
   away that day, and the job's hours can be changed.
 - `WITHDRAW` of a booking that the office has canceled gets `ERR not_booked`.
@@ -54,7 +53,6 @@
 
 ### Notices
 - A notice that's slow to reach a connection gives the hours that the job had when it happened.
-- An office that was offline sees on signing in that a booking has ended, but not who gave it back.
 - An absence that has stood by still shows `STANDBY` on signing in while it waits for someone to
   answer another offer, even after its cutoff.
 - Ids count up from 1, so the id in an offer shows how many absences came before it.
