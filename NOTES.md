@@ -21,7 +21,8 @@
    change of hours, the job's being over, or its substitute's losing the subject or being removed.
 8. No absence is forgotten: it moves down the list until someone accepts, or the office is told that
    it's unfilled. The reason that the office is given is true.
-9. No absence goes unfilled before its cutoff, or while people have time to reconnect after a restart.
+9. No absence goes unfilled before its cutoff, or while people have time to reconnect after a
+   restart.
 10. An absence that's canceled or unfilled is never offered again.
 11. Only the office can change a job, and only its hours. Whoever is booked for it, or holds its
     offer, is told the new ones.
@@ -38,7 +39,8 @@
   requests run one at a time, so on a slow disk an `ACCEPT` that was sent in time, behind another
   request, can be refused as expired.
 - Someone who reconnects before the server has acted on their disconnection, as when its disk is
-  slow or full, keeps their offers. A connection that ends with `ERR unconfirmed` is a disconnection.
+  slow or full, keeps their offers. A connection that ends with `ERR unconfirmed` is a
+  disconnection.
 - While the disk is full, offers still expire, but nothing can be accepted or passed on.
 
 ### Requests
@@ -67,9 +69,9 @@
 
 ### Restarts and saved data
 - A shutdown doesn't count as a disconnection. During the 30 seconds that people have to reconnect,
-  no absence begins to stand by, and nobody loses an offer for being offline. The wait covers absences
-  that are posted or given back in that time too, and lasts even if everyone is back sooner. Offers
-  still end for the other reasons.
+  no absence begins to stand by, and nobody loses an offer for being offline. The wait covers
+  absences that are posted or given back in that time too, and lasts even if everyone is back
+  sooner. Offers still end for the other reasons.
 - Absences and their history are never deleted.
 - Data from an earlier version can have three things that are no longer made. An offer or a booking
   of someone's own absence stands, and the offer can be accepted. Someone with no subject stays on
